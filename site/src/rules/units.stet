@@ -1,0 +1,53 @@
+// The numbers that a cheesemaker writes down, and the whole milligrams that the sheet counts in.
+
+pub type Hundredths = Decimal(2)
+
+// A hundred tonnes is far beyond a small dairy, and keeps every sum within an Int.
+pub type Kilograms = Hundredths where 0 <= it <= 100_000, "Write a weight from 0 to 100,000 kg."
+pub type Percent = Hundredths where 0 <= it <= 100, "Write a percentage from 0 to 100."
+
+// Parts of fat to one part of protein.
+pub type Ratio = Hundredths where 0.01 <= it <= 50, "Write a ratio from 0.01 to 50."
+
+pub type Milligrams = Int where it >= 0
+
+pub const hundred_percent = 10_000
+const milligrams_per_hundredth = 10_000
+
+pub fn milligrams(weight: Kilograms) -> Milligrams { weight.units * milligrams_per_hundredth }
+
+// Rounds to the nearest 10 grams, which is how every weight is shown.
+pub fn kilograms(amount: Int) -> Hundredths {
+  size = (amount.abs() + milligrams_per_hundredth / 2) / milligrams_per_hundredth
+  Hundredths.units(if amount < 0 { -size } else { size })
+}
+
+// Multiplies an amount by a fraction, and rounds down.
+pub fn scaled(amount: Milligrams, numerator: Int, denominator: Int) -> Milligrams {
+  require numerator >= 0 and denominator > 0
+  claim if numerator <= denominator { result <= amount }
+  claim if numerator == denominator { result == amount }
+
+  Int(i128(amount) * numerator / denominator)
+}
+
+pub fn percent_of(amount: Milligrams, percent: Percent) -> Milligrams {
+  scaled(amount, percent.units, hundred_percent)
+}
+
+// Divides to the nearest hundredth. There's no answer if the divisor is 0.
+pub fn quotient(dividend: Milligrams, divisor: Milligrams) -> Hundredths? {
+  if divisor == 0 { return none }
+  Hundredths.units((scaled(dividend, 200, divisor) + 1) / 2)
+}
+
+pub fn as_percent(amount: Milligrams, whole: Milligrams) -> Hundredths? {
+  quotient(amount * 100, whole)
+}
+
+expect milligrams(1.25) == 1_250_000
+expect kilograms(1_254_999) == 1.25 and kilograms(1_255_000) == 1.26
+expect kilograms(-1_255_000) == -1.26
+expect scaled(100_000_000_000, 99_000_000_000, 100_000_000_000) == 99_000_000_000
+expect quotient(2, 3) == 0.67 and quotient(1, 3) == 0.33 and quotient(1, 0) is none
+expect as_percent(1, 8) == 12.5
