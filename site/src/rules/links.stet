@@ -11,6 +11,7 @@ pub type Refusal = makes_loop(route: List<Id>) | missing
 
 // An outlet is a key of `targets`, so it leads to one box at the most.
 pub type Links { pub readonly order: List<Id>, pub readonly targets: Map<Outlet, Id> }
+  // allow(slow-guard): a sheet has a few dozen boxes.
   claim runs_downhill(@order, @targets)
   claim every outlet, to in @targets { @order.has(outlet.station) and @order.has(to) }
 

@@ -1,0 +1,48 @@
+// Small sheets with round numbers, which the tests can check by hand.
+import time
+import ./kinds { Kind }
+import ./links { Id, Outlet }
+import ./process { Curdling, Process, Skimming, Supply }
+import ./sheet { Sheet, Spot, Station }
+import ./units { Kilograms, Ratio }
+
+pub fn empty_sheet() -> Sheet { Sheet("Test", time.date(Moment.epoch())) }
+
+pub fn first(station: Id) -> Outlet { Outlet { station, side: :first } }
+pub fn second(station: Id) -> Outlet { Outlet { station, side: :second } }
+
+// Adds a box that these outlets pour into.
+pub fn put(edit sheet: Sheet, process: Process, from: [Outlet] = []) -> ignorable Id {
+  id = sheet.add(Station { name: Kind.of(process).label, process, spot: Spot { x: 0, y: 0 } })
+  for outlet in from { expect sheet.link(outlet, id) is none }
+  id
+}
+
+pub fn tank_of(weight: Kilograms) -> Process { :tank(Supply { weight, fat: 4, protein: 3 }) }
+
+pub fn vat_for(target: Ratio?) -> Process {
+  :vat(Curdling { fat_recovery: 90, protein_recovery: 75, moisture: 50, loss: 0 }, target)
+}
+
+pub const perfect_separator =
+  Process.separator(Skimming { richness: 40, fat_recovery: 100, loss: 0 })
+
+// The boxes of `skimming_sheet`.
+pub const tank = 0
+pub const split = 1
+pub const separator = 2
+pub const vat = 3
+pub const churn = 4
+
+// Part of 1,000 kg of milk is skimmed. The cream is churned, and all the rest goes into the vat.
+pub fn skimming_sheet(target: Ratio?) -> Sheet {
+  var sheet = empty_sheet()
+  put(edit sheet, tank_of(1000))
+  put(edit sheet, :split(:for_target), from: [first(tank)])
+  put(edit sheet, perfect_separator, from: [first(split)])
+  put(edit sheet, vat_for(target), from: [second(split), second(separator)])
+  put(edit sheet, :churn(Skimming { richness: 80, fat_recovery: 100, loss: 0 }), from: [
+    first(separator),
+  ])
+  sheet
+}

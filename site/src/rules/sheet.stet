@@ -1,0 +1,117 @@
+// One day's make sheet. It holds only what the cheesemaker wrote or drew. Predictions are worked
+// out from it and never stored in it, so they have no way to replace a weight that she measured.
+import json { Json }
+import time
+import ./kinds { Kind }
+import ./links { Id, Links, Outlet, Refusal }
+import ./process { Process }
+import ./units { Kilograms }
+
+pub const paper_limit = 50_000
+
+pub type Pixels = Int where 0 <= it <= paper_limit
+
+// The top left corner of a box.
+pub data Spot { x: Pixels, y: Pixels }
+
+// A box on the sheet. Stet already has a type called Box.
+pub data Station { name: Text, process: Process, spot: Spot }
+
+pub type Sheet {
+  pub title: Text,
+  pub day: time.Date,
+  pub notes: Text = "",
+  pub readonly stations: Map<Id, Station> = Map(),
+  pub readonly links: Links = Links(),
+  pub readonly weighed: Map<Outlet, Kilograms> = Map(),
+  next_id: u32 = 0,
+}
+  // allow(slow-guard): a sheet has a few dozen boxes.
+  claim every id, _ in @stations { @links.order.has(id) and id < @next_id }
+  claim every id in @links.order { @stations.has(id) }
+  claim every outlet, _ in @weighed { @stations.has(outlet.station) }
+
+pub Sheet is Json
+
+pub fn Sheet.new(title: Str, day: time.Date) -> Sheet { Sheet { title, day } }
+
+pub fn Sheet.add(edit self, take station: Station) -> ignorable Id {
+  claim identical(@weighed, old @weighed)
+
+  id = Int(@next_id)
+  @next_id += 1
+  @stations[id] = station
+  @links.add(id)
+  id
+}
+
+// Only the weights of the box's own outlets go with it.
+pub fn Sheet.remove(edit self, id: Id) {
+  claim every outlet, weight in old @weighed {
+    outlet.station == id or @weighed.get(outlet) == weight
+  }
+
+  @stations.retain((other, _) => other != id)
+  @links.remove(id)
+  @weighed.retain((outlet, _) => outlet.station != id)
+}
+
+pub fn Sheet.rename(edit self, id: Id, name: Str) {
+  claim identical(@weighed, old @weighed)
+
+  if name.is_blank() { return }
+  if edit @stations.get(id) is some(station) { station.name = name.trim() }
+}
+
+pub fn Sheet.move(edit self, id: Id, spot: Spot) {
+  claim identical(@weighed, old @weighed)
+
+  if edit @stations.get(id) is some(station) { station.spot = spot }
+}
+
+// Changes a box's settings. It stays the same kind of box, so that it keeps its outlets.
+pub fn Sheet.adjust(edit self, id: Id, process: Process) {
+  claim identical(@weighed, old @weighed)
+
+  if edit @stations.get(id) is some(station) and Kind.of(station.process) == Kind.of(process) {
+    station.process = process
+  }
+}
+
+pub fn Sheet.has_outlet(self, outlet: Outlet) -> Bool {
+  @stations.get(outlet.station) is some(station) and station.process.has_outlet(outlet.side)
+}
+
+pub fn Sheet.link(edit self, outlet: Outlet, to: Id) -> Refusal? {
+  claim identical(@weighed, old @weighed)
+  claim if result is none { @links.targets.get(outlet) == to } else { identical(self, old self) }
+
+  if not @has_outlet(outlet) { return :missing }
+  @links.link(outlet, to)
+}
+
+pub fn Sheet.unlink(edit self, outlet: Outlet) {
+  claim identical(@weighed, old @weighed)
+
+  @links.unlink(outlet)
+}
+
+// Fills in one blank, or rubs it out.
+pub fn Sheet.weigh(edit self, outlet: Outlet, weight: Kilograms?) {
+  claim if @has_outlet(outlet) { @weighed.get(outlet) == weight }
+  claim every other: Outlet {
+    other == outlet or @weighed.get(other) == (old @weighed).get(other)
+  }
+
+  if not @has_outlet(outlet) { return }
+  if weight is some(measured) {
+    @weighed[outlet] = measured
+  } else {
+    _ = @weighed.swap_remove(outlet)
+  }
+}
+
+// The same make on a fresh sheet, with its blanks empty.
+pub fn Sheet.copy_for(self, day: time.Date) -> Sheet {
+  Sheet { ..self, day, notes: "", weighed: Map() }
+}

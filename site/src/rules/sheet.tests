@@ -1,0 +1,36 @@
+import ./fixtures { churn, first, second, separator, skimming_sheet, tank, vat }
+
+test "pouring cream back into its own tank is refused, and the sheet stays as it was" {
+  var sheet = skimming_sheet(none)
+  expect sheet.link(first(separator), tank) == Refusal.makes_loop([0, 1, 2])
+  expect sheet == skimming_sheet(none)
+}
+
+test "an outlet that a box doesn't have can't be linked or weighed" {
+  var sheet = skimming_sheet(none)
+  expect sheet.link(second(tank), vat) == Refusal.missing
+  sheet.weigh(second(tank), 5)
+  expect sheet == skimming_sheet(none)
+}
+
+test "a box keeps its kind, and always has a name" {
+  var sheet = skimming_sheet(none)
+  sheet.adjust(vat, :product)
+  sheet.rename(vat, "  ")
+  expect sheet == skimming_sheet(none)
+}
+
+test "a weight stays when the box that it was poured into goes" {
+  var sheet = skimming_sheet(none)
+  sheet.weigh(first(separator), 48)
+  sheet.weigh(first(churn), 23)
+  sheet.remove(churn)
+  expect sheet.weighed.keys() == [first(separator)]
+}
+
+test "a copy for another day has the same diagram and empty blanks" {
+  var sheet = skimming_sheet(1.1)
+  sheet.weigh(first(vat), 120)
+  expect sheet.copy_for(sheet.day) == skimming_sheet(1.1)
+  expect json.try_decode<Sheet>(json.encode(sheet)) == sheet
+}
