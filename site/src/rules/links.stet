@@ -13,6 +13,7 @@ pub type Refusal = makes_loop(route: List<Id>) | missing
 pub type Links { pub readonly order: List<Id>, pub readonly targets: Map<Outlet, Id> }
   // allow(slow-guard): a sheet has a few dozen boxes.
   claim runs_downhill(@order, @targets)
+  // allow(slow-guard): each box has two lines at the most.
   claim every outlet, to in @targets { @order.has(outlet.station) and @order.has(to) }
 
 pub Links is Json
@@ -42,7 +43,7 @@ pub spec fn Links.is_route(self, route: [Id], start: Id, end: Id) -> Bool {
 pub fn Links.new() -> Links { Links { order: [], targets: Map() } }
 
 pub fn Links.add(edit self, id: Id) {
-  require not @order.has(id)
+  proved require not @order.has(id)
   claim @order == old @order + [id] and identical(@targets, old @targets)
 
   @order.push(id)

@@ -1,0 +1,85 @@
+// Follows the milk forward through a sheet, a box at a time.
+import ./balance { box_balances, carried_to, sheet_balances }
+import ./links { Id, Outlet }
+import ./process { Opening, Outcome, Side, fully_open }
+import ./sheet { Sheet }
+import ./stream { Part, Stream }
+
+// How far each split that the sheet works out is open. One that isn't listed is half open.
+pub type Openings = Map<Id, Opening>
+
+pub const half_open: Opening = fully_open / 2
+
+// A line that goes to no box is left standing, and counts as a product.
+pub data Line { outlet: Outlet, to: Id?, stream: Stream }
+
+// What happens in one box. `supplied` is a tank's own milk, and `received` came down its lines.
+pub data Step { id: Id, supplied: Stream, received: Stream, outcome: Outcome }
+
+pub fn Step.input(self) -> Stream { @supplied.plus(@received) }
+
+pub data Flow { steps: List<Step> = [], lines: List<Line> = [] }
+
+pub fn Flow.step(self, id: Id) -> Step? { @steps.first_where(step => step.id == id) }
+
+pub fn Flow.input_of(self, id: Id) -> Stream { @step(id)?.input() else Stream {} }
+
+pub fn Flow.line(self, outlet: Outlet) -> Line? {
+  @lines.first_where(line => line.outlet == outlet)
+}
+
+pub fn Flow.lines_to(self, to: Id?) -> List<Line> { @lines.filter(line => line.to == to) }
+
+pub fn follow(sheet: Sheet, openings: Openings) -> Flow {
+  claim result.steps.map(step => step.id) == sheet.links.order
+  claim every line in result.lines { line.to == sheet.links.targets.get(line.outlet) }
+  claim every part: Part {
+    every step in result.steps { box_balances(step, result.lines, part) }
+  }
+
+  claim every part: Part { sheet_balances(result, part) }
+
+  var steps = List<Step>(), lines = List<Line>()
+  for at, id in sheet.links.order {
+    invariant balance.has_reached(sheet.links, at, steps, lines)
+    invariant every part: Part {
+      balance.holds_so_far(sheet.links.order[..at], steps, lines, part)
+    }
+
+    step = visit(sheet, id, arriving(lines, id), openings)
+    leaving = lines_from(sheet, step)
+    prove every part: Part {
+      balance.holds_so_far(sheet.links.order[..at + 1], steps + [step], lines + leaving, part)
+    } by {
+      balance.survives_a_step(sheet.links, at, steps, lines, step, leaving, part)
+    }
+
+    lines.extend(leaving)
+    steps.push(step)
+  }
+
+  Flow { steps, lines }
+}
+
+fn arriving(lines: [Line], id: Id) -> Stream {
+  claim every part: Part { result.amount(part) == carried_to(lines, id, part) }
+
+  stream.total(lines.filter(line => line.to == id).map(line => line.stream))
+}
+
+pub fn visit(sheet: Sheet, id: Id, received: Stream, openings: Openings) -> Step {
+  equipment = sheet.stations[id].process
+  supplied = equipment.supply()
+  outcome = equipment.run(supplied.plus(received), openings.get(id) else half_open)
+  Step { id, supplied, received, outcome }
+}
+
+pub fn lines_from(sheet: Sheet, step: Step) -> List<Line> {
+  line_from(sheet, Outlet { station: step.id, side: :first }, step.outcome.first)
+    + line_from(sheet, Outlet { station: step.id, side: :second }, step.outcome.second)
+}
+
+fn line_from(sheet: Sheet, outlet: Outlet, leaving: Stream?) -> List<Line> {
+  stream = leaving else return []
+  [Line { outlet, to: sheet.links.targets.get(outlet), stream }]
+}
