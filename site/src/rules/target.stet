@@ -1,0 +1,42 @@
+// Whether the milk in a vat has the balance of fat to protein that's wanted, and what's short if
+// not.
+import ./stream { Stream }
+import ./units { Milligrams, Ratio }
+
+// With `milk`, there's neither fat nor protein to balance.
+pub type Shortage = fat(Milligrams) | protein(Milligrams) | milk
+
+// How far the fat is above the target, in hundredths of a milligram.
+spec fn surplus(fat: Int, protein: Int, target: Ratio) -> Int { 100 * fat - target.units * protein }
+
+pub fn shortage(milk: Stream, target: Ratio) -> Shortage? {
+  // A target is met just when the ratio, as the page shows it, is the target.
+  claim (result is none) == (milk.fat_to_protein() == target)
+
+  // What's said to be short would reach the target, and a milligram less wouldn't.
+  claim if result is some(:fat(more)) {
+    surplus(milk.fat + more - 1, milk.protein, target)
+      < 0
+      <= surplus(milk.fat + more, milk.protein, target)
+  }
+
+  claim if result is some(:protein(more)) {
+    surplus(milk.fat, milk.protein + more, target)
+      <= 0
+      < surplus(milk.fat, milk.protein + more - 1, target)
+  }
+
+  claim (result is some(:milk)) == (milk.fat == 0 and milk.protein == 0)
+
+  if milk.fat == 0 and milk.protein == 0 { return :milk }
+  if milk.fat_to_protein() == target { return none }
+  fat_needed = (milk.protein * target.units).ceil_div(100)
+  if fat_needed > milk.fat { return :fat(fat_needed - milk.fat) }
+  :protein((milk.fat * 100).ceil_div(target.units) - milk.protein)
+}
+
+expect shortage(Stream.tested(1000, 4, 3), 1.33) is none
+expect shortage(Stream.tested(1000, 4, 3), 1.5) == Shortage.fat(5_000_000)
+expect shortage(Stream.tested(1000, 4, 3), 1.25) == Shortage.protein(2_000_000)
+expect shortage(Stream.tested(1000, 4, 0), 2) == Shortage.protein(20_000_000)
+expect shortage(Stream.tested(0, 4, 3), 1) == Shortage.milk
