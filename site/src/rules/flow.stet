@@ -24,8 +24,8 @@ pub fn Flow.step(self, id: Id) -> Step? { @steps.first_where(step => step.id == 
 
 pub fn Flow.input_of(self, id: Id) -> Stream { @step(id)?.input() else Stream {} }
 
-pub fn Flow.line(self, outlet: Outlet) -> Line? {
-  @lines.first_where(line => line.outlet == outlet)
+pub fn Flow.stream_from(self, outlet: Outlet) -> Stream {
+  @lines.first_where(line => line.outlet == outlet)?.stream else Stream {}
 }
 
 pub fn Flow.lines_to(self, to: Id?) -> List<Line> { @lines.filter(line => line.to == to) }
@@ -61,7 +61,7 @@ pub fn follow(sheet: Sheet, openings: Openings) -> Flow {
   Flow { steps, lines }
 }
 
-fn arriving(lines: [Line], id: Id) -> Stream {
+pub fn arriving(lines: [Line], id: Id) -> Stream {
   claim every part: Part { result.amount(part) == carried_to(lines, id, part) }
 
   stream.total(lines.filter(line => line.to == id).map(line => line.stream))

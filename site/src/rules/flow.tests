@@ -1,8 +1,8 @@
 import ./fixtures { churn, first, put, second, separator, skimming_sheet, split, tank_of, vat }
 import ./units
 
-fn weight_of(flow: Flow, outlet: Outlet) -> units.Hundredths? {
-  units.kilograms((try flow.line(outlet)).stream.weight())
+fn weight_of(flow: Flow, outlet: Outlet) -> units.Hundredths {
+  units.kilograms(flow.stream_from(outlet).weight())
 }
 
 test "the milk is followed through cream to butter, and through the vat to curd" {

@@ -5,8 +5,8 @@ import ./fixtures {
 import ./links { Outlet }
 import ./process { Supply }
 
-fn weight_of(plan: Plan, outlet: Outlet) -> units.Hundredths? {
-  units.kilograms((try plan.flow.line(outlet)).stream.weight())
+fn weight_of(plan: Plan, outlet: Outlet) -> units.Hundredths {
+  units.kilograms(plan.flow.stream_from(outlet).weight())
 }
 
 test "a target says how much to skim, and how much butter that leaves" {

@@ -130,9 +130,10 @@ fn sweep(sheet: Sheet, openings: Openings, duty: Duty) -> List<Probe> {
     .filter_map(opening => probe(sheet, openings, duty, opening))
 }
 
-fn probe(sheet: Sheet, take openings: Openings, duty: Duty, opening: Opening) -> Probe? {
-  openings[duty.split] = opening
-  milk = flow.follow(sheet, openings).input_of(duty.goal.vat)
+fn probe(sheet: Sheet, openings: Openings, duty: Duty, opening: Opening) -> Probe? {
+  var trial = copy openings
+  trial[duty.split] = opening
+  milk = flow.follow(sheet, trial).input_of(duty.goal.vat)
   if milk.fat == 0 and milk.protein == 0 { return none }
   Probe { opening, gap: F64(milk.fat) / F64(max(milk.protein, 1)) - F64(duty.goal.target) }
 }

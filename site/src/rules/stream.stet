@@ -68,6 +68,16 @@ pub fn Stream.share(self, percent: Percent) -> Stream {
   @portion(percent.units, units.hundred_percent)
 }
 
+// More or less of the same stuff. Any amount of nothing is taken to be serum.
+pub fn Stream.resized(self, weight: Milligrams) -> Stream {
+  claim result.weight() == weight
+
+  if @is_empty() { return Stream { serum: weight } }
+  fat = units.scaled(weight, @fat, @weight())
+  protein = units.scaled(weight, @protein, @weight())
+  Stream { fat, protein, serum: weight - fat - protein }
+}
+
 pub fn total(streams: [Stream]) -> Stream {
   claim every part: Part {
     result.amount(part) == streams.sum(stream => stream.amount(part))
