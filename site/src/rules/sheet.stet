@@ -17,6 +17,8 @@ pub data Spot { x: Pixels, y: Pixels }
 // A box on the sheet. Stet already has a type called Box.
 pub data Station { name: Text, process: Process, spot: Spot }
 
+pub fn Station.kind(self) -> Kind { Kind.of(@process) }
+
 pub type Sheet {
   pub title: Text,
   pub day: time.Date,

@@ -1,0 +1,41 @@
+// The day's accounts: what came in, and every product and named loss that it became.
+import ./flow { Step }
+import ./links { Id }
+import ./make { Make }
+import ./stream { Stream }
+
+pub table Role | label: Str {
+  supply       | "Milk in"
+  product      | "Product"
+  standing     | "Left standing"
+  loss         | "Loss"
+}
+
+pub data Entry { role: Role, name: Text, station: Id, stream: Stream }
+
+// The entries are in order of their roles, and nothing that's empty is listed.
+pub fn entries(make: Make) -> List<Entry> {
+  standing = make.plan.flow.lines_to(none).map(line => Entry {
+    role: :standing,
+    name: make.line_name(line.outlet),
+    station: line.outlet.station,
+    stream: line.stream,
+  })
+
+  all = make.plan.flow.steps.flat_map(step => entries_of(make, step)) + standing
+  all.filter(entry => not entry.stream.is_empty()).sorted_by(entry => Int(entry.role))
+}
+
+fn entries_of(make: Make, step: Step) -> List<Entry> {
+  (station, name) = (step.id, make.name(step.id))
+  loss_name = if make.kind(station).loss_name is some(cause) { "{cause} at {name}" } else { name }
+  [
+    Entry { role: :supply, name, station, stream: step.supplied },
+    Entry { role: :product, name, station, stream: step.outcome.kept },
+    Entry { role: :loss, name: loss_name, station, stream: step.outcome.lost },
+  ]
+}
+
+pub fn total(entries: [Entry], roles: [Role]) -> Stream {
+  stream.total(entries.filter(entry => roles.has(entry.role)).map(entry => entry.stream))
+}

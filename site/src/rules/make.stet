@@ -1,0 +1,48 @@
+// A sheet together with all that's worked out from it. The views draw one of these.
+import ./kinds { Kind }
+import ./links { Id, Outlet }
+import ./plan { Plan }
+import ./review { Review }
+import ./sheet { Sheet }
+import ./stream { Stream }
+import ./substances { Substance }
+
+pub data Make { sheet: Sheet, plan: Plan, review: Review, substances: Map<Outlet, Substance> }
+
+pub fn Make.of(sheet: Sheet) -> Make {
+  // Recalculating leaves the sheet as she wrote it, with every weight that she measured.
+  claim identical(result.sheet, sheet)
+
+  plan = Plan.of(sheet)
+  Make {
+    sheet,
+    review: Review.of(sheet, plan),
+    substances: substances.on_lines(sheet, plan.flow),
+    plan,
+  }
+}
+
+pub fn Make.name(self, id: Id) -> Text { @sheet.stations[id].name }
+
+pub fn Make.kind(self, id: Id) -> Kind { @sheet.stations[id].kind() }
+
+pub fn Make.substance_in(self, id: Id) -> Substance {
+  substances.inside(id, @plan.flow, @substances)
+}
+
+pub fn Make.all_milk(self) -> Stream { stream.total(@plan.flow.steps.map(step => step.supplied)) }
+
+// Such as "Cream", or after a split "Cream drawn off".
+pub fn Make.line_label(self, outlet: Outlet) -> Text {
+  substance = @substances[outlet].label
+  if @kind(outlet.station) != :split { return substance }
+  match outlet.side {
+    :first => "{substance} drawn off"
+    :second => "{substance} left"
+  }
+}
+
+// Such as "Cream from Separator".
+pub fn Make.line_name(self, outlet: Outlet) -> Text {
+  "{@line_label(outlet)} from {@name(outlet.station)}"
+}
