@@ -42,6 +42,10 @@ pub spec fn Links.is_route(self, route: [Id], start: Id, end: Id) -> Bool {
 
 pub fn Links.new() -> Links { Links { order: [], targets: Map() } }
 
+pub fn Links.outlets_to(self, id: Id) -> List<Outlet> {
+  @targets.keys().filter(outlet => @targets[outlet] == id)
+}
+
 pub fn Links.add(edit self, id: Id) {
   proved require not @order.has(id)
   claim @order == old @order + [id] and identical(@targets, old @targets)
