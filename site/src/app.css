@@ -1,0 +1,9 @@
+.desk { max-width: 1440px; margin-inline: auto; padding: 0 12px 32px; background: none; color: var(--ink) }
+
+.sheet {
+  min-width: 0;
+  border: 1px solid var(--edge);
+  border-radius: 4px;
+  background: var(--paper);
+  box-shadow: 0 2px 12px rgb(70 55 20 / 14%);
+}

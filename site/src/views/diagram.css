@@ -1,0 +1,13 @@
+.frame { overflow: auto hidden }
+
+#paper {
+  position: relative;
+  min-width: 100%;
+  min-height: 560px;
+  background:
+    linear-gradient(90deg, transparent 9px, #e8b4ab 9px 10px, transparent 10px 12px, #e8b4ab 12px 13px, transparent 13px),
+    repeating-linear-gradient(transparent 0 23px, var(--rule) 23px 24px);
+}
+
+svg { position: absolute; width: 100%; height: 100%; overflow: visible; pointer-events: none }
+.station { position: absolute }

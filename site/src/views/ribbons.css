@@ -1,0 +1,13 @@
+path {
+  fill: none;
+  transition: stroke-width 0.3s, stroke 0.3s;
+}
+
+.bank { stroke: var(--ink) }
+.liquid { stroke: var(--substance) }
+.by-fat .liquid { stroke: var(--fat) }
+.by-protein .liquid { stroke: var(--protein) }
+.arrow { fill: var(--ink) }
+
+.dry .bank { stroke: var(--faint-ink); stroke-width: 1.2; stroke-dasharray: 4 4 }
+.dry .liquid { stroke: none }

@@ -1,0 +1,46 @@
+// One box of the diagram, with a line or two on what happens in it.
+import ../rules/layout
+import ../rules/links { Id }
+import ../rules/make { Make }
+import ../rules/sheet { Station }
+import ./pictures { Picture }
+import ./words
+
+pub view StationBox(make: Make, id: Id, station: Station, ...button) {
+  step = make.plan.flow.step(id) else return
+
+  <button
+    type="button"
+    class="box kind-{station.kind().name}"
+    style.height="{layout.box_height}px"
+    ...
+  >
+    <Picture kind={station.kind()} substance={make.substance_in(id)}/>
+    <span class="about">
+      <strong>{station.name}</strong>
+      <span class="summary">{summary(make, id, station)}</span>
+    </span>
+    if station.process.has_outlet(:second) and station.kind().loss_name is some(cause) {
+      <span class="lost">
+        <span>{cause}</span>" "<span>{words.kg(step.outcome.lost.weight())}</span>
+      </span>
+    }
+  </button>
+}
+
+fn summary(make: Make, id: Id, station: Station) -> Text {
+  input = make.plan.flow.input_of(id)
+  match station.process {
+    :split(:for_target) => match make.plan.vat_served_by(id) {
+      some(vat) => "Worked out for {make.name(vat)}"
+      none => "Half each way, until a target needs it"
+    }
+    :split(:share(percent)) => "Draws off {percent}%"
+    :split(:weight(weight)) => "Draws off {words.figure(weight)} kg"
+    :vat(_, _) =>
+      "{words.kg(input.weight())} at {words.figure_or_dash(input.fat_to_protein())} fat : protein"
+    :separator(_) | :kettle(_) | :churn(_) => "{words.kg(input.weight())} in"
+    :cave(_) => "Drying {words.kg(make.plan.flow.step(id)?.outcome.lost.weight() else 0)}"
+    :tank(_) | :product | :loss => words.kg(input.weight())
+  }
+}
