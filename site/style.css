@@ -11,11 +11,13 @@
   --paper: #fbf6e8;
   --label: #fffefa;
   --rule: #dbe4e6;
+  --margin-rule: #e8b4ab;
   --edge: #cfc4a8;
   --ink: #26324b;
   --faint-ink: #5d6577;
   --pen: #1d43b8;
   --red-pencil: #b0362a;
+  --red-wash: #fde9e4;
   --green-pencil: #2b6b3f;
   --highlight: #fdeeb8;
   --steel: #d9e0e6;
@@ -45,3 +47,21 @@ body {
 [data-substance="blend"] { --substance: #e4dcec }
 
 .short { color: var(--red-pencil) }
+
+.hint { margin: 0; color: var(--faint-ink); font-size: 13px; line-height: 1.4 }
+
+/* An index card beside the sheet. */
+.panel {
+  display: grid;
+  grid-template-columns: minmax(0, 1fr);
+  align-content: start;
+  gap: 7px;
+  padding: 10px 14px 14px;
+  border: 1px solid var(--edge);
+  border-radius: 4px;
+  background: var(--label);
+  overflow-wrap: anywhere;
+}
+
+.panel h2 { margin: 0; padding-bottom: 5px; border-bottom: 1px solid var(--margin-rule); font-size: 18px }
+.panel h3 { margin: 3px 0 0; font: 600 14px var(--font-sans) }

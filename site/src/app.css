@@ -7,3 +7,15 @@
   background: var(--paper);
   box-shadow: 0 2px 12px rgb(70 55 20 / 14%);
 }
+
+main { display: grid; grid-template-columns: 304px minmax(0, 1fr); align-items: start; gap: 12px }
+
+aside {
+  position: sticky;
+  top: 10px;
+  display: grid;
+  gap: 10px;
+  max-height: calc(100dvh - 20px);
+  overflow-y: auto;
+  scrollbar-width: thin;
+}

@@ -1,13 +1,24 @@
 // A make sheet that follows a day's milk and its fat through cream, curd and whey.
+import widgets/tooltips
+import ./rules/make { Make }
 import ./state/book
 import ./views/diagram { Diagram }
+import ./views/morning { Morning }
 
 view Page() {
   <div class="desk light">
-    <main>
-      <article class="sheet">
-        <Diagram make={book.worked} measure={:weight}/>
-      </article>
-    </main>
+    if not book.is_loading { <OpenSheet key={book.open_key} make={book.worked}/> }
+    <tooltips.Tooltips/>
   </div>
+}
+
+view OpenSheet(make: Make) {
+  <main>
+    <aside>
+      <Morning make={make}/>
+    </aside>
+    <article class="sheet">
+      <Diagram make={make} measure={:weight}/>
+    </article>
+  </main>
 }

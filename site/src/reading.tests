@@ -7,3 +7,9 @@ pub fn tag(tab: BrowserTab, line: Str) -> Text {
 }
 
 pub fn box(name: Str) -> Text { css(".box strong", text: name) }
+
+// Writes in a field, and presses Enter.
+pub fn enter(tab: BrowserTab, field: Str, text: Str) {
+  tab.type(field, text)
+  tab.press("enter")
+}

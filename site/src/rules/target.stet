@@ -35,6 +35,18 @@ pub fn shortage(milk: Stream, target: Ratio) -> Shortage? {
   :protein((milk.fat * 100).ceil_div(target.units) - milk.protein)
 }
 
+// The cream that makes up a shortage of fat, if it has 40% fat and 2% protein. No amount of it will
+// do for a target that's as rich as the cream itself.
+pub fn cream_for(fat: Milligrams, target: Ratio) -> Milligrams? {
+  spare_fat = 4000 - 2 * target.units
+  if spare_fat <= 0 { none } else { units.scaled(fat, units.hundred_percent, spare_fat) }
+}
+
+// The skim milk that makes up a shortage of protein, if it has 3.5% of that.
+pub fn skim_for(protein: Milligrams) -> Milligrams { units.scaled(protein, 1000, 35) }
+
+expect cream_for(370, 1.5) == 1000 and cream_for(370, 20) is none
+expect skim_for(70) == 2000
 expect shortage(Stream.tested(1000, 4, 3), 1.33) is none
 expect shortage(Stream.tested(1000, 4, 3), 1.5) == Shortage.fat(5_000_000)
 expect shortage(Stream.tested(1000, 4, 3), 1.25) == Shortage.protein(2_000_000)

@@ -5,7 +5,7 @@
   min-width: 100%;
   min-height: 560px;
   background:
-    linear-gradient(90deg, transparent 9px, #e8b4ab 9px 10px, transparent 10px 12px, #e8b4ab 12px 13px, transparent 13px),
+    linear-gradient(90deg, transparent 9px, var(--margin-rule) 9px 10px, transparent 10px 12px, var(--margin-rule) 12px 13px, transparent 13px),
     repeating-linear-gradient(transparent 0 23px, var(--rule) 23px 24px);
 }
 

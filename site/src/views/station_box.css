@@ -34,3 +34,6 @@ strong {
 .kind-product .summary { color: var(--ink); font-size: 15px; font-weight: 700 }
 .kind-loss { border: 1.5px dashed var(--red-pencil); box-shadow: none }
 .kind-loss .summary, .kind-cave .summary { color: var(--red-pencil) }
+
+.lacking { border-color: var(--red-pencil); background: var(--red-wash) }
+.lacking .summary { color: var(--red-pencil); font-weight: 700 }

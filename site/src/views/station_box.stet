@@ -3,22 +3,25 @@ import ../rules/layout
 import ../rules/links { Id }
 import ../rules/make { Make }
 import ../rules/sheet { Station }
+import ./advice
 import ./pictures { Picture }
 import ./words
 
 pub view StationBox(make: Make, id: Id, station: Station, ...button) {
   step = make.plan.flow.step(id) else return
+  shortfall = advice.shortfall(make, id)
 
   <button
     type="button"
     class="box kind-{station.kind().name}"
+    class.lacking={shortfall is not none}
     style.height="{layout.box_height}px"
     ...
   >
     <Picture kind={station.kind()} substance={make.substance_in(id)}/>
     <span class="about">
       <strong>{station.name}</strong>
-      <span class="summary">{summary(make, id, station)}</span>
+      <span class="summary">{shortfall else summary(make, id, station)}</span>
     </span>
     if station.process.has_outlet(:second) and station.kind().loss_name is some(cause) {
       <span class="lost">

@@ -1,0 +1,58 @@
+import test_tabs { css, open_tab }
+import ./reading { enter, tag }
+
+with test_tabs
+
+test "a leaner target skims more, and leaves more for butter" {
+  tab = open_tab("/")
+  expect tab.texts(css(".answer")) == ["Skim 130.31 kg of the 600.00 kg of milk."]
+  enter(tab, "Target for Tomme vat", "0.8")
+  expect tab.texts(css(".answer")) == ["Skim 230.39 kg of the 600.00 kg of milk."]
+  expect tag(tab, "Butter from Churn") == "11.37 kg, 82.00% fat · 0.63% protein"
+}
+
+test "the morning's milk changes the answer, and is still there after a reload" {
+  tab = open_tab("/")
+  enter(tab, "Weight of Morning milk", "800")
+  enter(tab, "Fat in Morning milk", "4.7")
+  enter(tab, "Protein in Morning milk", "3.7")
+  tab.reload()
+  expect tab.texts(css(".answer")) == ["Skim 183.77 kg of the 800.00 kg of milk."]
+  expect tab.attribute("Autumn", "aria-pressed") == "true"
+  tab.click("Spring")
+  expect tag(tab, "Milk from Morning milk") == "800.00 kg, 3.70% fat · 3.20% protein"
+}
+
+test "a target that's out of reach says what's short, on the vat too" {
+  // 20.1 kg of protein needs 30.15 of fat, and has 25.2. Cream nets 0.40 − 1.5 × 0.02 a kilogram.
+  tab = open_tab("/")
+  tab.type("Slide the target for Tomme vat", "1.5")
+  expect tab.texts(css(".answer > *")) == [
+    "Short of 4.95 kg of fat.",
+    "The vat gets 1.25, not 1.50. It would take about 13.38 kg more of 40% cream.",
+  ]
+  expect tab.texts(css(".kind-vat .summary")) == ["Short of 4.95 kg of fat"]
+  expect tag(tab, "Cream from Separator") == "0.00 kg, Nothing flows here"
+}
+
+test "an empty tank leaves the vat short of milk" {
+  tab = open_tab("/")
+  enter(tab, "Weight of Morning milk", "0")
+  expect tab.texts(css(".answer strong")) == ["Short of milk."]
+}
+
+test "a slip of the pen changes nothing" {
+  tab = open_tab("/")
+  for slip in ["", "lots", "-4", "420"] { enter(tab, "Fat in Morning milk", slip) }
+  enter(tab, "Target for Tomme vat", "0")
+  expect tab.texts(css(".answer")) == ["Skim 130.31 kg of the 600.00 kg of milk."]
+}
+
+test "without a target, the split goes half each way" {
+  tab = open_tab("/")
+  tab.click("Fix the fat to protein in Tomme vat")
+  expect tab.count(css(".answer")) == 0
+  expect tab.texts(css(".kind-split .summary")) == ["Half each way, until a target needs it"]
+  tab.click("Fix the fat to protein in Tomme vat")
+  expect tab.value("Target for Tomme vat") == "0.66"
+}

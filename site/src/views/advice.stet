@@ -1,0 +1,67 @@
+// The sentences that say what to do this morning, and what's short.
+import ../rules/links { Id, Outlet }
+import ../rules/make { Make }
+import ../rules/process { Side }
+import ../rules/target
+import ./words { figure, kg }
+
+// What to do at a split that the sheet has worked out.
+pub fn instruction(make: Make, split: Id) -> Text {
+  whole = "the {kg(make.plan.flow.input_of(split).weight())} of {make.substance_in(split).label.lower_ascii()}"
+  outlets = Side.all.map(side => Outlet { station: split, side })
+  match outlets.first_where(outlet => goes_to_separator(make, outlet)) {
+    some(skimmed) => "Skim {weight_on(make, skimmed)} of {whole}."
+    none => "Draw off {weight_on(make, outlets[0])} of {whole}."
+  }
+}
+
+fn goes_to_separator(make: Make, outlet: Outlet) -> Bool {
+  make.sheet.links.targets.get(outlet) is some(to) and make.kind(to) == :separator
+}
+
+fn weight_on(make: Make, outlet: Outlet) -> Text { kg(make.plan.flow.stream_from(outlet).weight()) }
+
+// What a vat or a split is short of, in few enough words to fit in its box.
+pub fn shortfall(make: Make, id: Id) -> Text? {
+  if make.plan.overdraft(make.sheet, id) is some(lacking) {
+    return "Short of {kg(lacking)} of {make.substance_in(id).label.lower_ascii()}"
+  }
+
+  match try make.plan.shortage(make.sheet, id) {
+    :fat(more) => "Short of {small_weight(more)} of fat"
+    :protein(more) => "Short of {small_weight(more)} of protein"
+    :milk => "Short of milk"
+  }
+}
+
+// A shortage in a small pot mustn't be rounded to nothing.
+fn small_weight(milligrams: Int) -> Text {
+  if milligrams < 100_000 { "{milligrams.ceil_div(1000)} g" } else { kg(milligrams) }
+}
+
+// How near a vat came to its target, and what would make up the difference.
+pub fn remedy(make: Make, vat: Id) -> Text? {
+  wanted = try make.sheet.stations[vat].process.target()
+  addition = match try make.plan.shortage(make.sheet, vat) {
+    :milk => return "No fat or protein reaches this vat."
+    :fat(more) =>
+      target.cream_for(more, wanted).map(cream => "{small_weight(cream)} more of 40% cream")
+    :protein(more) => "{small_weight(target.skim_for(more))} more of skim milk"
+  }
+
+  var sentences = List<Text>()
+  if make.plan.flow.input_of(vat).fat_to_protein() is some(reached) {
+    sentences.push("The vat gets {figure(reached)}, not {wanted}.")
+  }
+
+  if addition is some(amount) { sentences.push("It would take about {amount}.") }
+  if make.plan.splits_for(vat).is_empty() {
+    sentences.push(
+      "No split is free to change that. Add one before a separator or on a cream line, and leave it for the sheet to work out."
+    )
+  }
+
+  sentences.join(" ")
+}
+
+expect small_weight(1_200) == "2 g" and small_weight(100_000) == "0.10 kg"

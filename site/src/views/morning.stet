@@ -1,0 +1,23 @@
+// What changes from one morning to the next: the milk in each tank, and the target in each vat.
+import ../rules/make { Make }
+import ./milk_fields { MilkFields }
+import ./target_fields { TargetFields }
+
+pub view Morning(make: Make) {
+  <section class="panel" aria-label="This morning">
+    <h2>"This morning"</h2>
+    if not make.sheet.stations.any((_, station) => station.kind() == :tank) {
+      <p class="hint">"Add a tank, and write its milk here."</p>
+    }
+    for id, station in make.sheet.stations {
+      :tank(supply) = station.process else continue
+      <h3>{station.name}</h3>
+      <MilkFields id={id} name={station.name} supply={supply}/>
+    }
+    for id, station in make.sheet.stations {
+      :vat(rates, target) = station.process else continue
+      <h3>{station.name}</h3>
+      <TargetFields make={make} id={id} rates={rates} target={target}/>
+    }
+  </section>
+}
