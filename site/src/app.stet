@@ -4,6 +4,7 @@ import ./rules/make { Make }
 import ./state/book
 import ./views/diagram { Diagram }
 import ./views/morning { Morning }
+import ./views/yields { Yields }
 
 view Page() {
   <div class="desk light">
@@ -16,6 +17,7 @@ view OpenSheet(make: Make) {
   <main>
     <aside>
       <Morning make={make}/>
+      <Yields make={make}/>
     </aside>
     <article class="sheet">
       <Diagram make={make} measure={:weight}/>

@@ -1,8 +1,8 @@
 // The day's accounts: what came in, and every product and named loss that it became.
 import ./flow { Step }
-import ./links { Id }
 import ./make { Make }
 import ./stream { Stream }
+import ./substances { Substance }
 
 pub table Role | label: Str {
   supply       | "Milk in"
@@ -11,14 +11,14 @@ pub table Role | label: Str {
   loss         | "Loss"
 }
 
-pub data Entry { role: Role, name: Text, station: Id, stream: Stream }
+pub data Entry { role: Role, name: Text, substance: Substance, stream: Stream }
 
 // The entries are in order of their roles, and nothing that's empty is listed.
 pub fn entries(make: Make) -> List<Entry> {
   standing = make.plan.flow.lines_to(none).map(line => Entry {
     role: :standing,
     name: make.line_name(line.outlet),
-    station: line.outlet.station,
+    substance: make.substances[line.outlet],
     stream: line.stream,
   })
 
@@ -27,12 +27,12 @@ pub fn entries(make: Make) -> List<Entry> {
 }
 
 fn entries_of(make: Make, step: Step) -> List<Entry> {
-  (station, name) = (step.id, make.name(step.id))
-  loss_name = if make.kind(station).loss_name is some(cause) { "{cause} at {name}" } else { name }
+  (name, substance) = (make.name(step.id), make.substance_in(step.id))
+  loss_name = if make.kind(step.id).loss_name is some(cause) { "{cause} at {name}" } else { name }
   [
-    Entry { role: :supply, name, station, stream: step.supplied },
-    Entry { role: :product, name, station, stream: step.outcome.kept },
-    Entry { role: :loss, name: loss_name, station, stream: step.outcome.lost },
+    Entry { role: :supply, name, substance, stream: step.supplied },
+    Entry { role: :product, name, substance, stream: step.outcome.kept },
+    Entry { role: :loss, name: loss_name, substance, stream: step.outcome.lost },
   ]
 }
 

@@ -1,7 +1,8 @@
-// The sentences that say what to do this morning, and what's short.
+// The sentences that say what to do this morning, what's short, and how a weight came out.
 import ../rules/links { Id, Outlet }
 import ../rules/make { Make }
 import ../rules/process { Side }
+import ../rules/review { Reading }
 import ../rules/target
 import ./words { figure, kg }
 
@@ -62,6 +63,20 @@ pub fn remedy(make: Make, vat: Id) -> Text? {
   }
 
   sentences.join(" ")
+}
+
+// How a measured weight compares with what reached its box.
+pub fn finding(make: Make, reading: Reading) -> Text {
+  basis = if reading.inherited() == 0 { "predicted" } else { "expected from the weights upstream" }
+  size = "{figure(reading.slip().abs())} kg"
+  share = reading.slip_percent().map(percent => " ({figure(percent)}%)") else ""
+  comparison = match reading.verdict() {
+    :close => "within {review.tolerance_percent}% of"
+    :under => "{size}{share} under"
+    :over => "{size}{share} over"
+  }
+
+  "{make.line_label(reading.outlet)} is {comparison} the {figure(reading.expected)} kg {basis}."
 }
 
 expect small_weight(1_200) == "2 g" and small_weight(100_000) == "0.10 kg"

@@ -14,3 +14,38 @@
 .what { grid-area: 1 / 1 / 2 / 3; font: italic 13px/1 var(--font-heading) }
 .predicted { grid-area: 2 / 1; font-size: 14px }
 .makeup { grid-area: 3 / 1 / 4 / 3; color: var(--faint-ink); font-size: 11px; font-variant-numeric: normal }
+
+.blank {
+  grid-area: 2 / 2;
+  width: 100%;
+  height: 21px;
+  min-height: 0;
+  padding: 0 1px;
+  border: 0;
+  border-bottom: 1px solid var(--faint-ink);
+  border-radius: 0;
+  background: none;
+  box-shadow: none;
+  color: var(--pen);
+  font: italic 700 15px var(--font-heading);
+  text-align: center;
+}
+
+.blank::placeholder { color: var(--faint-ink); font-size: 12px; font-weight: 400 }
+.blank:focus { background: #fff }
+.blank:invalid { background: var(--red-wash); color: var(--red-pencil) }
+
+.mark {
+  position: absolute;
+  top: -7px;
+  right: -6px;
+  padding: 3px 6px;
+  border-radius: 9px;
+  color: #fff;
+  font-size: 11px;
+  font-weight: 700;
+}
+
+.close { background: var(--green-pencil) }
+.under { background: var(--red-pencil) }
+.over { background: var(--pen) }

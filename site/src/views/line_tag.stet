@@ -1,7 +1,10 @@
-// The tag on a line, which gives its predicted weight, fat and protein.
+// The tag on a line, which gives its predicted weight, fat and protein, and has a blank for the
+// actual weight.
 import ../rules/flow { Line }
 import ../rules/layout
 import ../rules/make { Make }
+import ../state/book
+import ./advice
 import ./words
 
 pub view LineTag(make: Make, line: Line) {
@@ -17,6 +20,20 @@ pub view LineTag(make: Make, line: Line) {
   >
     <span class="what">{make.line_label(line.outlet)}</span>
     <b class="predicted">{words.kg(line.stream.weight())}</b>
+    <input
+      class="blank"
+      inputmode="decimal"
+      placeholder="actual"
+      autocomplete="off"
+      aria-label="Actual kg of {make.line_name(line.outlet)}"
+      value={make.sheet.weighed.get(line.outlet)}
+      on.change={book.change(it => it.weigh(line.outlet, value))}
+    />
+    if make.review.reading(line.outlet) is some(reading) {
+      <span class="mark {reading.verdict().name}" data-tip={advice.finding(make, reading)}>
+        if reading.verdict() == :close { "✓" } else { {words.signed(reading.slip())} }
+      </span>
+    }
     <span class="makeup">{words.makeup(line.stream)}</span>
   </div>
 }

@@ -9,6 +9,10 @@ pub fn figure(number: Hundredths) -> Text {
   "{sign}{(size / 100).with_commas()}.{(size % 100).zero_pad(2)}"
 }
 
+pub fn signed(number: Hundredths) -> Text {
+  if number > 0 { "+{figure(number)}" } else { figure(number) }
+}
+
 pub fn figure_or_dash(number: Hundredths?) -> Text { number.map(figure) else "–" }
 
 pub fn kg(milligrams: Int) -> Text { "{figure(units.kilograms(milligrams))} kg" }

@@ -1,0 +1,71 @@
+import test_tabs { css, open_tab }
+import ./reading { enter, tag }
+
+with test_tabs
+
+const cream = "Actual kg of Cream from Separator"
+const butter = "Actual kg of Butter from Churn"
+const curd = "Actual kg of Curd from Tomme vat"
+
+test "the yields list each product with its share of the 25.2 kg of fat" {
+  expect open_tab("/").texts(css(".yield")) == [
+    "Tomme 61.13 kg 71%",
+    "Butter 6.43 kg 21%",
+    "Buttermilk 6.89 kg 0%",
+    "Ricotta 16.89 kg 6%",
+    "All losses 508.67 kg 2%",
+  ]
+}
+
+test "light butter from light cream is put down to the separator" {
+  tab = open_tab("/")
+  enter(tab, butter, "5.74")
+  expect tab.texts(css(".slip"))
+    == ["The yield slipped most at Churn. Butter is 0.69 kg (10.73%) under the 6.43 kg predicted."]
+  enter(tab, cream, "12")
+  expect tab.texts(css(".mark")) == ["−1.45", "✓"]
+  expect tab.texts(css(".slip")) == [
+    "The yield slipped most at Separator. Cream is 1.45 kg (10.78%) under the 13.45 kg predicted.",
+  ]
+}
+
+test "a heavy weight is marked, and isn't called a slip" {
+  tab = open_tab("/")
+  enter(tab, curd, "70")
+  expect tab.texts(css(".mark")) == ["+3.56"]
+  expect tab.texts(css(".slip")) == ["Nothing that you’ve weighed has slipped."]
+}
+
+test "recalculating never overwrites a measured weight" {
+  tab = open_tab("/")
+  enter(tab, butter, "6.10")
+  enter(tab, "Target for Tomme vat", "0.8")
+  expect tag(tab, "Butter from Churn").starts_with("11.37 kg") and tab.value(butter) == "6.10"
+  tab.click("Winter")
+  enter(tab, "Weight of Morning milk", "0")
+  tab.reload()
+  expect tab.value(butter) == "6.10"
+}
+
+test "a slip of the pen keeps the weight, and an emptied blank rubs it out" {
+  tab = open_tab("/")
+  enter(tab, curd, "64")
+  for slip in ["6o", "-1", "9999999"] { enter(tab, curd, slip) }
+  tab.reload()
+  expect tab.value(curd) == "64.00"
+  enter(tab, curd, "")
+  expect tab.count(css(".mark")) == 0
+}
+
+test "two tabs keep each other's weights" {
+  office = open_tab("/")
+  enter(office, cream, "12.00")
+  dairy = open_tab("/")
+  office.type("Fat in Morning milk", "4.50")
+  enter(dairy, curd, "64.00")
+  office.press("enter")
+  for tab in [office, dairy] {
+    expect [cream, curd, "Fat in Morning milk"].map(field => tab.value(field))
+      == ["12.00", "64.00", "4.50"]
+  }
+}
