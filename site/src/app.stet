@@ -2,7 +2,9 @@
 import widgets/tooltips
 import ./rules/make { Make }
 import ./state/book
+import ./state/pencil
 import ./views/diagram { Diagram }
+import ./views/inspector { Inspector }
 import ./views/morning { Morning }
 import ./views/yields { Yields }
 
@@ -16,7 +18,11 @@ view Page() {
 view OpenSheet(make: Make) {
   <main>
     <aside>
-      <Morning make={make}/>
+      if pencil.selected is some(id) {
+        <Inspector key={id} make={make} id={id}/>
+      } else {
+        <Morning make={make}/>
+      }
       <Yields make={make}/>
     </aside>
     <article class="sheet">

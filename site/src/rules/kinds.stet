@@ -2,16 +2,16 @@
 import ./process { Curdling, Process, Skimming, Supply }
 
 // `loss_name` is what the sheet calls the part that this equipment loses by itself.
-pub table Kind | label: Str    | loss_name: Str? {
-  tank         | "Tank"        | none
-  split        | "Split"       | none
-  separator    | "Separator"   | "Bowl sludge"
-  vat          | "Vat"         | "Fines and spills"
-  kettle       | "Whey kettle" | "Steam"
-  churn        | "Churn"       | "Rinsings"
-  cave         | "Cave"        | "Drying"
-  product      | "Product"     | none
-  loss         | "Loss"        | none
+pub table Kind | label: Str    | loss_name: Str?    | purpose: Str {
+  tank         | "Tank"        | none               | "Holds milk, and whatever is poured in with it."
+  split        | "Split"       | none               | "Divides one stream between two lines."
+  separator    | "Separator"   | "Bowl sludge"      | "Spins the cream out of milk or whey."
+  vat          | "Vat"         | "Fines and spills" | "Sets milk into curd and whey."
+  kettle       | "Whey kettle" | "Steam"            | "Heats whey until the ricotta rises."
+  churn        | "Churn"       | "Rinsings"         | "Beats cream into butter and buttermilk."
+  cave         | "Cave"        | "Drying"           | "Ripens curd into cheese, which loses water."
+  product      | "Product"     | none               | "Ends a line as something to sell or keep."
+  loss         | "Loss"        | none               | "Ends a line as a named loss."
 }
 
 pub fn Kind.of(process: Process) -> Kind {

@@ -3,7 +3,11 @@
 pub type Hundredths = Decimal(2)
 
 // A hundred tonnes is far beyond a small dairy, and keeps every sum within an Int.
-pub type Kilograms = Hundredths where 0 <= it <= 100_000, "Write a weight from 0 to 100,000 kg."
+pub const max_kilograms: Hundredths = 100_000
+
+pub type Kilograms = Hundredths
+  where 0 <= it <= max_kilograms, "Write a weight from 0 to 100,000 kg."
+
 pub type Percent = Hundredths where 0 <= it <= 100, "Write a percentage from 0 to 100."
 
 // Parts of fat to one part of protein.

@@ -1,6 +1,7 @@
 // The ruled paper, with the sheet's boxes and lines on it.
 import ../rules/layout
 import ../rules/make { Make }
+import ../state/pencil
 import ./line_tag { LineTag }
 import ./ribbons { Measure, Ribbon }
 import ./station_box { StationBox }
@@ -26,7 +27,13 @@ pub view Diagram(make: Make, measure: Measure) {
           style.top="{station.spot.y}px"
           style.width="{layout.width_of(station.process)}px"
         >
-          <StationBox make={make} id={id} station={station}/>
+          <StationBox
+            make={make}
+            id={id}
+            station={station}
+            aria-pressed={pencil.selected == id}
+            on.click={pencil.select(id)}
+          />
           for line in make.plan.flow.lines.filter(it => it.outlet.station == id) key line.outlet {
             <LineTag make={make} line={line}/>
           }

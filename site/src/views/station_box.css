@@ -37,3 +37,6 @@ strong {
 
 .lacking { border-color: var(--red-pencil); background: var(--red-wash) }
 .lacking .summary { color: var(--red-pencil); font-weight: 700 }
+
+.box:hover { box-shadow: 0 0 0 3px rgb(29 67 184 / 18%) }
+.box[aria-pressed="true"] { border-color: var(--pen); box-shadow: 0 0 0 3px rgb(29 67 184 / 45%) }

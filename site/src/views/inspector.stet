@@ -1,0 +1,76 @@
+// The settings of the box that's picked, and its own balance.
+import icons { Icon }
+import ../rules/links { Id }
+import ../rules/make { Make }
+import ../rules/process { Process }
+import ../state/book
+import ../state/pencil
+import ./milk_fields { MilkFields }
+import ./rate_fields { CurdlingFields, PercentField, SkimmingFields }
+import ./split_fields { SplitFields }
+import ./target_fields { TargetFields }
+import ./words
+
+pub view Inspector(make: Make, id: Id) {
+  station = make.sheet.stations.get(id) else return
+  input = make.plan.flow.input_of(id)
+
+  <section class="panel inspector" aria-label="Settings of {station.name}">
+    <h2>
+      {station.kind().label}
+      <button type="button" class="small" on.click={pencil.deselect()}>
+        <Icon name={icons.check}/>"Done"
+      </button>
+    </h2>
+    <p class="hint">{station.kind().purpose}</p>
+    <input
+      aria-label="Name"
+      maxlength="40"
+      value={station.name}
+      on.change={book.change(it => it.rename(id, value))}
+    />
+    <Settings make={make} id={id} process={station.process}/>
+    if not input.is_empty() {
+      <p class="hint input-total">
+        <b>"In: {words.kg(input.weight())}"</b>" · {words.makeup(input)}"
+      </p>
+    }
+  </section>
+}
+
+view Settings(make: Make, id: Id, process: Process) {
+  fn set(changed: Process) { book.adjust(id, changed) }
+
+  match process {
+    :tank(supply) => <MilkFields id={id} name={make.name(id)} supply={supply}/>
+    :split(draw) => <SplitFields make={make} id={id} draw={draw}/>
+    :separator(rates) => <SkimmingFields
+      kind={:separator}
+      made="cream"
+      rates={rates}
+      on.set={set(:separator(value))}
+    />
+    :churn(rates) => <SkimmingFields
+      kind={:churn}
+      made="butter"
+      rates={rates}
+      on.set={set(:churn(value))}
+    />
+    :vat(rates, target) => {
+      <TargetFields make={make} id={id} rates={rates} target={target}/>
+      <CurdlingFields kind={:vat} made="curd" rates={rates} on.set={set(:vat(value, target))}/>
+    }
+    :kettle(rates) => <CurdlingFields
+      kind={:kettle}
+      made="ricotta"
+      rates={rates}
+      on.set={set(:kettle(value))}
+    />
+    :cave(drying) => <PercentField
+      caption="Weight lost by drying"
+      percent={drying}
+      on.set={set(:cave(value))}
+    />
+    :product | :loss => {}
+  }
+}

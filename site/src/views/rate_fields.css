@@ -1,0 +1,1 @@
+.rates { display: grid; grid-template-columns: 1fr 1fr; gap: 8px }
