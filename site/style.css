@@ -6,6 +6,7 @@
   --font-heading: "Iowan Old Style", "Palatino Linotype", Palatino, Georgia, "Liberation Serif", serif;
   --radius: 6px;
   --spacing: 3.5px;
+  --bar-height: 48px;
 
   --desk: #e7dfcc;
   --paper: #fbf6e8;

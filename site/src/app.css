@@ -12,10 +12,10 @@ main { display: grid; grid-template-columns: 304px minmax(0, 1fr); align-items: 
 
 aside {
   position: sticky;
-  top: 10px;
+  top: var(--bar-height);
   display: grid;
   gap: 10px;
-  max-height: calc(100dvh - 20px);
+  max-height: calc(100dvh - var(--bar-height) - 8px);
   overflow-y: auto;
   scrollbar-width: thin;
 }

@@ -1,16 +1,22 @@
 // A make sheet that follows a day's milk and its fat through cream, curd and whey.
+import widgets/toasts
 import widgets/tooltips
 import ./rules/make { Make }
 import ./state/book
+import ./state/commands
 import ./state/pencil
 import ./views/diagram { Diagram }
 import ./views/inspector { Inspector }
 import ./views/morning { Morning }
+import ./views/toolbar { Toolbar }
+import ./views/top_bar { TopBar }
 import ./views/yields { Yields }
 
 view Page() {
-  <div class="desk light">
+  <div class="desk light" on.keydown={commands.press(event)}>
+    <TopBar/>
     if not book.is_loading { <OpenSheet key={book.open_key} make={book.worked}/> }
+    <toasts.ToastList/>
     <tooltips.Tooltips/>
   </div>
 }
@@ -26,6 +32,7 @@ view OpenSheet(make: Make) {
       <Yields make={make}/>
     </aside>
     <article class="sheet">
+      <Toolbar/>
       <Diagram make={make} measure={:weight}/>
     </article>
   </main>

@@ -1,4 +1,4 @@
-.frame { overflow: auto hidden }
+#frame { overflow: auto hidden }
 
 #paper {
   position: relative;
@@ -11,3 +11,12 @@
 
 svg { position: absolute; width: 100%; height: 100%; overflow: visible; pointer-events: none }
 .station { position: absolute }
+
+.invitation {
+  max-width: 26em;
+  margin: 0 auto;
+  padding: 120px 24px 0;
+  color: var(--faint-ink);
+  font: italic 19px/24px var(--font-heading);
+  text-align: center;
+}

@@ -9,12 +9,17 @@ import ./station_box { StationBox }
 pub view Diagram(make: Make, measure: Measure) {
   corner = layout.extent(make.sheet)
 
-  <section class="frame" aria-label="Flow diagram">
+  <section id="frame" aria-label="Flow diagram">
     <div
       id="paper"
       style.width="{corner.x + layout.margin}px"
       style.height="{corner.y + layout.row_pitch / 2}px"
     >
+      if make.sheet.stations.is_empty() {
+        <p class="invitation">
+          "A clean sheet. Add a tank from the row above, and then drag its knob to say where the milk goes."
+        </p>
+      }
       <svg aria-hidden="true">
         for line in make.plan.flow.lines key line.outlet {
           <Ribbon make={make} drawn={make.sheet} line={line} measure={measure}/>

@@ -35,6 +35,9 @@ pub view Inspector(make: Make, id: Id) {
         <b>"In: {words.kg(input.weight())}"</b>" · {words.makeup(input)}"
       </p>
     }
+    <button type="button" class="small ghost short" on.click={pencil.remove_selected()}>
+      <Icon name={icons.eraser}/>"Remove this box"
+    </button>
   </section>
 }
 

@@ -13,6 +13,7 @@ pub view StationBox(make: Make, id: Id, station: Station, ...button) {
 
   <button
     type="button"
+    id="box-{id}"
     class="box kind-{station.kind().name}"
     class.lacking={shortfall is not none}
     style.height="{layout.box_height}px"

@@ -1,0 +1,55 @@
+import test_tabs { css, open_tab }
+import ./reading { box, enter, tag }
+
+with test_tabs
+
+test "a new box is picked, in view and clear of the others" {
+  tab = open_tab("/")
+  tab.click("Add Tank")
+  tab.click("Add Tank")
+  expect tab.value("Name") == "Tank 2"
+  added = tab.bounding_box(css(".box[aria-pressed=true]"))
+  expect 0.0 < added.y < 740.0
+  expect tab.bounding_boxes(css(".box, .tag")).count(other => other.overlaps(added)) == 1
+}
+
+test "removing the churn leaves its cream standing, and Undo brings back its weight" {
+  tab = open_tab("/")
+  enter(tab, "Actual kg of Butter from Churn", "6.10")
+  tab.click(box("Churn"))
+  tab.click("Remove this box")
+  expect tab.texts(css(".yield")).has("Cream from Separator 13.45 kg 21%")
+  tab.click("Undo")
+  expect tab.value("Actual kg of Butter from Churn") == "6.10"
+  expect tag(tab, "Butter from Churn").starts_with("6.43 kg")
+  tab.click("Redo")
+  expect tab.count(box("Churn")) == 0
+}
+
+test "Delete removes the picked box, but not from inside a field" {
+  tab = open_tab("/")
+  tab.click(box("Cave"))
+  tab.press_in("Name", "delete")
+  expect tab.count(css(".kind-cave")) == 1
+  tab.press_in(css(".kind-cave"), "delete")
+  expect tab.count(css(".kind-cave")) == 0
+  tab.press("ctrl+z")
+  expect tab.count(css(".kind-cave")) == 1
+}
+
+test "each use of the slider is one step to undo" {
+  tab = open_tab("/")
+  for ratio in ["0.9", "0.7"] { tab.type("Slide the target for Tomme vat", ratio) }
+  tab.click("Undo")
+  expect tab.value("Target for Tomme vat") == "0.90"
+  tab.click("Undo")
+  expect tab.value("Target for Tomme vat") == "1.00" and tab.is_disabled("Undo")
+}
+
+test "Undo can't erase a weight that was written in another tab" {
+  office = open_tab("/")
+  office.click("Winter")
+  expect office.is_enabled("Undo")
+  enter(open_tab("/"), "Actual kg of Butter from Churn", "6.10")
+  expect office.is_disabled("Undo")
+}

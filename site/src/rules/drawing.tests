@@ -1,0 +1,30 @@
+import time
+import ./fixtures { empty_sheet, first, second }
+import ./recipes { Recipe }
+
+fn is_roomy(sheet: Sheet) -> Bool {
+  areas = sheet.stations.values().map(layout.area_of)
+  areas.all(area => areas.count(other => other.crowds(area)) == 1)
+}
+
+test "boxes that are added at one point get their own names and places" {
+  var sheet = empty_sheet()
+  for _ in 0..12 {
+    _ = add_near(edit sheet, :vat, "Vat", Point { x: 400, y: 100 })
+  }
+
+  expect sheet.stations.values()[..3].map(station => station.name) == ["Vat", "Vat 2", "Vat 3"]
+  expect (sheet.stations[0].spot.x, sheet.stations[0].spot.y) == (230, 100)
+  expect is_roomy(sheet)
+}
+
+test "any line can be split, and what's left goes on to the same box" {
+  var sheet = Recipe.tomme.sheet(time.date(Moment.epoch()))
+  outlet = sheet.links.targets.keys()[each(0..sheet.links.targets.size)]
+  destination = sheet.links.targets[outlet]
+  split = split_line(edit sheet, outlet)
+  expect sheet.links.targets.get(outlet) == split
+  expect sheet.links.targets.get(first(split)) is none
+  expect sheet.links.targets.get(second(split)) == destination
+  expect is_roomy(sheet)
+}

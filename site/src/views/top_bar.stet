@@ -1,0 +1,28 @@
+// The page's name, and the buttons that act on a whole sheet.
+import icons { Icon }
+import ../state/book
+import ./pictures { Picture }
+
+pub view TopBar() {
+  <header>
+    <h1><Picture kind={:product}/><span>"Milk to Cheese " <i>"Flow Sheet"</i></span></h1>
+    <BarButton
+      icon={icons.undo_2}
+      caption="Undo"
+      disabled={not book.can_undo}
+      on.click={book.undo_step()}
+    />
+    <BarButton
+      icon={icons.redo_2}
+      caption="Redo"
+      disabled={not book.can_redo}
+      on.click={book.redo_step()}
+    />
+  </header>
+}
+
+view BarButton(icon: icons.Drawing, caption: Str, ...button) {
+  <button type="button" class="ghost" aria-label={caption} ...>
+    <Icon name={icon}/><span class="caption">{caption}</span>
+  </button>
+}
