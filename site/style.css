@@ -66,3 +66,5 @@ body {
 
 .panel h2 { margin: 0; padding-bottom: 5px; border-bottom: 1px solid var(--margin-rule); font: 700 19px var(--font-heading) }
 .panel h3 { margin: 3px 0 0; font: 600 14px var(--font-sans) }
+
+.line-menu { --picture-size: 22px }

@@ -2,6 +2,9 @@
 import ../rules/layout
 import ../rules/make { Make }
 import ../state/pencil
+import ../state/wiring
+import ./knob { Knob }
+import ./line_menu { LineMenu }
 import ./line_tag { LineTag }
 import ./ribbons { Measure, Ribbon }
 import ./station_box { StationBox }
@@ -41,9 +44,11 @@ pub view Diagram(make: Make, measure: Measure) {
           />
           for line in make.plan.flow.lines.filter(it => it.outlet.station == id) key line.outlet {
             <LineTag make={make} line={line}/>
+            <Knob make={make} line={line}/>
           }
         </div>
       }
     </div>
+    if wiring.question is some(question) { <LineMenu make={make} question={question}/> }
   </section>
 }

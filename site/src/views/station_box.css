@@ -40,3 +40,4 @@ strong {
 
 .box:hover { box-shadow: 0 0 0 3px rgb(29 67 184 / 18%) }
 .box[aria-pressed="true"] { border-color: var(--pen); box-shadow: 0 0 0 3px rgb(29 67 184 / 45%) }
+.box.looped { outline: 3px dashed var(--red-pencil); outline-offset: 3px }

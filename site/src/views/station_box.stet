@@ -3,6 +3,7 @@ import ../rules/layout
 import ../rules/links { Id }
 import ../rules/make { Make }
 import ../rules/sheet { Station }
+import ../state/pencil
 import ./advice
 import ./pictures { Picture }
 import ./words
@@ -15,6 +16,7 @@ pub view StationBox(make: Make, id: Id, station: Station, ...button) {
     type="button"
     id="box-{id}"
     class="box kind-{station.kind().name}"
+    class.looped={pencil.refused_loop.has(id)}
     class.lacking={shortfall is not none}
     style.height="{layout.box_height}px"
     ...

@@ -1,0 +1,48 @@
+import test_tabs { css, open_tab, wait }
+import ./reading { enter, pour, pour_into_new, tag }
+
+with test_tabs
+
+test "a loop is refused by name, and the diagram is left intact" {
+  tab = open_tab("/")
+  before = tab.texts(css(".station"))
+  pour(tab, "Whey from Tomme vat", into: "Separator")
+  expect tab.has_text(css(".toast"), "That would make a loop: Separator → Tomme vat → Separator.")
+  expect tab.texts(css(".looped strong")) == ["Separator", "Tomme vat"]
+  expect tab.texts(css(".station")) == before and tab.is_disabled("Undo")
+  wait(5s)
+  expect tab.count(css(".looped")) == 0
+}
+
+test "cream that's poured into the vat leaves the churn empty" {
+  tab = open_tab("/")
+  enter(tab, "Actual kg of Cream from Separator", "12.00")
+  pour(tab, "Cream from Separator", into: "Tomme vat")
+  expect tab.has_text(css(".toast"), "Cream now goes to Tomme vat instead of Churn.")
+  expect tag(tab, "Butter from Churn") == "0.00 kg, Nothing flows here"
+  expect tab.texts(css(".answer strong"))[0].ends_with("kg of protein.")
+  expect tab.value("Actual kg of Cream from Separator") == "12.00"
+}
+
+test "a split shares the cream between the churn and a new product" {
+  tab = open_tab("/")
+  tab.click("Send Cream from Separator")
+  tab.click("Split this line")
+  tab.click("Draw off a weight")
+  enter(tab, "Weight to draw off", "3.45")
+  pour_into_new(tab, "Cream drawn off from Split", "Product")
+  expect tab.texts(css(".yield")).has("Cream 3.45 kg 5%")
+
+  // 10 kg of cream: 4 × 0.99 × 0.99 / 0.82
+  expect tag(tab, "Butter from Churn").starts_with("4.78 kg")
+}
+
+test "unlinked whey is left standing until it's sent to a new kettle" {
+  tab = open_tab("/")
+  tab.click("Send Whey from Tomme vat")
+  tab.click("Unlink")
+  expect tab.texts(css(".yield")).has("Whey from Tomme vat 516.92 kg 7%")
+  pour_into_new(tab, "Whey from Tomme vat", "Whey kettle")
+  expect tag(tab, "Ricotta from Whey kettle 2").starts_with("16.89 kg")
+  expect tag(tab, "Ricotta from Whey kettle").starts_with("0.00 kg")
+}
