@@ -1,6 +1,7 @@
 // The keyboard's shortcuts.
 import widgets/shortcuts { Command }
 import ./book
+import ./dragging
 import ./pencil
 
 pub type Action = undo | redo | remove | put_down
@@ -16,6 +17,7 @@ var listener = shortcuts.Listener()
 
 pub fn press(key: KeyEvent) {
   chosen = @listener.press(key, all) else return
+  dragging.cancel()
   match chosen {
     :undo => book.undo_step()
     :redo => book.redo_step()

@@ -3,13 +3,14 @@ import ../rules/flow { Line }
 import ../rules/layout
 import ../rules/make { Make }
 import ../state/wiring { Question }
+import ./handle { Handle }
 
 pub view Knob(make: Make, line: Line) {
   outlet = line.outlet
   destination = line.to.map(to => "Goes to {make.name(to)}") else "Left standing"
 
-  <button
-    type="button"
+  <Handle
+    held={:line(outlet)}
     id="knob-{outlet.station}-{outlet.side.name}"
     class="knob"
     class.loose={line.to is none}
@@ -20,9 +21,9 @@ pub view Knob(make: Make, line: Line) {
     data-substance={make.substances[outlet].name}
     style.left="{layout.tag_left(outlet.side) + layout.tag_width / 2}px"
     style.top="{layout.tag_top + layout.tag_height}px"
-    on.click={wiring.ask(Question {
+    on.press={wiring.ask(Question {
       outlet,
       anchor: :element("#knob-{outlet.station}-{outlet.side.name}"),
     })}
-  ></button>
+  ></Handle>
 }

@@ -11,3 +11,6 @@ path {
 
 .dry .bank { stroke: var(--faint-ink); stroke-width: 1.2; stroke-dasharray: 4 4 }
 .dry .liquid { stroke: none }
+
+.pencil { stroke: var(--pen); stroke-width: 2.5; stroke-dasharray: 7 5 }
+circle { fill: var(--pen) }

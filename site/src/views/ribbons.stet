@@ -41,6 +41,12 @@ pub view Ribbon(make: Make, drawn: Sheet, line: Line, measure: Measure) {
   </g>
 }
 
+// A line that's still being dragged to its box.
+pub view PencilLine(spout: Point, end: Point) {
+  <path class="pencil" d={route_between(spout, end)}/>
+  <circle cx={end.x} cy={end.y} r="5"/>
+}
+
 // A line starts behind its tag. It leaves and arrives heading down, even if it has to climb
 // between.
 fn route_between(spout: Point, inlet: Point?) -> Text {

@@ -14,6 +14,11 @@
   line-height: 1.25;
   text-align: start;
   white-space: normal;
+  cursor: grab;
+  /* The look shrinks a button while it's pressed, which would pull a box away from its lines. */
+  scale: none;
+  transform: none;
+  scroll-margin: 110px 20px;
 }
 
 .about { display: grid; flex: 1; min-width: 0 }
@@ -41,3 +46,7 @@ strong {
 .box:hover { box-shadow: 0 0 0 3px rgb(29 67 184 / 18%) }
 .box[aria-pressed="true"] { border-color: var(--pen); box-shadow: 0 0 0 3px rgb(29 67 184 / 45%) }
 .box.looped { outline: 3px dashed var(--red-pencil); outline-offset: 3px }
+.box.aimed-at { outline: 3px dashed var(--pen); outline-offset: 3px }
+
+/* A finger scrolls the paper, unless it's on the box that's picked. */
+.box[aria-pressed="true"] { touch-action: none }

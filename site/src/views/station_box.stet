@@ -3,23 +3,27 @@ import ../rules/layout
 import ../rules/links { Id }
 import ../rules/make { Make }
 import ../rules/sheet { Station }
+import ../state/dragging
 import ../state/pencil
 import ./advice
+import ./handle { Handle }
 import ./pictures { Picture }
 import ./words
 
-pub view StationBox(make: Make, id: Id, station: Station, ...button) {
+pub view StationBox(make: Make, id: Id, station: Station) {
   step = make.plan.flow.step(id) else return
   shortfall = advice.shortfall(make, id)
 
-  <button
-    type="button"
+  <Handle
+    held={:box(id)}
     id="box-{id}"
     class="box kind-{station.kind().name}"
+    class.aimed-at={dragging.box_under_line == id}
     class.looped={pencil.refused_loop.has(id)}
     class.lacking={shortfall is not none}
     style.height="{layout.box_height}px"
-    ...
+    aria-pressed={pencil.selected == id}
+    on.press={pencil.select(id)}
   >
     <Picture kind={station.kind()} substance={make.substance_in(id)}/>
     <span class="about">
@@ -31,7 +35,7 @@ pub view StationBox(make: Make, id: Id, station: Station, ...button) {
         <span>{cause}</span>" "<span>{words.kg(step.outcome.lost.weight())}</span>
       </span>
     }
-  </button>
+  </Handle>
 }
 
 fn summary(make: Make, id: Id, station: Station) -> Text {
