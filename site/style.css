@@ -68,3 +68,18 @@ body {
 .panel h3 { margin: 3px 0 0; font: 600 14px var(--font-sans) }
 
 .line-menu { --picture-size: 22px }
+
+/* A part of the sheet under the diagram. */
+.record {
+  display: grid;
+  grid-template-columns: minmax(0, 1fr);
+  gap: 8px;
+  padding: 16px 20px 20px;
+  border-top: 1px solid var(--edge);
+}
+
+.record h2 { margin: 0; font: 700 19px var(--font-heading) }
+.record :is(td, th) { height: auto; padding-block: 5px }
+.record tr:has(.total) { --row-background: var(--highlight); font-weight: 700 }
+
+.handwritten { color: var(--pen); font: italic 700 15px var(--font-heading) }

@@ -5,11 +5,13 @@ import ./rules/make { Make }
 import ./state/book
 import ./state/commands
 import ./state/pencil
+import ./views/accounts { Accounts }
 import ./views/diagram { Diagram }
 import ./views/inspector { Inspector }
 import ./views/morning { Morning }
 import ./views/toolbar { Toolbar }
 import ./views/top_bar { TopBar }
+import ./views/weigh_in { WeighIn }
 import ./views/yields { Yields }
 
 view Page() {
@@ -34,6 +36,8 @@ view OpenSheet(make: Make) {
     <article class="sheet">
       <Toolbar/>
       <Diagram make={make} measure={:weight}/>
+      <WeighIn make={make}/>
+      <Accounts make={make}/>
     </article>
   </main>
 }

@@ -23,3 +23,21 @@ test "the first sheet follows the milk to tomme, butter and ricotta" {
   expect tab.texts(css(".kind-product"))
     == ["Tomme 61.13 kg", "Butter 6.43 kg", "Buttermilk 6.89 kg", "Ricotta 16.89 kg"]
 }
+
+test "the balance lists every product and named loss, and its totals agree" {
+  expect open_tab("/").texts(css(".accounts tbody tr:has(span)")) == [
+    "Morning milk Milk in 600.00 25.20 20.10",
+    "Total in 600.00 25.20 20.10",
+    "Tomme Product 61.13 17.94 14.98",
+    "Butter Product 6.43 5.27 0.04",
+    "Buttermilk Product 6.89 0.05 0.24",
+    "Ricotta Product 16.89 1.51 2.37",
+    "Bowl sludge at Separator Loss 0.26 0.01 0.01",
+    "Fines and spills at Tomme vat Loss 2.93 0.10 0.10",
+    "Drying at Cave Loss 5.32 0.00 0.00",
+    "Rinsings at Churn Loss 0.13 0.05 0.00",
+    "Steam at Whey kettle Loss 10.34 0.00 0.00",
+    "Pigs’ trough Loss 489.69 0.27 2.37",
+    "Total out 600.00 25.20 20.10",
+  ]
+}

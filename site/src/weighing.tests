@@ -69,3 +69,20 @@ test "two tabs keep each other's weights" {
       == ["12.00", "64.00", "4.50"]
   }
 }
+
+test "the table parts each difference into what came from upstream and what arose here" {
+  tab = open_tab("/")
+  enter(tab, cream, "12")
+  enter(tab, "Actual kg of Skim milk from Separator", "116")
+  enter(tab, butter, "5.5")
+  expect tab.texts(css(".weigh-in tbody tr:has(b)")) == [
+    "Cream from Separator 13.45 12.00 0.00 −1.45",
+    "Skim milk from Separator 116.60 116.00 0.00 −0.60",
+    "Butter from Churn 6.43 5.50 −0.69 −0.24",
+  ]
+
+  // 130.306 kg went in, and 0.261 is bowl sludge.
+  expect tab.texts(css(".unaccounted")) == ["Unaccounted loss at Separator: 2.05 kg."]
+  enter(tab, cream, "15")
+  expect tab.has_text(css(".unaccounted"), "Unaccounted gain at Separator: 0.95 kg.")
+}

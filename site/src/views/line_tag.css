@@ -26,8 +26,6 @@
   border-radius: 0;
   background: none;
   box-shadow: none;
-  color: var(--pen);
-  font: italic 700 15px var(--font-heading);
   text-align: center;
 }
 

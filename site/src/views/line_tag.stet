@@ -21,7 +21,7 @@ pub view LineTag(make: Make, line: Line) {
     <span class="what">{make.line_label(line.outlet)}</span>
     <b class="predicted">{words.kg(line.stream.weight())}</b>
     <input
-      class="blank"
+      class="blank handwritten"
       inputmode="decimal"
       placeholder="actual"
       autocomplete="off"

@@ -1,0 +1,78 @@
+// The table of measured weights, with how much of each difference arose at its own box.
+import fields
+import extra/data_table { column }
+import ../rules/make { Make }
+import ../rules/review { Reading, Verdict }
+import ../rules/units { Hundredths }
+import ./words { figure, signed }
+
+pub data Weighing {
+  id: Text,
+  line: Text,
+  planned: Hundredths,
+  weighed: Hundredths,
+  inherited: Hundredths,
+  slip: Hundredths,
+  verdict: Verdict,
+}
+
+pub Weighing is fields.Fields
+
+fn Weighing.of(make: Make, reading: Reading) -> Weighing {
+  Weighing {
+    id: "{reading.outlet.station}-{reading.outlet.side.name}",
+    line: make.line_name(reading.outlet),
+    planned: reading.planned,
+    weighed: reading.weighed,
+    inherited: reading.inherited(),
+    slip: reading.slip(),
+    verdict: reading.verdict(),
+  }
+}
+
+const columns = [
+  column("line", "Line", cell_class: "wrap"),
+  column("planned", "Predicted kg"),
+  column("weighed", "Actual kg"),
+  column("inherited", "From upstream"),
+  column("slip", "Arose here"),
+]
+
+pub view WeighIn(make: Make) {
+  live weighings = make.review.readings.map(reading => Weighing.of(make, reading))
+  live table = data_table.table(@weighings, weighing => weighing.id, columns, is_paged: false)
+
+  <section class="record weigh-in">
+    <h2>"Where the yield slipped"</h2>
+    if @weighings.is_empty() {
+      <p class="hint">
+        "Nothing has been weighed yet. Each blank that you fill in is listed here."
+      </p>
+    } else {
+      <p class="hint">
+        "Each box is judged by what really reached it, so light cream isn’t blamed on the churn. "
+        "The more lines you weigh, the closer a slip is pinned down."
+      </p>
+      <data_table.Table table={@table} label="Measured weights" cell={Cell}/>
+    }
+    for id, missing in make.review.unaccounted {
+      <p class="hint short unaccounted">
+        if missing > 0 {
+          "Unaccounted loss at {make.name(id)}: {figure(missing)} kg."
+        } else {
+          "Unaccounted gain at {make.name(id)}: {figure(-missing)} kg. Check the scale, or the box’s settings."
+        }
+      </p>
+    }
+  </section>
+}
+
+view Cell(weighing: Weighing, field: Text) {
+  match field {
+    "line" => "{weighing.line}"
+    "planned" => "{figure(weighing.planned)}"
+    "weighed" => <b class="handwritten">{figure(weighing.weighed)}</b>
+    "inherited" => "{signed(weighing.inherited)}"
+    else => <b class.short={weighing.verdict == :under}>{signed(weighing.slip)}</b>
+  }
+}
