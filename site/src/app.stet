@@ -1,4 +1,5 @@
 // A make sheet that follows a day's milk and its fat through cream, curd and whey.
+import widgets/dialog
 import widgets/toasts
 import widgets/tooltips
 import ./rules/make { Make }
@@ -7,6 +8,7 @@ import ./state/commands
 import ./state/pencil
 import ./views/accounts { Accounts }
 import ./views/diagram { Diagram }
+import ./views/heading { Heading, Notes }
 import ./views/inspector { Inspector }
 import ./views/morning { Morning }
 import ./views/toolbar { Toolbar }
@@ -18,6 +20,7 @@ view Page() {
   <div class="desk light" on.keydown={commands.press(event)}>
     <TopBar/>
     if not book.is_loading { <OpenSheet key={book.open_key} make={book.worked}/> }
+    <dialog.ConfirmDialog/>
     <toasts.ToastList/>
     <tooltips.Tooltips/>
   </div>
@@ -34,10 +37,12 @@ view OpenSheet(make: Make) {
       <Yields make={make}/>
     </aside>
     <article class="sheet">
+      <Heading sheet={make.sheet}/>
       <Toolbar/>
       <Diagram make={make} measure={:weight}/>
       <WeighIn make={make}/>
       <Accounts make={make}/>
+      <Notes notes={make.sheet.notes}/>
     </article>
   </main>
 }

@@ -43,7 +43,7 @@ test "the accounts balance however a sheet is edited" (edits: [Edit; 12]) {
 
   make = Make.of(sheet)
   listed = entries(make)
-  expect total(listed, [:supply]) == make.all_milk()
-  expect total(listed, [:product, :standing, :loss]) == make.all_milk()
+  expect total(listed, [:supply]) == make.sheet.all_milk()
+  expect total(listed, [:product, :standing, :loss]) == make.sheet.all_milk()
   expect make.review.readings.size == sheet.weighed.size
 }

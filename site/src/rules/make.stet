@@ -4,7 +4,6 @@ import ./links { Id, Outlet }
 import ./plan { Plan }
 import ./review { Review }
 import ./sheet { Sheet }
-import ./stream { Stream }
 import ./substances { Substance }
 
 pub data Make { sheet: Sheet, plan: Plan, review: Review, substances: Map<Outlet, Substance> }
@@ -29,8 +28,6 @@ pub fn Make.kind(self, id: Id) -> Kind { @sheet.stations[id].kind() }
 pub fn Make.substance_in(self, id: Id) -> Substance {
   substances.inside(id, @plan.flow, @substances)
 }
-
-pub fn Make.all_milk(self) -> Stream { stream.total(@plan.flow.steps.map(step => step.supplied)) }
 
 // Such as "Cream", or after a split "Cream drawn off".
 pub fn Make.line_label(self, outlet: Outlet) -> Text {

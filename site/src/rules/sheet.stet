@@ -5,6 +5,7 @@ import time
 import ./kinds { Kind }
 import ./links { Id, Links, Outlet, Refusal }
 import ./process { Process }
+import ./stream { Stream }
 import ./units { Kilograms }
 
 pub const paper_limit = 50_000
@@ -36,6 +37,10 @@ pub type Sheet {
 pub Sheet is Json
 
 pub fn Sheet.new(title: Str, day: time.Date) -> Sheet { Sheet { title, day } }
+
+pub fn Sheet.all_milk(self) -> Stream {
+  stream.total(@stations.map((_, station) => station.process.supply()))
+}
 
 pub fn Sheet.add(edit self, take station: Station) -> ignorable Id {
   claim identical(@weighed, old @weighed)

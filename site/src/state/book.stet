@@ -13,6 +13,8 @@ import ../rules/sheet { Sheet }
 // Undo would bring back a whole sheet, and so erase a weight that another tab had written on it.
 live sheets = storage.records<Sheet>("sheets", on.outside_change: forget_steps())
 
+live bookmark = storage.slot<Text>("bookmark", "", area: :tab)
+
 // An empty book shows this sample, which is saved once it's changed.
 var sample = Recipe.tomme.sheet(today())
 var sample_key = new_key()
@@ -24,10 +26,14 @@ var open_gesture: Text? = none
 
 pub live is_loading = @sheets.is_loading
 
-pub live open_key =
-  @sheets.all.keys().max_by(key => (@sheets.all[key].day, key[..])) else @sample_key
+pub live saved = @sheets.all
+pub live unreadable_count = @sheets.unreadable.size
 
-pub live sheet = @sheets.all.get(@open_key) else @sample
+// The latest sheet is open, until this tab has written on one or turned to one.
+live latest_key = @saved.keys().max_by(key => (@saved[key].day, key[..])) else @sample_key
+pub live open_key = if @saved.has(@bookmark.value) { @bookmark.value } else { @latest_key }
+
+pub live sheet = @saved.get(@open_key) else @sample
 pub live worked = Make.of(@sheet)
 pub live can_undo = @history.can_undo()
 pub live can_redo = @history.can_redo()
@@ -44,7 +50,7 @@ pub fn change(make_change: fn(edit Sheet), gesture: Str? = none) {
   if changed == @sheet { return }
   if gesture is none or gesture != @open_gesture { @history.record(@sheet) }
   @open_gesture = gesture
-  @sheets.set(@open_key, changed)
+  save(changed)
 }
 
 pub fn end_gesture() { @open_gesture = none }
@@ -53,14 +59,46 @@ pub fn adjust(id: Id, process: Process) { change(it => it.adjust(id, process)) }
 
 pub fn undo_step() {
   var restored = copy @sheet
-  if @history.undo(edit restored) { @sheets.set(@open_key, restored) }
+  if @history.undo(edit restored) { save(restored) }
   end_gesture()
 }
 
 pub fn redo_step() {
   var restored = copy @sheet
-  if @history.redo(edit restored) { @sheets.set(@open_key, restored) }
+  if @history.redo(edit restored) { save(restored) }
   end_gesture()
+}
+
+fn save(take changed: Sheet) {
+  key = @open_key
+  @sheets.set(key, changed)
+  @bookmark.set(key)
+}
+
+pub fn turn_to(key: Str) {
+  if key != @open_key { forget_steps() }
+  @bookmark.set(key)
+}
+
+pub fn start_recipe(recipe: Recipe) { start(recipe.sheet(today())) }
+
+// The copy is for today, or for the day after a sheet that's already today's or later.
+pub fn start_next_morning() {
+  next_day = @sheet.day.plus_days(1) else @sheet.day
+  save(@sheet)
+  start(@sheet.copy_for(if next_day < today() { today() } else { next_day }))
+}
+
+// A new sheet never takes the place of an old one.
+fn start(take fresh: Sheet) {
+  key = new_key()
+  turn_to(key)
+  @sheets.set(key, fresh)
+}
+
+pub fn tear_out(key: Str) {
+  if key == @open_key { forget_steps() }
+  @sheets.remove(key)
 }
 
 fn forget_steps() {

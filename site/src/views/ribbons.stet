@@ -25,7 +25,8 @@ fn Measure.of(self, stream: Stream) -> Int {
 // `drawn` is the sheet with its boxes where they appear, which differs during a drag.
 pub view Ribbon(make: Make, drawn: Sheet, line: Line, measure: Measure) {
   amount = measure.of(line.stream)
-  width = thinnest + (widest - thinnest) * F64(amount) / F64(max(1, measure.of(make.all_milk())))
+  width =
+    thinnest + (widest - thinnest) * F64(amount) / F64(max(1, measure.of(make.sheet.all_milk())))
   spout = layout.spout(drawn, line.outlet)
   inlet = layout.inlet(drawn, line.outlet)
   route = route_between(spout, inlet)

@@ -1,9 +1,15 @@
 // The page's name, and the buttons that act on a whole sheet.
 import icons { Icon }
 import ../state/book
+import ./book_dialog { BookDialog }
 import ./pictures { Picture }
+import ./recipe_dialog { RecipeDialog }
+
+type Showing = recipes | book
 
 pub view TopBar() {
+  var showing: Showing? = none
+
   <header>
     <h1><Picture kind={:product}/><span>"Milk to Cheese " <i>"Flow Sheet"</i></span></h1>
     <BarButton
@@ -18,7 +24,14 @@ pub view TopBar() {
       disabled={not book.can_redo}
       on.click={book.redo_step()}
     />
+    <BarButton icon={icons.file_plus} caption="New sheet" on.click={@showing = :recipes}/>
+    <BarButton icon={icons.book_open} caption="Make book" on.click={@showing = :book}/>
   </header>
+  match @showing {
+    some(:recipes) => <RecipeDialog on.close={@showing = none}/>
+    some(:book) => <BookDialog on.close={@showing = none}/>
+    none => {}
+  }
 }
 
 view BarButton(icon: icons.Drawing, caption: Str, ...button) {

@@ -12,7 +12,7 @@ pub view Yields(make: Make) {
 
   if entries.is_empty() { return }
 
-  milk = make.all_milk()
+  milk = make.sheet.all_milk()
 
   <section class="panel" aria-label="It should make">
     <h2>"It should make" <small>"and its share of the fat"</small></h2>

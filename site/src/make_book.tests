@@ -1,0 +1,76 @@
+import test_tabs { BrowserTab, css, open_tab }
+import ./reading { enter, pour, pour_into_new, tag }
+
+with test_tabs
+
+const butter = "Actual kg of Butter from Churn"
+
+fn listed(tab: BrowserTab) -> List<Text> { tab.texts(css("dialog tbody tr:has(button)")) }
+
+test "the next morning has empty blanks, and the last one keeps its weights" {
+  tab = open_tab("/")
+  enter(tab, "Title", "Tomme")
+  enter(tab, butter, "6.10")
+  tab.type("Notes", "Slow to set")
+  tab.double_click("Next morning")
+  expect [butter, "Notes", "Date"].map(field => tab.value(field)) == ["", "", "2027-03-02"]
+  expect tab.is_disabled("Undo")
+  tab.click("Spring")
+  tab.click("Make book")
+  expect listed(tab)
+    == ["Tomme Open Mar 2, 2027 600.00 3.70 3.20 0", "Tomme Mar 1, 2027 600.00 4.20 3.35 1"]
+  tab.click("Open Tomme, Mar 1, 2027")
+  tab.reload()
+  expect tab.value(butter) == "6.10" and tab.value("Notes") == "Slow to set"
+}
+
+test "the morning after an old sheet is today" {
+  tab = open_tab("/")
+  enter(tab, "Date", "2027-01-15")
+  tab.click("Next morning")
+  expect tab.value("Date") == "2027-03-01"
+}
+
+test "the brie recipe says how much to skim, and how much cream to pour back" {
+  // The brie's 250 kg needs 1.8 × 8.375 − 10.5 more fat, and cream nets 0.4 − 1.8 × 0.02098.
+  tab = open_tab("/")
+  tab.click("New sheet")
+  tab.click("Brie and a lean wheel")
+  expect tab.texts(css(".answer"))
+    == ["Skim 195.68 kg of the 650.00 kg of milk.", "Draw off 12.63 kg of the 20.20 kg of cream."]
+}
+
+test "a make is drawn from a blank sheet, and worked backward" {
+  tab = open_tab("/")
+  tab.click("New sheet")
+  tab.click("Blank sheet")
+  expect tab.is_visible(css(".invitation"))
+  tab.click("Add Tank")
+  enter(tab, "Weight of Tank", "600")
+  enter(tab, "Fat in Tank", "4.2")
+  enter(tab, "Protein in Tank", "3.35")
+  pour_into_new(tab, "Milk from Tank", "Vat")
+  tab.click("Fix the fat to protein in Vat")
+  expect tab.texts(css(".answer")) == ["The milk is right as it is."]
+  enter(tab, "Target for Vat", "1")
+  tab.click("Send Milk from Tank")
+  tab.click("Split this line")
+  pour_into_new(tab, "Milk drawn off from Split", "Separator")
+  pour(tab, "Skim milk from Separator", into: "Vat")
+  expect tag(tab, "Milk drawn off from Split").starts_with("130.31 kg")
+}
+
+test "deleting a sheet asks first" {
+  tab = open_tab("/")
+  tab.click("New sheet")
+  tab.click("Kitchen feta")
+  tab.click("Make book")
+  tab.click("Delete Kitchen feta, Mar 1, 2027")
+  tab.click("Cancel")
+  expect listed(tab).size == 1
+  tab.click("Delete Kitchen feta, Mar 1, 2027")
+  tab.click("Delete it")
+  expect listed(tab).is_empty()
+  tab.click("Close")
+  expect tab.value("Title") == "Tomme, butter and ricotta"
+}
