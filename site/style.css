@@ -83,3 +83,9 @@ body {
 .record tr:has(.total) { --row-background: var(--highlight); font-weight: 700 }
 
 .handwritten { color: var(--pen); font: italic 700 15px var(--font-heading) }
+
+@media print {
+  body { background: none }
+  .screen-only { display: none !important }
+  .record { break-inside: avoid }
+}

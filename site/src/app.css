@@ -19,3 +19,16 @@ aside {
   overflow-y: auto;
   scrollbar-width: thin;
 }
+
+@media (width < 860px) {
+  .desk { --bar-height: 0px; padding-inline: 8px }
+  main { grid-template-columns: minmax(0, 1fr) }
+  aside { position: static; max-height: none }
+}
+
+@media print {
+  .desk { padding: 0; zoom: 0.72; print-color-adjust: exact }
+  main { display: flex; flex-direction: column-reverse; align-items: stretch }
+  aside { position: static; grid-template-columns: 1fr 1fr; max-height: none; break-inside: avoid }
+  .sheet { background: none; box-shadow: none }
+}

@@ -39,7 +39,7 @@ view OpenSheet(make: Make) {
     <article class="sheet">
       <Heading sheet={make.sheet}/>
       <Toolbar/>
-      <Diagram make={make} measure={:weight}/>
+      <Diagram make={make}/>
       <WeighIn make={make}/>
       <Accounts make={make}/>
       <Notes notes={make.sheet.notes}/>

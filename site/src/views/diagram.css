@@ -9,7 +9,9 @@
     repeating-linear-gradient(transparent 0 23px, var(--rule) 23px 24px);
 }
 
-svg { position: absolute; width: 100%; height: 100%; overflow: visible; pointer-events: none }
+/* These two have no size of their own, and all that they hold is placed from their corner. */
+.drawing { position: absolute; top: 0; left: 0; transform-origin: 0 0 }
+svg { position: absolute; width: 1px; max-width: none; height: 1px; overflow: visible; pointer-events: none }
 .station { position: absolute }
 
 .invitation {

@@ -4,23 +4,26 @@ import ../rules/links { Id }
 import ../rules/make { Make }
 import ../rules/sheet { Station }
 import ../state/dragging
+import ../state/paper
 import ../state/pencil
 import ../state/wiring
 import ./knob { Knob }
 import ./line_menu { LineMenu }
 import ./line_tag { LineTag }
-import ./ribbons { Measure, PencilLine, Ribbon }
+import ./ribbons { PencilLine, Ribbon }
 import ./station_box { StationBox }
 
-pub view Diagram(make: Make, measure: Measure) {
+pub view Diagram(make: Make) {
   // The paper grows during a drag but doesn't shrink, which would scroll it under the pointer.
   (before, now) = (layout.extent(make.sheet), layout.extent(dragging.drawn))
+  width = F64(max(before.x, now.x) + layout.margin) * paper.scale
+  height = F64(max(before.y, now.y) + layout.row_pitch / 2) * paper.scale
 
   <section id="frame" aria-label="Flow diagram">
     <div
       id="paper"
-      style.width="{max(before.x, now.x) + layout.margin}px"
-      style.height="{max(before.y, now.y) + layout.row_pitch / 2}px"
+      style.width="{width.floor()}px"
+      style.height="{height.floor()}px"
       on.click={if event.target_is_self { pencil.deselect() }}
     >
       if make.sheet.stations.is_empty() {
@@ -29,19 +32,21 @@ pub view Diagram(make: Make, measure: Measure) {
           "milk goes."
         </p>
       }
-      <Lines make={make} measure={measure}/>
-      for id, station in dragging.drawn.stations {
-        <BoxAndTags make={make} id={id} station={station}/>
-      }
+      <div class="drawing" style.scale="{paper.scale}">
+        <Lines make={make}/>
+        for id, station in dragging.drawn.stations {
+          <BoxAndTags make={make} id={id} station={station}/>
+        }
+      </div>
     </div>
     if wiring.question is some(question) { <LineMenu make={make} question={question}/> }
   </section>
 }
 
-view Lines(make: Make, measure: Measure) {
+view Lines(make: Make) {
   <svg aria-hidden="true">
     for line in make.plan.flow.lines key line.outlet {
-      <Ribbon make={make} drawn={dragging.drawn} line={line} measure={measure}/>
+      <Ribbon make={make} drawn={dragging.drawn} line={line} measure={paper.measure}/>
     }
     if dragging.loose_end is some((outlet, end)) {
       <PencilLine spout={layout.spout(make.sheet, outlet)} end={end}/>

@@ -31,9 +31,9 @@ pub view Heading(sheet: Sheet) {
     />
     <button
       type="button"
-      class="primary"
+      class="primary screen-only"
       data-tip="Copy this make to a fresh sheet, with empty blanks"
-      on.click={if event.click_count <= 1 { start_next_morning() }}
+      on.click={start_next_morning()}
     >
       <Icon name={icons.sunrise}/>"Next morning"
     </button>

@@ -47,3 +47,7 @@
 .close { background: var(--green-pencil) }
 .under { background: var(--red-pencil) }
 .over { background: var(--pen) }
+
+@media print {
+  .blank::placeholder { color: transparent }
+}

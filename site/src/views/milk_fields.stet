@@ -42,7 +42,7 @@ pub view MilkFields(id: Id, name: Str, supply: Supply) {
       />
     </Labeled>
   </div>
-  <div class="seasons" role="group" aria-label="Typical cow’s milk for {name}">
+  <div class="seasons screen-only" role="group" aria-label="Typical cow’s milk for {name}">
     <span>"Try:"</span>
     for season in Season.all {
       typical = Supply { ..supply, fat: season.fat, protein: season.protein }

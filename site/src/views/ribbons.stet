@@ -4,18 +4,13 @@ import ../rules/layout { Point }
 import ../rules/make { Make }
 import ../rules/sheet { Sheet }
 import ../rules/stream { Stream }
+import ../state/paper { Measure }
 
 const thinnest = 2.0
 const widest = 34.0
 
-pub table Measure | label: Str {
-  weight          | "Weight"
-  fat             | "Fat"
-  protein         | "Protein"
-}
-
-fn Measure.of(self, stream: Stream) -> Int {
-  match self {
+fn amount_of(stream: Stream, measure: Measure) -> Int {
+  match measure {
     :weight => stream.weight()
     :fat => stream.fat
     :protein => stream.protein
@@ -24,9 +19,9 @@ fn Measure.of(self, stream: Stream) -> Int {
 
 // `drawn` is the sheet with its boxes where they appear, which differs during a drag.
 pub view Ribbon(make: Make, drawn: Sheet, line: Line, measure: Measure) {
-  amount = measure.of(line.stream)
-  width =
-    thinnest + (widest - thinnest) * F64(amount) / F64(max(1, measure.of(make.sheet.all_milk())))
+  amount = amount_of(line.stream, measure)
+  whole = amount_of(make.sheet.all_milk(), measure)
+  width = thinnest + (widest - thinnest) * F64(amount) / F64(max(1, whole))
   spout = layout.spout(drawn, line.outlet)
   inlet = layout.inlet(drawn, line.outlet)
   route = route_between(spout, inlet)

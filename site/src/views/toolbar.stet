@@ -4,7 +4,7 @@ import ../state/pencil
 import ./pictures { Picture }
 
 pub view Toolbar() {
-  <div class="toolbar" role="group" aria-label="Add a box">
+  <div class="toolbar screen-only" role="group" aria-label="Add a box">
     <span class="hint">"Add"</span>
     for kind in Kind.all {
       <button

@@ -1,0 +1,52 @@
+import test_tabs { BrowserTab, css, open_tab }
+import ./reading { enter }
+
+with test_tabs
+
+fn ribbon_widths(tab: BrowserTab) -> List<Text> {
+  ["cream", "skim", "whey"].map(
+    name => tab.attribute(css(".ribbon[data-substance={name}] .liquid"), "stroke-width") else ""
+  )
+}
+
+test "a ribbon is 2 pixels wide, and 32 more for all of the day's weight, fat or protein" {
+  tab = open_tab("/")
+  expect ribbon_widths(tab) == ["2.7", "8.2", "29.6"]
+  tab.click("Follow the fat")
+  expect ribbon_widths(tab) == ["8.8", "2.1", "4.3"]
+  tab.click("Follow the protein")
+  expect ribbon_widths(tab) == ["2.4", "8.5", "9.5"]
+}
+
+test "the whole diagram can be fitted to the window, and lines still land where they're dropped" {
+  tab = open_tab("/")
+  tab.click("See it all")
+  expect tab.bounding_boxes(css(".box")).all(area => area.y + area.height < 800.0)
+  tab.hover("Send Buttermilk from Churn")
+  tab.pointer_down()
+  tab.point_at(css(".kind-loss"), 20.0, 10.0)
+  tab.pointer_up()
+  expect tab.texts(css(".kind-loss")) == ["Pigs’ trough 496.58 kg"]
+}
+
+test "on a phone, only the diagram scrolls sideways" {
+  tab = open_tab("/")
+  tab.resize(360, 740)
+  enter(tab, "Actual kg of Curd from Tomme vat", "64")
+  expect not tab.overflows_horizontally(css("html"))
+  tab.click("See it all")
+  expect not tab.overflows_horizontally(css("#frame"))
+}
+
+test "the help opens and closes" {
+  tab = open_tab("/")
+  tab.click("Help")
+  expect tab.is_visible("Remove the picked box")
+  tab.press("escape")
+  expect tab.count(css("dialog")) == 0
+}
+
+test "clicking and typing at random breaks nothing" {
+  set_time_limit(120s)
+  open_tab("/").run_random_steps(80)
+}
