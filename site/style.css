@@ -47,9 +47,8 @@ body {
 [data-substance="buttermilk"] { --substance: #f3ecd2 }
 [data-substance="blend"] { --substance: #e4dcec }
 
-.short { color: var(--red-pencil) }
-
 .hint { margin: 0; color: var(--faint-ink); font-size: 13px; line-height: 1.4 }
+.short { color: var(--red-pencil) }
 
 /* An index card beside the sheet. */
 .panel {
@@ -71,6 +70,7 @@ body {
 
 /* A part of the sheet under the diagram. */
 .record {
+  --background: var(--paper);
   display: grid;
   grid-template-columns: minmax(0, 1fr);
   gap: 8px;
@@ -80,6 +80,7 @@ body {
 
 .record h2 { margin: 0; font: 700 19px var(--font-heading) }
 .record :is(td, th) { height: auto; padding-block: 5px }
+.record th:first-child { width: 36% }
 .record tr:has(.total) { --row-background: var(--highlight); font-weight: 700 }
 
 .handwritten { color: var(--pen); font: italic 700 15px var(--font-heading) }

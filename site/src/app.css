@@ -20,7 +20,14 @@ aside {
   scrollbar-width: thin;
 }
 
-@media (width < 860px) {
+aside > .hint { padding-inline: 14px; color: var(--ink) }
+
+/* A box's settings take the morning's place. On a phone they lie over the page, so nothing jumps. */
+@media screen and (width >= 860px) {
+  .set-aside { display: none }
+}
+
+@media screen and (width < 860px) {
   .desk { --bar-height: 0px; padding-inline: 8px }
   main { grid-template-columns: minmax(0, 1fr) }
   aside { position: static; max-height: none }

@@ -31,10 +31,12 @@ view OpenSheet(make: Make) {
     <aside>
       if pencil.selected is some(id) {
         <Inspector key={id} make={make} id={id}/>
-      } else {
-        <Morning make={make}/>
       }
+      <div class.set-aside={pencil.selected is not none}><Morning make={make}/></div>
       <Yields make={make}/>
+      <p class="hint screen-only">
+        "Click a box for its recovery rates. Drag a knob to send its line elsewhere, or click the knob to split it."
+      </p>
     </aside>
     <article class="sheet">
       <Heading sheet={make.sheet}/>

@@ -1,4 +1,4 @@
-import test_tabs { BrowserTab, css, open_tab }
+import test_tabs { BrowserTab, css, open_tab, wait }
 import ./reading { enter }
 
 with test_tabs
@@ -32,6 +32,9 @@ test "the whole diagram can be fitted to the window, and lines still land where 
 test "on a phone, only the diagram scrolls sideways" {
   tab = open_tab("/")
   tab.resize(360, 740)
+  tab.reload()
+  wait(100ms)
+  expect 90.0 < tab.bounding_box(css(".kind-tank")).x < 110.0
   enter(tab, "Actual kg of Curd from Tomme vat", "64")
   expect not tab.overflows_horizontally(css("html"))
   tab.click("See it all")

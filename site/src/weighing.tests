@@ -23,7 +23,7 @@ test "light butter from light cream is put down to the separator" {
   expect tab.texts(css(".slip"))
     == ["The yield slipped most at Churn. Butter is 0.69 kg (10.73%) under the 6.43 kg predicted."]
   enter(tab, cream, "12")
-  expect tab.texts(css(".mark")) == ["−1.45", "✓"]
+  expect tab.texts(css(".mark")) == ["−1.45", "−0.69 upstream"]
   expect tab.texts(css(".slip")) == [
     "The yield slipped most at Separator. Cream is 1.45 kg (10.78%) under the 13.45 kg predicted.",
   ]
@@ -31,6 +31,8 @@ test "light butter from light cream is put down to the separator" {
 
 test "a heavy weight is marked, and isn't called a slip" {
   tab = open_tab("/")
+  enter(tab, curd, "66")
+  expect tab.texts(css(".mark")) == ["✓"]
   enter(tab, curd, "70")
   expect tab.texts(css(".mark")) == ["+3.56"]
   expect tab.texts(css(".slip")) == ["Nothing that you’ve weighed has slipped."]

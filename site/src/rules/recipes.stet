@@ -41,10 +41,10 @@ fn draw_tomme(edit sheet: Sheet) {
 }
 
 fn draw_two_vats(edit sheet: Sheet) {
-  tank = put(edit sheet, 0, 380, "Morning milk", tank_of(900, 4.2, 3.35), [])
-  divide = put(edit sheet, 1, 290, "Milk for brie", :split(:weight(250)), [first(tank)])
-  split = put(edit sheet, 2, 560, "Milk to skim", :split(:for_target), [second(divide)])
-  separator = put(edit sheet, 3, 380, "Separator", usual(:separator), [first(split)])
+  tank = put(edit sheet, 0, 110, "Morning milk", tank_of(900, 4.2, 3.35), [])
+  divide = put(edit sheet, 1, 20, "Milk for brie", :split(:weight(250)), [first(tank)])
+  split = put(edit sheet, 2, 380, "Milk to skim", :split(:for_target), [second(divide)])
+  separator = put(edit sheet, 3, 240, "Separator", usual(:separator), [first(split)])
   cream = put(edit sheet, 4, 200, "Cream to pour back", :split(:for_target), [first(separator)])
   lean =
     put(edit sheet, 4, 560, "Wheel vat", vat_of(90, 40, 0.9), [second(split), second(separator)])

@@ -15,7 +15,8 @@ pub const tolerance_percent = 1
 // `planned` is the prediction, and `expected` is that corrected by the weights measured upstream.
 pub data Reading { outlet: Outlet, planned: Hundredths, expected: Hundredths, weighed: Kilograms }
 
-pub type Verdict = under | close | over
+// With `inherited`, a weight is off the plan, but right for what reached its box.
+pub type Verdict = under | close | inherited | over
 
 // The difference from the plan has two parts: what arose here, and what came from upstream.
 pub fn Reading.slip(self) -> Hundredths { @weighed - @expected }
@@ -26,8 +27,15 @@ pub fn Reading.slip_percent(self) -> Hundredths? {
 }
 
 pub fn Reading.verdict(self) -> Verdict {
-  if @slip().abs() * 100 <= @expected * tolerance_percent { return :close }
-  if @slip() < 0 { :under } else { :over }
+  if is_near(@weighed, @expected) {
+    if is_near(@weighed, @planned) { :close } else { :inherited }
+  } else {
+    if @slip() < 0 { :under } else { :over }
+  }
+}
+
+fn is_near(weight: Hundredths, wanted: Hundredths) -> Bool {
+  (weight - wanted).abs() * 100 <= wanted * tolerance_percent
 }
 
 // Once all of a box's outlets are weighed, what entered it and didn't come out is `unaccounted`

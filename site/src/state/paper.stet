@@ -31,6 +31,15 @@ pub fn toggle_fit() {
   @shrunk = if @is_fitted { none } else { (book.open_key, min(across, down).clamp(0.2, 1.0)) }
 }
 
+// In a narrow window, this brings the head of the diagram to the middle.
+pub fn show_first_box() {
+  frame = page.rect("#frame") else return
+  first = book.sheet.links.order.first() else return
+  area = layout.area_of(book.sheet.stations[first])
+  middle = F64(area.left + area.width / 2) * @scale
+  Window.scroll("frame", whole(middle - frame.width / 2.0), 0)
+}
+
 // The point of the paper that's at this place in the window.
 pub fn point_at(client_x: F64, client_y: F64) -> Point? {
   paper = try page.rect("#paper")

@@ -71,7 +71,7 @@ pub fn finding(make: Make, reading: Reading) -> Text {
   size = "{figure(reading.slip().abs())} kg"
   share = reading.slip_percent().map(percent => " ({figure(percent)}%)") else ""
   comparison = match reading.verdict() {
-    :close => "within {review.tolerance_percent}% of"
+    :close | :inherited => "within {review.tolerance_percent}% of"
     :under => "{size}{share} under"
     :over => "{size}{share} over"
   }

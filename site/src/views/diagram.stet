@@ -14,6 +14,11 @@ import ./ribbons { PencilLine, Ribbon }
 import ./station_box { StationBox }
 
 pub view Diagram(make: Make) {
+  task open_at_the_tank {
+    _ = await Window.next_frame()
+    paper.show_first_box()
+  }
+
   // The paper grows during a drag but doesn't shrink, which would scroll it under the pointer.
   (before, now) = (layout.extent(make.sheet), layout.extent(dragging.drawn))
   width = F64(max(before.x, now.x) + layout.margin) * paper.scale

@@ -13,7 +13,7 @@ input { width: auto }
 .title { flex: 1 1 280px; min-width: 0; color: var(--ink); font: 700 22px var(--font-heading) }
 button { margin-left: auto }
 
-textarea {
+textarea.handwritten {
   min-height: 72px;
   max-height: none;
   padding-block: 0;

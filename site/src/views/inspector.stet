@@ -15,7 +15,7 @@ pub view Inspector(make: Make, id: Id) {
   station = make.sheet.stations.get(id) else return
   input = make.plan.flow.input_of(id)
 
-  <section class="panel inspector" aria-label="Settings of {station.name}">
+  <section class="panel inspector screen-only" aria-label="Settings of {station.name}">
     <h2>
       {station.kind().label}
       <button type="button" class="small" on.click={pencil.deselect()}>

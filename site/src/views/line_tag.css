@@ -35,7 +35,7 @@
 
 .mark {
   position: absolute;
-  top: -7px;
+  top: -11px;
   right: -6px;
   padding: 3px 6px;
   border-radius: 9px;
@@ -45,6 +45,7 @@
 }
 
 .close { background: var(--green-pencil) }
+.inherited { background: var(--faint-ink) }
 .under { background: var(--red-pencil) }
 .over { background: var(--pen) }
 

@@ -31,7 +31,11 @@ pub view LineTag(make: Make, line: Line) {
     />
     if make.review.reading(line.outlet) is some(reading) {
       <span class="mark {reading.verdict().name}" data-tip={advice.finding(make, reading)}>
-        if reading.verdict() == :close { "✓" } else { {words.signed(reading.slip())} }
+        match reading.verdict() {
+          :close => "✓"
+          :inherited => "{words.signed(reading.inherited())} upstream"
+          :under | :over => "{words.signed(reading.slip())}"
+        }
       </span>
     }
     <span class="makeup">{words.makeup(line.stream)}</span>

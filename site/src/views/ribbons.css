@@ -14,3 +14,14 @@ path {
 
 .pencil { stroke: var(--pen); stroke-width: 2.5; stroke-dasharray: 7 5 }
 circle { fill: var(--pen) }
+
+/* The lines into and out of the picked box are seen to run. */
+.current { stroke: var(--pen); stroke-width: 3; stroke-dasharray: 0 12; stroke-linecap: round }
+
+@media (prefers-reduced-motion: no-preference) {
+  .current { animation: run 0.6s linear infinite }
+}
+
+@keyframes run {
+  to { stroke-dashoffset: -12 }
+}

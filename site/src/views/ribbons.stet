@@ -5,6 +5,7 @@ import ../rules/make { Make }
 import ../rules/sheet { Sheet }
 import ../rules/stream { Stream }
 import ../state/paper { Measure }
+import ../state/pencil
 
 const thinnest = 2.0
 const widest = 34.0
@@ -33,6 +34,9 @@ pub view Ribbon(make: Make, drawn: Sheet, line: Line, measure: Measure) {
   >
     <path class="bank" d={route} stroke-width={(width + 2.4).to_fixed(1)}/>
     <path class="liquid" d={route} stroke-width={width.to_fixed(1)}/>
+    if amount > 0 and pencil.selected is some(id) and (line.outlet.station == id or line.to == id) {
+      <path class="current" d={route}/>
+    }
     if inlet is some(end) { <path class="arrow" d="M{end.x - 5} {end.y - 8}h10l-5 8z"/> }
   </g>
 }
