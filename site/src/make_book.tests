@@ -18,7 +18,7 @@ test "the next morning has empty blanks, and the last one keeps its weights" {
   tab.click("Spring")
   tab.click("Make book")
   expect listed(tab)
-    == ["Tomme Open Mar 2, 2027 600.00 3.70 3.20 0", "Tomme Mar 1, 2027 600.00 4.20 3.35 1"]
+    == ["Tomme Showing Mar 2, 2027 600.00 3.70 3.20 0", "Tomme Mar 1, 2027 600.00 4.20 3.35 1"]
   tab.click("Open Tomme, Mar 1, 2027")
   tab.reload()
   expect tab.value(butter) == "6.10" and tab.value("Notes") == "Slow to set"

@@ -33,6 +33,7 @@ test "a target that's out of reach says what's short, on the vat too" {
   ]
   expect tab.texts(css(".kind-vat .summary")) == ["Short of 4.95 kg of fat"]
   expect tag(tab, "Cream from Separator") == "0.00 kg, Nothing flows here"
+  expect tab.texts(css(".yield")).has("Butter 0.00 kg 0%")
 }
 
 test "an empty tank leaves the vat short of milk" {

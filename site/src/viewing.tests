@@ -41,6 +41,14 @@ test "on a phone, only the diagram scrolls sideways" {
   expect not tab.overflows_horizontally(css("#frame"))
 }
 
+test "on a phone, a box's settings don't cover it" {
+  tab = open_tab("/")
+  tab.resize(390, 800)
+  tab.click(css(".kind-vat"))
+  wait(1s)
+  expect not tab.bounding_box(css(".kind-vat")).overlaps(tab.bounding_box(css(".inspector")))
+}
+
 test "the help opens and closes" {
   tab = open_tab("/")
   tab.click("Help")

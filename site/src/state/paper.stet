@@ -14,21 +14,34 @@ pub table Measure | label: Str {
 
 pub var measure = Measure.weight
 
-// A sheet's key, and the scale that it has been shrunk to.
-var shrunk: (Text, F64)? = none
+// How one sheet has been shrunk, and moved over to the middle of its frame.
+data Fit { sheet_key: Text, scale: F64, indent: F64 }
 
-pub live is_fitted = @shrunk is some((key, _)) and key == book.open_key
-pub live scale = if @is_fitted and @shrunk is some((_, factor)) { factor } else { 1.0 }
+var latest_fit: Fit? = none
+
+live fit: Fit? = if @latest_fit?.sheet_key == book.open_key { @latest_fit } else { none }
+pub live is_fitted = @fit is not none
+pub live scale = @fit?.scale else 1.0
+pub live indent = @fit?.indent else 0.0
 
 pub fn follow(chosen: Measure) { @measure = chosen }
 
 // Shrinks the diagram until it's all in the window, or brings it back to full size.
 pub fn toggle_fit() {
-  frame = page.rect("#frame") else return
+  @latest_fit = if @is_fitted { none } else { fit_to_window() }
+  Window.scroll_to("frame")
+}
+
+fn fit_to_window() -> Fit? {
+  frame = try page.rect("#frame")
   corner = layout.extent(book.sheet)
-  across = frame.width / F64(corner.x + layout.margin)
-  down = F64(Window.size().1 - bars_height) / F64(corner.y + layout.margin)
-  @shrunk = if @is_fitted { none } else { (book.open_key, min(across, down).clamp(0.2, 1.0)) }
+  (width, height) = (F64(corner.x + layout.margin), F64(corner.y + layout.margin))
+  factor = min(frame.width / width, F64(Window.size().1 - bars_height) / height).clamp(0.2, 1.0)
+  Fit {
+    sheet_key: book.open_key,
+    scale: factor,
+    indent: max(0.0, frame.width - width * factor) / 2.0,
+  }
 }
 
 // In a narrow window, this brings the head of the diagram to the middle.
@@ -43,7 +56,10 @@ pub fn show_first_box() {
 // The point of the paper that's at this place in the window.
 pub fn point_at(client_x: F64, client_y: F64) -> Point? {
   paper = try page.rect("#paper")
-  Point { x: whole((client_x - paper.x) / @scale), y: whole((client_y - paper.y) / @scale) }
+  Point {
+    x: whole((client_x - paper.x - @indent) / @scale),
+    y: whole((client_y - paper.y) / @scale),
+  }
 }
 
 // A point of the paper that's well in view, for a new box to go near.

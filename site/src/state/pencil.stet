@@ -22,7 +22,10 @@ pub live selected: Id? = match @picked {
   else => none
 }
 
-pub fn select(id: Id) { @picked = (book.open_key, id) }
+pub fn select(id: Id) {
+  @picked = (book.open_key, id)
+  Window.scroll_into_view("box-{id}")
+}
 
 pub fn deselect() { @picked = none }
 

@@ -82,7 +82,7 @@ view Cell(listing: Listing, field: Str, on.open) {
       <button type="button" class="link" aria-label="Open {name}" on.click={on.open()}>
         {listing.title}
       </button>
-      if listing.id == book.open_key { " " <span class="badge">"Open"</span> }
+      if listing.id == book.open_key { " " <span class="badge">"Showing"</span> }
     }
     "day" => "{locale.date(listing.day)}"
     "milk" => "{figure(listing.milk)}"

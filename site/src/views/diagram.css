@@ -1,4 +1,4 @@
-#frame { overflow: auto hidden }
+#frame { overflow: auto hidden; scroll-margin-top: 140px }
 
 #paper {
   position: relative;
@@ -10,7 +10,7 @@
 }
 
 /* These two have no size of their own, and all that they hold is placed from their corner. */
-.drawing { position: absolute; top: 0; left: 0; transform-origin: 0 0 }
+.drawing { position: absolute; top: 0; transform-origin: 0 0 }
 svg { position: absolute; width: 1px; max-width: none; height: 1px; overflow: visible; pointer-events: none }
 .station { position: absolute }
 
@@ -21,4 +21,8 @@ svg { position: absolute; width: 1px; max-width: none; height: 1px; overflow: vi
   color: var(--faint-ink);
   font: italic 19px/24px var(--font-heading);
   text-align: center;
+}
+
+@media print {
+  #paper { zoom: var(--print-zoom); background: none }
 }

@@ -13,6 +13,9 @@ import ./line_tag { LineTag }
 import ./ribbons { PencilLine, Ribbon }
 import ./station_box { StationBox }
 
+// A wider diagram is shrunk to this when it's printed.
+const printable_width = 960.0
+
 pub view Diagram(make: Make) {
   task open_at_the_tank {
     _ = await Window.next_frame()
@@ -21,7 +24,7 @@ pub view Diagram(make: Make) {
 
   // The paper grows during a drag but doesn't shrink, which would scroll it under the pointer.
   (before, now) = (layout.extent(make.sheet), layout.extent(dragging.drawn))
-  width = F64(max(before.x, now.x) + layout.margin) * paper.scale
+  width = paper.indent + F64(max(before.x, now.x) + layout.margin) * paper.scale
   height = F64(max(before.y, now.y) + layout.row_pitch / 2) * paper.scale
 
   <section id="frame" aria-label="Flow diagram">
@@ -29,6 +32,7 @@ pub view Diagram(make: Make) {
       id="paper"
       style.width="{width.floor()}px"
       style.height="{height.floor()}px"
+      style.--print-zoom="{min(1.0, printable_width / width)}"
       on.click={if event.target_is_self { pencil.deselect() }}
     >
       if make.sheet.stations.is_empty() {
@@ -37,7 +41,7 @@ pub view Diagram(make: Make) {
           "milk goes."
         </p>
       }
-      <div class="drawing" style.scale="{paper.scale}">
+      <div class="drawing" style.left="{paper.indent}px" style.scale="{paper.scale}">
         <Lines make={make}/>
         for id, station in dragging.drawn.stations {
           <BoxAndTags make={make} id={id} station={station}/>

@@ -50,3 +50,8 @@ strong {
 
 /* A finger scrolls the paper, unless it's on the box that's picked. */
 .box[aria-pressed="true"] { touch-action: none }
+
+/* On a phone, a picked box is scrolled clear of its settings. */
+@media (width < 860px) {
+  .box { scroll-margin-bottom: calc(46dvh + 100px) }
+}

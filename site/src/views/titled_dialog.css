@@ -1,5 +1,6 @@
 .titled {
   --background: var(--paper);
+  --popover: var(--paper);
   width: 860px;
   max-width: calc(100vw - 24px);
   background: var(--paper);
