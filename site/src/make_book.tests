@@ -74,3 +74,39 @@ test "deleting a sheet asks first" {
   tab.click("Close")
   expect tab.value("Title") == "Tomme, butter and ricotta"
 }
+
+fn restore(tab: BrowserTab, name: Str, contents: [u8]) -> List<Text> {
+  tab.add_file(name, "application/json", contents)
+  tab.type(css("input[type=file]"), name)
+  tab.texts(css(".report"))
+}
+
+test "a backup carries the weights to another browser, once" {
+  tab = open_tab("/")
+  enter(tab, butter, "6.10")
+  tab.click("Make book")
+  tab.click("Save a backup")
+  backup = tab.downloads()[0].body
+
+  phone = open_tab("/", browser: "phone")
+  phone.click("Make book")
+  expect restore(phone, "cut.json", backup[..200])[0].ends_with("Nothing was added.")
+  expect restore(phone, "book.json", backup) == ["Added 1 sheet that the book didn’t have."]
+  expect restore(phone, "again.json", backup) == ["Added 0 sheets that the book didn’t have."]
+  phone.click("Close")
+  expect phone.value(butter) == "6.10"
+}
+
+test "an older backup doesn't replace a newer weight" {
+  tab = open_tab("/")
+  enter(tab, butter, "6.10")
+  tab.click("Make book")
+  tab.click("Save a backup")
+  tab.click("Close")
+  enter(tab, butter, "6.20")
+  tab.click("Make book")
+  _ = restore(tab, "book.json", tab.downloads()[0].body)
+  expect listed(tab).size == 2
+  tab.click("Close")
+  expect tab.value(butter) == "6.20"
+}

@@ -96,6 +96,15 @@ fn start(take fresh: Sheet) {
   @sheets.set(key, fresh)
 }
 
+// Adds those that the book doesn't already have, and returns how many that is. A sheet that has
+// changed since its backup is kept beside the older copy.
+pub fn take_in(incoming: [Sheet]) -> Int {
+  fresh = incoming.filter(offered => not @saved.any((_, kept) => kept == offered))
+  @bookmark.set(@open_key)
+  for offered in fresh { @sheets.set(new_key(), copy offered) }
+  fresh.size
+}
+
 pub fn tear_out(key: Str) {
   if key == @open_key { forget_steps() }
   @sheets.remove(key)

@@ -8,6 +8,7 @@ import widgets/dialog
 import ../rules/sheet { Sheet }
 import ../rules/units { Hundredths }
 import ../state/book
+import ./backup { Backup }
 import ./titled_dialog { TitledDialog }
 import ./words { figure, figure_or_dash }
 
@@ -71,6 +72,7 @@ pub view BookDialog(on.close) {
         "{book.unreadable_count.with_noun("saved sheet", "saved sheets")} couldn’t be read."
       </p>
     }
+    <Backup/>
   </TitledDialog>
 }
 
