@@ -1,66 +1,59 @@
 // Works backward from the vats' targets to the splits' openings. It only proposes them: whatever it
 // finds, flow.follow balances, and target.shortage says truly whether each target is met.
-import ./flow { Openings }
+import random
+import ./flow { Flow, Openings }
+import ./least_squares
 import ./links { Id }
 import ./process { Opening, fully_open }
 import ./sheet { Sheet }
 import ./target
 import ./units { Ratio }
 
-const probe_intervals = 8
-const max_rounds = 60
-
-// A ratio this near to its target is left alone.
-const near_enough = 0.00001
+// The search turns a dial for each split, which has no ends: 0 is half open, and the far negative
+// and positive are shut and open.
+const widest_start = 6.0
+const starts_per_goal = 6
 
 // A split that moves a vat's ratio by less than this only changes how full the vat is.
 const least_effect = 0.001
 
+// An empty vat counts as further from its target than any milk could be.
+const empty_vat_gap = 100.0
+
 pub data Goal { vat: Id, target: Ratio }
 
-// A split, and the goal that it's set for.
+// A split, and the goal that it's chiefly set for.
 pub data Duty { split: Id, goal: Goal }
 
-pub data Proposal { duties: List<Duty> = [], openings: Openings = Map() }
+pub data Proposal { duties: List<Duty>, openings: Openings }
 
-// How far a vat's ratio is above its target when a split has this opening.
-data Probe { opening: Opening, gap: F64 }
-
-pub fn goals(sheet: Sheet) -> List<Goal> {
-  sheet.links.order.filter_map(id => Goal {
-    vat: id,
-    target: try sheet.stations[id].process.target(),
-  })
-}
-
-// Where vats share their splits, it matters which gets which. So each split has a turn at being
-// handed out first, until every target is met.
+// Where there isn't enough for every vat, the one that was drawn first is served first.
 pub fn propose(sheet: Sheet) -> Proposal {
-  splits = sheet.links.order.filter(id => sheet.stations[id].process is :split(:for_target))
-  var best = Proposal {}, fewest_missed = Int.max_value()
-  for first in 0..splits.size {
-    duties = hand_out(sheet, splits[first..] + splits[..first])
-    openings = settle(sheet, duties)
-    missed = count_missed(sheet, openings)
-    if missed < fewest_missed {
-      (best, fewest_missed) = (Proposal { duties, openings }, missed)
+  duties = hand_out(sheet)
+  splits = duties.map(duty => duty.split)
+  var openings = Openings(), met = List<Goal>(), missed = List<Goal>()
+  for goal in goals(sheet) {
+    if reach(sheet, copy met + [goal], splits, Map()) is some(found) {
+      openings = found
+      met.push(goal)
+    } else {
+      missed.push(goal)
     }
-
-    if missed == 0 { break }
   }
 
-  best
+  Proposal { openings: come_closest(sheet, met, missed, splits, openings), duties }
 }
 
-fn count_missed(sheet: Sheet, openings: Openings) -> Int {
-  followed = flow.follow(sheet, openings)
-  goals(sheet).count(goal => target.shortage(followed.input_of(goal.vat), goal.target) is not none)
+fn goals(sheet: Sheet) -> List<Goal> {
+  sheet.stations.keys()
+    .filter_map(vat => Goal { vat, target: try sheet.stations[vat].process.target() })
 }
 
 // The goals take turns to pick a split that affects them, and the one with least choice goes first.
-fn hand_out(sheet: Sheet, splits: [Id]) -> List<Duty> {
+fn hand_out(sheet: Sheet) -> List<Duty> {
+  splits = sheet.links.order.filter(id => sheet.stations[id].process is :split(:for_target))
   var choices = goals(sheet).map(goal => {
-    splits.map(split => Duty { split, goal }).filter(duty => has_effect(sheet, duty))
+    splits.filter(split => has_effect(sheet, split, goal)).map(split => Duty { split, goal })
   })
 
   choices.sort_by(choice => choice.size)
@@ -76,64 +69,92 @@ fn hand_out(sheet: Sheet, splits: [Id]) -> List<Duty> {
   duties
 }
 
-fn has_effect(sheet: Sheet, duty: Duty) -> Bool {
-  probes = sweep(sheet, Map(), duty)
-  probes.any(probe => (probe.gap - probes[0].gap).abs() > least_effect)
+fn has_effect(sheet: Sheet, split: Id, goal: Goal) -> Bool {
+  gaps = [0, 1, 50, 99, 100].filter_map(percent => {
+    gap(flow.follow(sheet, with_opening(Map(), split, fully_open / 100 * percent)), goal)
+  })
+
+  gaps.any(other => (other - gaps[0]).abs() > least_effect)
 }
 
-// Setting a split for one vat may upset another, so this goes round until nothing moves.
-fn settle(sheet: Sheet, duties: [Duty]) -> Openings {
-  var openings = Map.of(duties, duty => (duty.split, flow.half_open))
-  for _ in 0..max_rounds {
-    before = copy openings
-    for duty in duties {
-      openings[duty.split] = better_opening(sheet, openings, duty) else continue
-    }
+// Openings that meet all of these goals at once, without moving the splits that are `pinned`.
+fn reach(sheet: Sheet, wanted: [Goal], splits: [Id], pinned: Openings) -> Openings? {
+  free = splits.filter(split => not pinned.has(split))
+  for start in starting_points(free.size, 1 + starts_per_goal * wanted.size) {
+    dials = least_squares.minimize(copy start, tried => {
+      followed = flow.follow(sheet, dialed(pinned, free, tried))
+      wanted.map(goal => gap(followed, goal) else empty_vat_gap)
+    })
 
-    if openings == before { break }
+    openings = dialed(pinned, free, dials)
+    if meets_all(flow.follow(sheet, openings), wanted) { return openings }
+  }
+
+  none
+}
+
+// A descent can drain a vat and stall there, so if it fails from half open, it's tried from other
+// places. Those are the same every time, so that a sheet always gets the same answer.
+fn starting_points(dial_count: Int, count: Int) -> List<List<F64>> {
+  var chance = random.new(1)
+  var starts: List<List<F64>> = [List.filled(dial_count, 0.0)]
+  for _ in 1..count {
+    starts.push(List.filled_by(dial_count, _ => widest_start * (2.0 * chance.float() - 1.0)))
+  }
+
+  starts
+}
+
+// For each goal that's out of reach, this shuts or fully opens any split that brings it nearer
+// without costing another vat its target.
+fn come_closest(
+  sheet: Sheet,
+  met: [Goal],
+  missed: [Goal],
+  splits: [Id],
+  take openings: Openings,
+) -> Openings {
+  var pinned = Openings()
+  for goal in missed {
+    for split in splits.filter(it => not pinned.has(it)) {
+      for end in [0, fully_open] {
+        trial = reach(sheet, met, splits, with_opening(pinned, split, end)) else continue
+        if distance(sheet, trial, goal) < distance(sheet, openings, goal) - least_effect {
+          (openings, pinned[split]) = (trial, end)
+        }
+      }
+    }
   }
 
   openings
 }
 
-// The opening that meets the goal, or else comes closest. It's none if the present one will do.
-fn better_opening(sheet: Sheet, openings: Openings, duty: Duty) -> Opening? {
-  present = probe(sheet, openings, duty, openings[duty.split])
-  if present is some(now) and now.gap.abs() <= near_enough { return none }
-  probes = sweep(sheet, openings, duty)
-  for at in 1..probes.size {
-    if probes[at - 1].gap * probes[at].gap < 0.0 {
-      return bisect(sheet, openings, duty, probes[at - 1], probes[at])
-    }
-  }
-
-  closest = try probes.min_by(tried => tried.gap.abs())
-  if present is some(now) and now.gap.abs() <= closest.gap.abs() + near_enough { return none }
-  closest.opening
+fn meets_all(followed: Flow, wanted: [Goal]) -> Bool {
+  wanted.all(goal => target.shortage(followed.input_of(goal.vat), goal.target) is none)
 }
 
-// The target lies between these two probes.
-fn bisect(sheet: Sheet, openings: Openings, duty: Duty, from: Probe, to: Probe) -> Opening {
-  var low = from, high = to
-  while high.opening - low.opening > 1 {
-    middle = probe(sheet, openings, duty, (low.opening + high.opening) / 2) else break
-    if middle.gap * low.gap > 0.0 { low = middle } else { high = middle }
-  }
-
-  high.opening
+fn distance(sheet: Sheet, openings: Openings, goal: Goal) -> F64 {
+  (gap(flow.follow(sheet, openings), goal) else empty_vat_gap).abs()
 }
 
-// Tries the split from shut to fully open, leaving out any opening that would empty the vat.
-fn sweep(sheet: Sheet, openings: Openings, duty: Duty) -> List<Probe> {
-  List
-    .filled_by(probe_intervals + 1, at => fully_open / probe_intervals * at)
-    .filter_map(opening => probe(sheet, openings, duty, opening))
-}
-
-fn probe(sheet: Sheet, openings: Openings, duty: Duty, opening: Opening) -> Probe? {
-  var trial = copy openings
-  trial[duty.split] = opening
-  milk = flow.follow(sheet, trial).input_of(duty.goal.vat)
+// The logarithm of a vat's ratio over its target, so that twice and half are equally far off.
+fn gap(followed: Flow, goal: Goal) -> F64? {
+  milk = followed.input_of(goal.vat)
   if milk.fat == 0 and milk.protein == 0 { return none }
-  Probe { opening, gap: F64(milk.fat) / F64(max(milk.protein, 1)) - F64(duty.goal.target) }
+  (F64(max(milk.fat, 1)) / F64(max(milk.protein, 1)) / F64(goal.target)).ln()
+}
+
+fn dialed(pinned: Openings, free: [Id], dials: [F64]) -> Openings {
+  var openings = copy pinned
+  for at, split in free {
+    openings[split] = (F64(fully_open) / (1.0 + (-dials[at]).exp())).to_int_clamped(0, fully_open)
+  }
+
+  openings
+}
+
+fn with_opening(others: Openings, split: Id, opening: Opening) -> Openings {
+  var openings = copy others
+  openings[split] = opening
+  openings
 }

@@ -1,0 +1,95 @@
+// The harm here is to be told that something is short when it isn't. So these tests use sheets for
+// which algebra says just which targets can be met, and check that the search agrees.
+import ./fixtures {
+  empty_sheet, first, perfect_separator, put, second, separator, skimming_sheet, tank, tank_of, vat,
+  vat_for,
+}
+import ./target { Shortage }
+import ./units { Hundredths }
+
+// The ratios of the fixtures' milk and cream.
+const milk_ratio: Hundredths = 1.33
+const cream_ratio: Hundredths = 21.33
+
+fn shortages(sheet: Sheet) -> List<Shortage?> {
+  followed = flow.follow(sheet, propose(sheet).openings)
+  goals(sheet).map(goal => target.shortage(followed.input_of(goal.vat), goal.target))
+}
+
+// All of the milk is separated. Each vat draws some cream and some skim, and the last has the rest.
+fn vats_in_a_row(targets: [Ratio]) -> Sheet {
+  var sheet = empty_sheet()
+  put(edit sheet, tank_of(1000))
+  skimmer = put(edit sheet, perfect_separator, from: [first(tank)])
+  var left = [first(skimmer), second(skimmer)]
+  for wanted in targets[..targets.size - 1] {
+    cream = put(edit sheet, :split(:for_target), from: [left[0]])
+    skim = put(edit sheet, :split(:for_target), from: [left[1]])
+    put(edit sheet, vat_for(wanted), from: [first(cream), first(skim)])
+    left = [second(cream), second(skim)]
+  }
+
+  put(edit sheet, vat_for(targets.last()), from: left)
+  sheet
+}
+
+test "a vat that's both skimmed and has cream poured back" (wanted: Ratio) {
+  var sheet = skimming_sheet(wanted)
+  cream = put(edit sheet, :split(:for_target), from: [first(separator)])
+  expect sheet.link(first(cream), vat) is none
+  lacking: Shortage? = if wanted <= milk_ratio {
+    none
+  } else {
+    :fat(300_000 * wanted.units - 40_000_000)
+  }
+
+  expect shortages(sheet) == [lacking]
+}
+
+test "a second vat is enriched with the first one's cream, as far as that goes" (rich: Ratio) {
+  // The first vat spares 10.492 kg of fat with 0.492 of protein, and the second has 12 and 9.
+  var sheet = skimming_sheet(1)
+  cream = put(edit sheet, :split(:for_target), from: [first(separator)])
+  whole_milk = put(edit sheet, tank_of(300))
+  put(edit sheet, vat_for(rich), from: [first(cream), first(whole_milk)])
+  [none, second_vat] = shortages(sheet) else panic("the first vat wasn't served first")
+  match second_vat {
+    none => expect milk_ratio <= rich <= 2.38
+    some(:fat(more)) =>
+      expect rich > 2.37 and (more - (94_918 * rich.units - 22_491_803)).abs() < 1000
+    else => expect rich < milk_ratio
+  }
+}
+
+test "vats that share all the cream and skim can be served if one is lean and one rich" (
+  picks: [u16; 3],
+) {
+  set_time_limit(120s)
+  lean = Hundredths.units(1 + Int(picks[0]) % (milk_ratio.units - 1))
+  rich = milk_ratio + Hundredths.units(1 + Int(picks[1]) % (cream_ratio - milk_ratio).units)
+  other = Hundredths.units(1 + Int(picks[2]) % cream_ratio.units)
+  rows: List<List<Ratio>> = [[lean, rich], [rich, lean], [other, rich, lean], [lean, other, rich]]
+  for targets in rows {
+    expect shortages(vats_in_a_row(targets)).all(it => it is none)
+  }
+}
+
+test "targets that leave two of three vats nearly empty are still found" {
+  rows: List<List<Ratio>> = [
+    [1.32, 1.34, 0.01],
+    [21.33, 1.32, 1.32],
+    [1.34, 1.31, 15],
+    [21.33, 21.33, 1.32],
+  ]
+  for targets in rows {
+    expect shortages(vats_in_a_row(targets)).all(it => it is none)
+  }
+}
+
+test "when every vat wants rich milk, the last one is short of what they lack together" {
+  sheet = vats_in_a_row([1.5, 1.5, 1.5])
+  [none, none, some(:fat(more))] = shortages(sheet) else panic("the wrong vats are short")
+  expect units.kilograms(more) == 5
+  followed = flow.follow(sheet, propose(sheet).openings)
+  expect goals(sheet).all(goal => units.kilograms(followed.input_of(goal.vat).weight()) > 100)
+}
