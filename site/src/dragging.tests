@@ -76,3 +76,13 @@ test "a touch that's interrupted puts the box back" {
   tab.cancel_touch()
   expect spot_of(tab, separator) == (110.0, 400.0) and tab.is_disabled("Undo")
 }
+
+test "the keyboard alone moves a box, and opens a line's menu" {
+  tab = open_tab("/")
+  for key in ["left", "left", "down"] { tab.press_in(separator, key) }
+  expect spot_of(tab, separator) == (90.0, 410.0)
+  tab.press("ctrl+z")
+  expect spot_of(tab, separator) == (110.0, 400.0)
+  tab.press_in("Send Cream from Separator", "enter")
+  expect tab.is_visible("Split this line")
+}

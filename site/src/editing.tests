@@ -53,3 +53,10 @@ test "Undo can't erase a weight that was written in another tab" {
   enter(open_tab("/"), "Actual kg of Butter from Churn", "6.10")
   expect office.is_disabled("Undo")
 }
+
+test "rubbing out a digit in a blank or the date doesn't remove the picked box" {
+  tab = open_tab("/")
+  tab.click(box("Cave"))
+  for field in ["Actual kg of Cheese from Cave", "Date"] { tab.press_in(field, "backspace") }
+  expect tab.count(css(".kind-cave")) == 1
+}

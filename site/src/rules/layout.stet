@@ -10,7 +10,7 @@ pub const tag_width = 160
 pub const tag_height = 62
 pub const row_pitch = 190
 pub const margin = 20
-const grid = 10
+pub const grid = 10
 
 pub data Point { x: Int, y: Int }
 

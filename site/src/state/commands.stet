@@ -10,6 +10,7 @@ pub const all: List<Command<Action>> = [
   Command { id: :undo, label: "Undo", keys: "mod+z" },
   Command { id: :redo, label: "Redo", keys: "mod+shift+z" },
   Command { id: :remove, label: "Remove the picked box", keys: "delete" },
+  Command { id: :remove, label: "Remove it, on a Mac", keys: "backspace" },
   Command { id: :put_down, label: "Let go of a box or a line", keys: "escape" },
 ]
 

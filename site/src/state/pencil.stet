@@ -97,3 +97,19 @@ action refuse_loop(route: List<Id>) {
   await sleep(notice_time / 2)
   @refused_loop = []
 }
+
+// The arrow keys move a box that has the focus.
+pub fn nudge(id: Id, key: KeyEvent) {
+  (across, down) = match key.key {
+    "ArrowLeft" => (-1, 0)
+    "ArrowRight" => (1, 0)
+    "ArrowUp" => (0, -1)
+    "ArrowDown" => (0, 1)
+    else => return
+  }
+
+  key.prevent_default()
+  from = book.sheet.stations.get(id)?.spot else return
+  to = Point { x: from.x + across * layout.grid, y: from.y + down * layout.grid }
+  book.change(sheet => sheet.move(id, layout.snapped(to)), gesture: "nudge {id}")
+}

@@ -14,7 +14,7 @@ pub view HelpDialog(on.close) {
     </p>
     <p>
       <b>"To redraw, "</b>
-      "drag the knob under a tag to another box, or to bare paper for a new one. Click the knob to split or unlink its line. Click a box for its rates, and drag it to move it. On a touch screen, tap a box before you drag it."
+      "drag the knob under a tag to another box, or to bare paper for a new one. Click the knob to split or unlink its line. Click a box for its rates, and move it by dragging or with the arrow keys. On a touch screen, tap a box before you drag it."
     </p>
     <p>
       <b>"Curd and ricotta "</b>

@@ -23,6 +23,7 @@ pub view StationBox(make: Make, id: Id, station: Station) {
     class.lacking={shortfall is not none}
     style.height="{layout.box_height}px"
     aria-pressed={pencil.selected == id}
+    on.keydown={pencil.nudge(id, event)}
     on.press={pencil.select(id)}
   >
     <Picture kind={station.kind()} substance={make.substance_in(id)}/>
