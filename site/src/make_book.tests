@@ -1,4 +1,4 @@
-import test_tabs { BrowserTab, css, open_tab }
+import test_tabs { BrowserTab, css, open_tab, wait }
 import ./reading { enter, pour, pour_into_new, tag }
 
 with test_tabs
@@ -29,6 +29,15 @@ test "the morning after an old sheet is today" {
   enter(tab, "Date", "2027-01-15")
   tab.click("Next morning")
   expect tab.value("Date") == "2027-03-01"
+}
+
+test "a sheet that's left open overnight says that it isn't today's" {
+  tab = open_tab("/")
+  expect not tab.is_visible(css(".earlier"))
+  wait(21h)
+  expect tab.is_visible(css(".earlier"))
+  tab.click("Next morning")
+  expect not tab.is_visible(css(".earlier")) and tab.value("Date") == "2027-03-02"
 }
 
 test "the brie recipe says how much to skim, and how much cream to pour back" {

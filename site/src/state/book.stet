@@ -19,6 +19,7 @@ live bookmark = storage.slot<Text>("bookmark", "", area: :tab)
 var sample = Recipe.tomme.sheet(today())
 var sample_key = new_key()
 
+var current_day = today()
 var history = undo.History<Sheet>.new(max_steps: 200)
 
 // The gesture that made the latest change, if it's still going on.
@@ -37,6 +38,15 @@ pub live sheet = @saved.get(@open_key) else @sample
 pub live worked = Make.of(@sheet)
 pub live can_undo = @history.can_undo()
 pub live can_redo = @history.can_redo()
+pub live is_from_earlier_day = @sheet.day < @current_day
+
+// A tablet in the dairy may be left open overnight.
+task follow_the_calendar {
+  loop {
+    await sleep(1m)
+    @current_day = today()
+  }
+}
 
 pub fn today() -> time.Date { locale.local_date(Clock.now()) else time.date(Clock.now()) }
 

@@ -1,11 +1,17 @@
 // What changes from one morning to the next: the milk in each tank, and the target in each vat.
 import ../rules/make { Make }
+import ../state/book
 import ./milk_fields { MilkFields }
 import ./target_fields { TargetFields }
 
 pub view Morning(make: Make) {
   <section class="panel" aria-label="This morning">
     <h2>"This morning"</h2>
+    if book.is_from_earlier_day {
+      <p class="hint short earlier screen-only">
+        "This is an earlier day’s sheet. Press Next morning to keep it as it is and start today’s."
+      </p>
+    }
     if not make.sheet.stations.any((_, station) => station.kind() == :tank) {
       <p class="hint">"Add a tank, and write its milk here."</p>
     }
