@@ -1,4 +1,10 @@
-.desk { max-width: 1440px; margin-inline: auto; padding: 0 12px 32px; background: none; color: var(--ink) }
+.desk {
+  max-width: 1440px;
+  margin-inline: auto;
+  padding: 0 12px 32px;
+  background: none;
+  color: var(--ink);
+}
 
 .sheet {
   min-width: 0;

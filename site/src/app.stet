@@ -35,7 +35,8 @@ view OpenSheet(make: Make) {
       <div class.set-aside={pencil.selected is not none}><Morning make={make}/></div>
       <Yields make={make}/>
       <p class="hint screen-only">
-        "Click a box for its recovery rates. Drag a knob to send its line elsewhere, or click the knob to split it."
+        "Click a box for its recovery rates. Drag a knob to send its line elsewhere, or click the "
+        "knob to split it."
       </p>
     </aside>
     <article class="sheet">

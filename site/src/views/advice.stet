@@ -8,13 +8,15 @@ import ./words { figure, kg }
 
 // What to do at a split that the sheet has worked out.
 pub fn instruction(make: Make, split: Id) -> Text {
-  whole = "the {kg(make.plan.flow.input_of(split).weight())} of {make.substance_in(split).label.lower_ascii()}"
+  whole = "the {kg(make.plan.flow.input_of(split).weight())} of {contents(make, split)}"
   outlets = Side.all.map(side => Outlet { station: split, side })
   match outlets.first_where(outlet => goes_to_separator(make, outlet)) {
     some(skimmed) => "Skim {weight_on(make, skimmed)} of {whole}."
     none => "Draw off {weight_on(make, outlets[0])} of {whole}."
   }
 }
+
+fn contents(make: Make, id: Id) -> Text { make.substance_in(id).label.lower_ascii() }
 
 fn goes_to_separator(make: Make, outlet: Outlet) -> Bool {
   make.sheet.links.targets.get(outlet) is some(to) and make.kind(to) == :separator
@@ -25,7 +27,7 @@ fn weight_on(make: Make, outlet: Outlet) -> Text { kg(make.plan.flow.stream_from
 // What a vat or a split is short of, in few enough words to fit in its box.
 pub fn shortfall(make: Make, id: Id) -> Text? {
   if make.plan.overdraft(make.sheet, id) is some(lacking) {
-    return "Short of {kg(lacking)} of {make.substance_in(id).label.lower_ascii()}"
+    return "Short of {kg(lacking)} of {contents(make, id)}"
   }
 
   match try make.plan.shortage(make.sheet, id) {
@@ -57,9 +59,8 @@ pub fn remedy(make: Make, vat: Id) -> Text? {
 
   if addition is some(amount) { sentences.push("It would take about {amount}.") }
   if make.plan.splits_for(vat).is_empty() {
-    sentences.push(
-      "No split is free to change that. Add one before a separator or on a cream line, and leave it for the sheet to work out."
-    )
+    sentences.push("No split is free to change that.")
+    sentences.push("Leave one for the sheet to work out, before a separator or on a cream line.")
   }
 
   sentences.join(" ")

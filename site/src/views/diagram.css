@@ -11,7 +11,16 @@
 
 /* These two have no size of their own, and all that they hold is placed from their corner. */
 .drawing { position: absolute; top: 0; transform-origin: 0 0 }
-svg { position: absolute; width: 1px; max-width: none; height: 1px; overflow: visible; pointer-events: none }
+
+svg {
+  position: absolute;
+  width: 1px;
+  max-width: none;
+  height: 1px;
+  overflow: visible;
+  pointer-events: none;
+}
+
 .station { position: absolute }
 
 .invitation {

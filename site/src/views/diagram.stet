@@ -30,6 +30,7 @@ pub view Diagram(make: Make) {
   <section id="frame" aria-label="Flow diagram">
     <div
       id="paper"
+      role="presentation"
       style.width="{width.floor()}px"
       style.height="{height.floor()}px"
       style.--print-zoom="{min(1.0, printable_width / width)}"

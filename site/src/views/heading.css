@@ -1,4 +1,10 @@
-.heading { display: flex; flex-wrap: wrap; align-items: center; gap: 6px 16px; padding: 7px 12px 8px 20px }
+.heading {
+  display: flex;
+  flex-wrap: wrap;
+  align-items: center;
+  gap: 6px 16px;
+  padding: 7px 12px 8px 20px;
+}
 
 input, textarea {
   padding-inline: 2px;

@@ -13,7 +13,13 @@
 
 .what { grid-area: 1 / 1 / 2 / 3; font: italic 13px/1 var(--font-heading) }
 .predicted { grid-area: 2 / 1; font-size: 14px }
-.makeup { grid-area: 3 / 1 / 4 / 3; color: var(--faint-ink); font-size: 11px; font-variant-numeric: normal }
+
+.makeup {
+  grid-area: 3 / 1 / 4 / 3;
+  color: var(--faint-ink);
+  font-size: 11px;
+  font-variant-numeric: normal;
+}
 
 .blank {
   grid-area: 2 / 2;

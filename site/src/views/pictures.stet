@@ -32,7 +32,8 @@ pub view Picture(kind: Kind, substance: Substance = :cheese) {
       }
       :kettle => {
         <path class="copper" d="M7 16h26q3 19-13 19T7 16z"/>
-        <path d="M4 16h32M14 12q-3-3 0-5t0-4M20 12q-3-3 0-5t0-4M26 12q-3-3 0-5t0-4M12 33l-2 4M28 33l2 4"/>
+        <path d="M4 16h32M14 12q-3-3 0-5t0-4M20 12q-3-3 0-5t0-4M26 12q-3-3 0-5t0-4"/>
+        <path d="M12 33l-2 4M28 33l2 4"/>
       }
       :churn => {
         <path class="wood" d="M14 14h12l4 23H10z"/>

@@ -33,7 +33,14 @@ strong {
 }
 
 .summary { max-height: 2lh; overflow: hidden; color: var(--faint-ink); font-size: 12px }
-.lost { display: grid; color: var(--red-pencil); font-size: 11px; text-align: end; white-space: nowrap }
+
+.lost {
+  display: grid;
+  color: var(--red-pencil);
+  font-size: 11px;
+  text-align: end;
+  white-space: nowrap;
+}
 
 .kind-product { background: var(--highlight) }
 .kind-product .summary { color: var(--ink); font-size: 15px; font-weight: 700 }

@@ -60,7 +60,8 @@ pub view WeighIn(make: Make) {
         if missing > 0 {
           "Unaccounted loss at {make.name(id)}: {figure(missing)} kg."
         } else {
-          "Unaccounted gain at {make.name(id)}: {figure(-missing)} kg. Check the scale, or the box’s settings."
+          "Unaccounted gain at {make.name(id)}: {figure(-missing)} kg. Check the scale, or the "
+          "box’s settings."
         }
       </p>
     }
