@@ -46,3 +46,11 @@ test "unlinked whey is left standing until it's sent to a new kettle" {
   expect tag(tab, "Ricotta from Whey kettle 2").starts_with("16.89 kg")
   expect tag(tab, "Ricotta from Whey kettle").starts_with("0.00 kg")
 }
+
+test "the amount to skim is right when it's the split's other line that's skimmed" {
+  tab = open_tab("/")
+  pour(tab, "Milk drawn off from Milk to skim", into: "Tomme vat")
+  pour(tab, "Milk left from Milk to skim", into: "Separator")
+  expect tag(tab, "Milk drawn off from Milk to skim").starts_with("469.69 kg")
+  expect tab.texts(css(".answer")) == ["Skim 130.31 kg of the 600.00 kg of milk."]
+}

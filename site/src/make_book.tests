@@ -119,3 +119,10 @@ test "an older backup doesn't replace a newer weight" {
   tab.click("Close")
   expect tab.value(butter) == "6.20"
 }
+
+test "a tab stays on the sheet that it's writing on when another tab starts a new one" {
+  dairy = open_tab("/")
+  enter(dairy, butter, "6.10")
+  open_tab("/").click("Next morning")
+  expect dairy.value("Date") == "2027-03-01" and dairy.value(butter) == "6.10"
+}

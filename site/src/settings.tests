@@ -64,3 +64,10 @@ test "a name that's left half typed goes to its own box, and not the next one pi
   enter(tab, "Name", " ")
   expect tab.value("Name") == "Churn"
 }
+
+test "fixing a split's weight starts from what was worked out" {
+  tab = open_tab("/")
+  tab.click(box("Milk to skim"))
+  tab.click("Draw off a weight")
+  expect tab.value("Weight to draw off") == "130.31"
+}

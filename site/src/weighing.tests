@@ -83,6 +83,9 @@ test "the table parts each difference into what came from upstream and what aros
     "Butter from Churn 6.43 5.50 −0.69 −0.24",
   ]
 
+  expect tab.attribute(css(".mark", text: "−0.24"), "data-tip")
+    == "Butter is 0.24 kg (4.18%) under the 5.74 kg expected from the weights upstream."
+
   // 130.306 kg went in, and 0.261 is bowl sludge.
   expect tab.texts(css(".unaccounted")) == ["Unaccounted loss at Separator: 2.05 kg."]
   enter(tab, cream, "15")
