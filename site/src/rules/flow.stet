@@ -32,6 +32,7 @@ pub fn Flow.lines_to(self, to: Id?) -> List<Line> { @lines.filter(line => line.t
 
 pub fn follow(sheet: Sheet, openings: Openings) -> Flow {
   claim result.steps.map(step => step.id) == sheet.links.order
+  claim every step in result.steps { step.supplied == sheet.stations[step.id].process.supply() }
   claim every line in result.lines { line.to == sheet.links.targets.get(line.outlet) }
   claim every part: Part {
     every step in result.steps { box_balances(step, result.lines, part) }
@@ -42,6 +43,7 @@ pub fn follow(sheet: Sheet, openings: Openings) -> Flow {
   var steps = List<Step>(), lines = List<Line>()
   for at, id in sheet.links.order {
     invariant balance.has_reached(sheet.links, at, steps, lines)
+    invariant every done in steps { done.supplied == sheet.stations[done.id].process.supply() }
     invariant every part: Part {
       balance.holds_so_far(sheet.links.order[..at], steps, lines, part)
     }

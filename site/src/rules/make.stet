@@ -1,4 +1,5 @@
 // A sheet together with all that's worked out from it. The views draw one of these.
+import ./flow
 import ./kinds { Kind }
 import ./links { Id, Outlet }
 import ./plan { Plan }
@@ -11,6 +12,7 @@ pub data Make { sheet: Sheet, plan: Plan, review: Review, substances: Map<Outlet
 pub fn Make.of(sheet: Sheet) -> Make {
   // Recalculating leaves the sheet as she wrote it, with every weight that she measured.
   claim identical(result.sheet, sheet)
+  claim result.plan.flow == flow.follow(sheet, result.plan.openings)
 
   plan = Plan.of(sheet)
   Make {

@@ -92,6 +92,8 @@ pub fn Sheet.has_outlet(self, outlet: Outlet) -> Bool {
 pub fn Sheet.link(edit self, outlet: Outlet, to: Id) -> Refusal? {
   claim identical(@weighed, old @weighed)
   claim if result is none { @links.targets.get(outlet) == to } else { identical(self, old self) }
+  claim (result is some(:missing)) == not (@has_outlet(outlet) and @stations.has(to))
+  claim if result is some(:makes_loop(route)) { @links.is_route(route, to, outlet.station) }
 
   if not @has_outlet(outlet) { return :missing }
   @links.link(outlet, to)
