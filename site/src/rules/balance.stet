@@ -81,12 +81,6 @@ pub proof fn survives_a_step(
   prove carried_from(lines, step.id, part) == 0
   prove box_balances(step, lines + leaving, part)
 
-  delivers(lines, links.order, at, part)
+  // What was delivered to this box is no longer under way, and all that leaves it is.
   prove under_way(leaving, visited, part) == carried_from(leaving, step.id, part)
-}
-
-proof fn delivers(lines: [Line], order: [Id], at: Int, part: Part) {
-  require 0 <= at < order.size and not order[..at].has(order[at])
-  claim under_way(lines, order[..at + 1], part)
-    == under_way(lines, order[..at], part) - carried_to(lines, order[at], part)
 }

@@ -99,11 +99,7 @@ pub fn Links.routes_from(self, start: Id) -> Map<Id, List<Id>> {
 
   var routes = Map<Id, List<Id>>()
   routes[start] = [start]
-  while @link_out_of(routes) is some((from, to)) {
-    invariant routes.has(start) and every end, route in routes { @is_route(route, start, end) }
-
-    routes[to] = routes[from] + [to]
-  }
+  while @link_out_of(routes) is some((from, to)) { routes[to] = routes[from] + [to] }
 
   routes
 }

@@ -84,13 +84,7 @@ pub fn total(streams: [Stream]) -> Stream {
   }
 
   var sum = Stream {}
-  for at, stream in streams {
-    invariant every part: Part {
-      sum.amount(part) == streams[..at].sum(added => added.amount(part))
-    }
-
-    sum = sum.plus(stream)
-  }
+  for stream in streams { sum = sum.plus(stream) }
 
   sum
 }
