@@ -35,7 +35,15 @@ pub fn Stream.percent(self, part: Part) -> Hundredths? {
   units.as_percent(@amount(part), @weight())
 }
 
-pub fn Stream.fat_to_protein(self) -> Hundredths? { units.quotient(@fat, @protein) }
+pub fn Stream.fat_to_protein(self) -> Hundredths? {
+  // Targets are judged by this, so it has to be the true ratio, to within half a hundredth.
+  claim match result {
+    some(ratio) => -@protein <= 200 * @fat - 2 * ratio.units * @protein < @protein
+    none => @protein == 0
+  }
+
+  units.quotient(@fat, @protein)
+}
 
 pub fn Stream.plus(self, other: Stream) -> Stream {
   Stream { fat: @fat + other.fat, protein: @protein + other.protein, serum: @serum + other.serum }
