@@ -1,4 +1,4 @@
-import test_tabs { css, open_tab }
+import test_tabs { BrowserTab, css, open_tab }
 import ./reading { enter, tag }
 
 with test_tabs
@@ -56,4 +56,35 @@ test "without a target, the split goes half each way" {
   expect tab.texts(css(".kind-split .summary")) == ["Half each way, until a target needs it"]
   tab.click("Fix the fat to protein in Tomme vat")
   expect tab.value("Target for Tomme vat") == "0.66"
+}
+
+// Its Wheel vat was drawn before its Brie vat.
+fn open_brie_and_wheel() -> BrowserTab {
+  tab = open_tab("/")
+  tab.click("New sheet")
+  tab.click("Brie and a lean wheel")
+  tab
+}
+
+test "a first vat that's short of fat isn't skimmed for the second" {
+  // The wheel lacks 1.2 × 20.8 − 24.05 kg of fat, and the brie 1.8 × 8 − 9.25.
+  tab = open_brie_and_wheel()
+  tab.click("Spring")
+  enter(tab, "Target for Wheel vat", "1.20")
+  expect tag(tab, "Milk drawn off from Milk to skim").starts_with("0.00 kg")
+  expect tab.texts(css(".kind-vat .summary"))
+    == ["Short of 0.91 kg of fat", "Short of 5.15 kg of fat"]
+  expect tab.texts(css(".answer p")) == [
+    "The vat gets 1.16, not 1.20. It would take about 2.42 kg more of 40% cream.",
+    "The vat gets 1.16, not 1.80. It would take about 14.15 kg more of 40% cream.",
+  ]
+}
+
+test "a first vat that's short of protein is skimmed outright, and the second is still served" {
+  tab = open_brie_and_wheel()
+  enter(tab, "Target for Wheel vat", "0.01")
+  expect tag(tab, "Milk drawn off from Milk to skim").starts_with("650.00 kg")
+  expect tab.texts(css(".kind-vat .summary"))
+    == ["Short of 20.54 kg of protein", "262.63 kg at 1.80 fat : protein"]
+  expect tab.has_text(css(".missed"), "The vat gets 0.02, not 0.01.")
 }
