@@ -1,9 +1,12 @@
-// The harm here is to be told that something is short when it isn't. So these tests use sheets for
-// which algebra says just which targets can be met, and check that the search agrees.
+// One harm here is to be told that something is short when it isn't. So these tests use sheets for
+// which algebra says just which targets can be met, and check that the search agrees. The other is
+// for a vat to lose out to a later one, which is tried on sheets that are drawn at random.
 import ./fixtures {
   empty_sheet, first, perfect_separator, put, second, separator, skimming_sheet, tank, tank_of, vat,
   vat_for,
 }
+import ./kinds { Kind }
+import ./links { Outlet }
 import ./target { Shortage }
 import ./units { Hundredths }
 
@@ -92,4 +95,63 @@ test "when every vat wants rich milk, the last one is short of what they lack to
   expect units.kilograms(more) == 5
   followed = flow.follow(sheet, propose(sheet).openings)
   expect goals(sheet).all(goal => units.kilograms(followed.input_of(goal.vat).weight()) > 100)
+}
+
+// Two tanks feed up to three vats, through splits and separators that are linked at random. The
+// vats have no targets yet.
+fn drawn_sheet(edit chance: random.Rng) -> Sheet {
+  var sheet = empty_sheet()
+  var loose: List<Outlet> = [
+    first(put(edit sheet, tank_of(1000))),
+    first(put(edit sheet, Kind.tank.usual_process())),
+  ]
+  for _ in 0..2 + chance.below(4) {
+    kind: Kind = if chance.below(3) == 0 { :separator } else { :split }
+    id = put(edit sheet, kind.usual_process(), from: [loose.remove(chance.below(loose.size))])
+    loose.extend([first(id), second(id)])
+  }
+
+  vats = List.filled_by(3, _ => put(edit sheet, vat_for(none)))
+  for outlet in loose {
+    expect sheet.link(outlet, vats.get(chance.below(4)) else continue) is none
+  }
+
+  sheet
+}
+
+// Most are near the ratio of milk, and the rest are beyond that of skim or of cream.
+fn drawn_target(edit chance: random.Rng) -> Ratio {
+  match chance.below(8) {
+    0 => 0.01
+    1 => 50
+    else => Hundredths.units(50 + chance.below(200))
+  }
+}
+
+fn vats_of(sheet: Sheet) -> List<Id> {
+  sheet.stations.keys().filter(id => sheet.stations[id].kind() == :vat)
+}
+
+// How far a vat is from its target, in fat as a share of fat and protein together.
+fn miss(sheet: Sheet, openings: Openings, goal: Goal) -> F64 {
+  milk = flow.follow(sheet, openings).input_of(goal.vat)
+  if milk.fat_to_protein() == goal.target { return 0.0 }
+  if milk.fat + milk.protein == 0 { return 1.0 }
+  (F64(milk.fat) / F64(milk.fat + milk.protein) - F64(goal.target) / F64(goal.target + 1)).abs()
+}
+
+// That's about 2 g of fat in a vat of 600 kg.
+const unnoticed_miss = 0.00002
+
+test "a later vat's target never leaves an earlier vat further from its own" (seed: u32) {
+  set_time_limit(120s)
+  var chance = random.new(seed)
+  var sheet = drawn_sheet(edit chance), misses = List<F64>()
+  for id in vats_of(sheet) {
+    sheet.adjust(id, vat_for(drawn_target(edit chance)))
+    openings = propose(sheet).openings
+    now = goals(sheet).map(goal => miss(sheet, openings, goal))
+    for at, before in misses { expect now[at] <= before + unnoticed_miss }
+    misses.push(now[misses.size])
+  }
 }
