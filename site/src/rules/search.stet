@@ -6,6 +6,7 @@ import ./least_squares
 import ./links { Id }
 import ./process { Opening, fully_open }
 import ./sheet { Sheet }
+import ./stream { Stream }
 import ./target
 import ./units { Ratio }
 
@@ -17,6 +18,12 @@ const starts_per_goal = 6
 // A split that moves a vat's ratio by less than this only changes how full the vat is.
 const least_effect = 0.001
 
+// Milligrams are whole, so shares of fat that differ by less than this are taken to be the same.
+const same_share = 0.00001
+
+// A dial never quite shuts or opens its split, so one that's this near goes the rest of the way.
+const crack = fully_open / 1_000_000
+
 // An empty vat counts as further from its target than any milk could be.
 const empty_vat_gap = 100.0
 
@@ -27,21 +34,27 @@ pub data Duty { split: Id, goal: Goal }
 
 pub data Proposal { duties: List<Duty>, openings: Openings }
 
-// Where there isn't enough for every vat, the one that was drawn first is served first.
+// What a vat has to get. That's its target, or the ratio of the milk that it has had to settle for.
+data Aim { goal: Goal, settled_for: Stream? = none }
+
+// The vats are served in the order that they were drawn. Each comes as near to its target as it can
+// with no regard to the later ones, and is then held to the ratio that it got.
 pub fn propose(sheet: Sheet) -> Proposal {
-  duties = hand_out(sheet)
-  splits = duties.map(duty => duty.split)
-  var openings = Openings(), met = List<Goal>(), missed = List<Goal>()
+  var openings = Openings(), aims = List<Aim>(), choices = List<List<Duty>>()
   for goal in goals(sheet) {
-    if reach(sheet, copy met + [goal], splits, Map()) is some(found) {
+    choices.push(duties_open_to(sheet, goal))
+    splits = hand_out(choices).map(duty => duty.split)
+    pinned = needed_ends(sheet, aims, goal, openings)
+    if reach(sheet, copy aims + [Aim { goal }], splits, pinned) is some(found) {
       openings = found
-      met.push(goal)
+      aims.push(Aim { goal })
     } else {
-      missed.push(goal)
+      openings = come_closest(sheet, aims, goal, splits, pinned, openings)
+      aims.push(Aim { goal, settled_for: milk_for(sheet, openings, goal) })
     }
   }
 
-  Proposal { openings: come_closest(sheet, met, missed, splits, openings), duties }
+  Proposal { duties: hand_out(choices), openings }
 }
 
 fn goals(sheet: Sheet) -> List<Goal> {
@@ -49,18 +62,18 @@ fn goals(sheet: Sheet) -> List<Goal> {
     .filter_map(vat => Goal { vat, target: try sheet.stations[vat].process.target() })
 }
 
+fn duties_open_to(sheet: Sheet, goal: Goal) -> List<Duty> {
+  sheet.links.order
+    .filter(id => sheet.stations[id].process is :split(:for_target) and has_effect(sheet, id, goal))
+    .map(split => Duty { split, goal })
+}
+
 // The goals take turns to pick a split that affects them, and the one with least choice goes first.
-fn hand_out(sheet: Sheet) -> List<Duty> {
-  splits = sheet.links.order.filter(id => sheet.stations[id].process is :split(:for_target))
-  var choices = goals(sheet).map(goal => {
-    splits.filter(split => has_effect(sheet, split, goal)).map(split => Duty { split, goal })
-  })
-
-  choices.sort_by(choice => choice.size)
-
+fn hand_out(choices: [List<Duty>]) -> List<Duty> {
+  in_turn = choices.sorted_by(choice => choice.size)
   var duties = List<Duty>()
-  for _ in splits {
-    for choice in choices {
+  for _ in 0..(in_turn.last()?.size else 0) {
+    for choice in in_turn {
       free = choice.first_where(duty => duties.all(taken => taken.split != duty.split))
       duties.push(free else continue)
     }
@@ -71,23 +84,47 @@ fn hand_out(sheet: Sheet) -> List<Duty> {
 
 fn has_effect(sheet: Sheet, split: Id, goal: Goal) -> Bool {
   gaps = [0, 1, 50, 99, 100].filter_map(percent => {
-    gap(flow.follow(sheet, with_opening(Map(), split, fully_open / 100 * percent)), goal)
+    gap(milk_for(sheet, with_opening(Map(), split, fully_open / 100 * percent), goal), goal)
   })
 
   gaps.any(other => (other - gaps[0]).abs() > least_effect)
 }
 
-// Openings that meet all of these goals at once, without moving the splits that are `pinned`.
-fn reach(sheet: Sheet, wanted: [Goal], splits: [Id], pinned: Openings) -> Openings? {
+// The splits that stay shut or fully open for the earlier vats while this goal is served. From the
+// top of the sheet down, any that leads to its vat is let go if they can do with it half open.
+fn needed_ends(sheet: Sheet, earlier: [Aim], goal: Goal, take openings: Openings) -> Openings {
+  splits = sheet.links.order.filter(id => openings.has(id))
+  var decided = copy openings
+  decided.retain((split, it) => is_end(it) and not sheet.links.routes_from(split).has(goal.vat))
+  for split in splits.filter(it => not decided.has(it)) {
+    if is_end(openings[split]) {
+      eased = with_opening(decided, split, flow.half_open)
+      if reach(sheet, earlier, splits, eased) is some(found) { openings = found }
+    }
+
+    decided[split] = openings[split]
+  }
+
+  decided.retain((_, opening) => is_end(opening))
+  decided
+}
+
+fn is_end(opening: Opening) -> Bool { opening == 0 or opening == fully_open }
+
+// Openings that meet all of these aims at once, without moving the splits that are `pinned`.
+fn reach(sheet: Sheet, aims: [Aim], splits: [Id], pinned: Openings) -> Openings? {
   free = splits.filter(split => not pinned.has(split))
-  for start in starting_points(free.size, 1 + starts_per_goal * wanted.size) {
+  for start in starting_points(free.size, 1 + starts_per_goal * aims.size) {
     dials = least_squares.minimize(copy start, tried => {
       followed = flow.follow(sheet, dialed(pinned, free, tried))
-      wanted.map(goal => gap(followed, goal) else empty_vat_gap)
+      aims.map(aim => aim.error(followed))
     })
 
-    openings = dialed(pinned, free, dials)
-    if meets_all(flow.follow(sheet, openings), wanted) { return openings }
+    found = dialed(pinned, free, dials)
+    for openings in [without_cracks(found), found] {
+      followed = flow.follow(sheet, openings)
+      if aims.all(aim => aim.is_met(followed)) { return openings }
+    }
   }
 
   none
@@ -105,41 +142,63 @@ fn starting_points(dial_count: Int, count: Int) -> List<List<F64>> {
   starts
 }
 
-// For each goal that's out of reach, this shuts or fully opens any split that brings it nearer
-// without costing another vat its target.
+// For a goal that's out of reach, this shuts or fully opens any split that brings it nearer at no
+// cost to the earlier vats.
 fn come_closest(
   sheet: Sheet,
-  met: [Goal],
-  missed: [Goal],
+  earlier: [Aim],
+  goal: Goal,
   splits: [Id],
+  take pinned: Openings,
   take openings: Openings,
 ) -> Openings {
-  var pinned = Openings()
-  for goal in missed {
-    for split in splits.filter(it => not pinned.has(it)) {
-      for end in [0, fully_open] {
-        trial = reach(sheet, met, splits, with_opening(pinned, split, end)) else continue
-        if distance(sheet, trial, goal) < distance(sheet, openings, goal) - least_effect {
-          (openings, pinned[split]) = (trial, end)
-        }
-      }
+  var untried = splits.filter(it => not pinned.has(it)).flat_map(it => [(it, 0), (it, fully_open)])
+  var tried = List<(Id, Int)>()
+  while not untried.is_empty() {
+    (split, end) = untried.remove(0)
+    trial = reach(sheet, earlier, splits, with_opening(pinned, split, end)) else continue
+    if distance(sheet, trial, goal) < distance(sheet, openings, goal) - least_effect {
+      (openings, pinned[split]) = (trial, end)
+
+      // The vat's milk has changed, so a stream that made it leaner may now make it richer.
+      untried.append(replace(edit tried, []))
     }
+
+    tried.push((split, end))
   }
 
   openings
 }
 
-fn meets_all(followed: Flow, wanted: [Goal]) -> Bool {
-  wanted.all(goal => target.shortage(followed.input_of(goal.vat), goal.target) is none)
+fn Aim.error(self, followed: Flow) -> F64 {
+  allowed = @settled_for.map(milk => gap(milk, @goal) else empty_vat_gap) else 0.0
+  (gap(followed.input_of(@goal.vat), @goal) else empty_vat_gap) - allowed
+}
+
+fn Aim.is_met(self, followed: Flow) -> Bool {
+  milk = followed.input_of(@goal.vat)
+  settled = @settled_for else return target.shortage(milk, @goal.target) is none
+  ((fat_share(milk) else empty_vat_gap) - (fat_share(settled) else empty_vat_gap)).abs()
+    < same_share
+}
+
+fn milk_for(sheet: Sheet, openings: Openings, goal: Goal) -> Stream {
+  flow.follow(sheet, openings).input_of(goal.vat)
 }
 
 fn distance(sheet: Sheet, openings: Openings, goal: Goal) -> F64 {
-  (gap(flow.follow(sheet, openings), goal) else empty_vat_gap).abs()
+  (gap(milk_for(sheet, openings, goal), goal) else empty_vat_gap).abs()
+}
+
+// Fat as a share of the fat and protein. A milligram moves this far less than it does the gap of
+// skim milk.
+fn fat_share(milk: Stream) -> F64? {
+  if milk.fat == 0 and milk.protein == 0 { return none }
+  F64(milk.fat) / F64(milk.fat + milk.protein)
 }
 
 // The logarithm of a vat's ratio over its target, so that twice and half are equally far off.
-fn gap(followed: Flow, goal: Goal) -> F64? {
-  milk = followed.input_of(goal.vat)
+fn gap(milk: Stream, goal: Goal) -> F64? {
   if milk.fat == 0 and milk.protein == 0 { return none }
   (F64(max(milk.fat, 1)) / F64(max(milk.protein, 1)) / F64(goal.target)).ln()
 }
@@ -148,6 +207,15 @@ fn dialed(pinned: Openings, free: [Id], dials: [F64]) -> Openings {
   var openings = copy pinned
   for at, split in free {
     openings[split] = (F64(fully_open) / (1.0 + (-dials[at]).exp())).to_int_clamped(0, fully_open)
+  }
+
+  openings
+}
+
+fn without_cracks(take openings: Openings) -> Openings {
+  for _, edit opening in openings {
+    if opening < crack { opening = 0 }
+    if opening > fully_open - crack { opening = fully_open }
   }
 
   openings

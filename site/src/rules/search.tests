@@ -2,8 +2,8 @@
 // which algebra says just which targets can be met, and check that the search agrees. The other is
 // for a vat to lose out to a later one, which is tried on sheets that are drawn at random.
 import ./fixtures {
-  empty_sheet, first, perfect_separator, put, second, separator, skimming_sheet, tank, tank_of, vat,
-  vat_for,
+  empty_sheet, first, perfect_separator, put, second, separator, skimming_sheet, split, tank,
+  tank_of, vat, vat_for,
 }
 import ./kinds { Kind }
 import ./links { Outlet }
@@ -95,6 +95,50 @@ test "when every vat wants rich milk, the last one is short of what they lack to
   expect units.kilograms(more) == 5
   followed = flow.follow(sheet, propose(sheet).openings)
   expect goals(sheet).all(goal => units.kilograms(followed.input_of(goal.vat).weight()) > 100)
+}
+
+test "a first vat that lacks fat keeps all that it has, whatever the second wants" (
+  extra: u8,
+  later: Ratio,
+) {
+  wanted = milk_ratio + Hundredths.units(1 + Int(extra))
+  var sheet = skimming_sheet(wanted)
+  cream = put(edit sheet, :split(:for_target), from: [first(separator)])
+  whole_milk = put(edit sheet, tank_of(300))
+  put(edit sheet, vat_for(later), from: [first(cream), first(whole_milk)])
+  expect shortages(sheet)[0] == Shortage.fat(300_000 * wanted.units - 40_000_000)
+}
+
+test "a first vat that has settled for pure cream still spares some for the others" {
+  sheet = vats_in_a_row([30, 2, 0.5])
+  followed = flow.follow(sheet, propose(sheet).openings)
+  expect goals(sheet).map(goal => followed.input_of(goal.vat).fat_to_protein() else 0)
+    == [cream_ratio, 2, 0.5]
+}
+
+test "a first vat that could come as near in two ways takes the one that suits the second" {
+  // It gets whole milk if nothing is skimmed, and also if all the skim milk goes elsewhere.
+  var sheet = skimming_sheet(1.5)
+  skim = put(edit sheet, :split(:for_target), from: [second(separator)])
+  cream = put(edit sheet, :split(:for_target), from: [first(separator)])
+  expect sheet.link(first(skim), vat) is none
+  put(edit sheet, vat_for(0.8), from: [second(skim), first(cream)])
+  followed = flow.follow(sheet, propose(sheet).openings)
+  milks = goals(sheet).map(goal => followed.input_of(goal.vat))
+  expect milks.map(milk => milk.fat_to_protein() else 0) == [milk_ratio, 0.8]
+  expect milks.all(milk => units.kilograms(milk.weight()) > 1)
+}
+
+test "a vat that's short does without milk that helped only until the skim was shut out" {
+  var sheet = empty_sheet()
+  put(edit sheet, tank_of(100))
+  put(edit sheet, :split(:for_target), from: [first(tank)])
+  other_tank = put(edit sheet, tank_of(1000))
+  skimmer = put(edit sheet, perfect_separator, from: [first(other_tank)])
+  cream = put(edit sheet, :split(:share(10)), from: [first(skimmer)])
+  skim = put(edit sheet, :split(:for_target), from: [second(skimmer)])
+  rich = put(edit sheet, vat_for(30), from: [first(split), first(cream), first(skim)])
+  expect flow.follow(sheet, propose(sheet).openings).input_of(rich).fat_to_protein() == cream_ratio
 }
 
 // Two tanks feed up to three vats, through splits and separators that are linked at random. The
