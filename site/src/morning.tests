@@ -88,3 +88,23 @@ test "a first vat that's short of protein is skimmed outright, and the second is
     == ["Short of 20.54 kg of protein", "262.63 kg at 1.80 fat : protein"]
   expect tab.has_text(css(".missed"), "The vat gets 0.02, not 0.01.")
 }
+
+test "a vat that's short of fat still says how much cream to pour in" {
+  // 8.799 kg of protein needs 21.997 of fat, and has 18.58. Cream nets 0.40 − 2.5 × 0.02.
+  tab = open_brie_and_wheel()
+  enter(tab, "Target for Brie vat", "2.50")
+  expect tab.texts(css(".answer:not(.missed)")) == ["Skim 195.68 kg of the 650.00 kg of milk."]
+  expect tab.texts(css(".missed > *")) == [
+    "Short of 3.42 kg of fat.",
+    "The vat gets 2.11, not 2.50. It would take about 9.76 kg more of 40% cream.",
+    "Draw off 20.20 kg of the 20.20 kg of cream.",
+  ]
+}
+
+test "a vat that's short of protein still says how much to skim" {
+  tab = open_brie_and_wheel()
+  enter(tab, "Target for Wheel vat", "0.01")
+  expect tab.texts(css(".missed strong"))
+    == ["Short of 20.54 kg of protein.", "Skim 650.00 kg of the 650.00 kg of milk."]
+  expect tab.texts(css(".answer:not(.missed)")) == ["Draw off 12.63 kg of the 67.09 kg of cream."]
+}
