@@ -108,3 +108,20 @@ test "a vat that's short of protein still says how much to skim" {
     == ["Short of 20.54 kg of protein.", "Skim 650.00 kg of the 650.00 kg of milk."]
   expect tab.texts(css(".answer:not(.missed)")) == ["Draw off 12.63 kg of the 67.09 kg of cream."]
 }
+
+test "whatever the targets, the morning gives the weight at each split that's worked out" {
+  set_time_limit(120s)
+  tab = open_brie_and_wheel()
+  targets = ["0.01", "0.90", "1.80", "50"]
+  for wheel in targets {
+    enter(tab, "Target for Wheel vat", wheel)
+    for brie in targets {
+      enter(tab, "Target for Brie vat", brie)
+      milk = tag(tab, "Milk drawn off from Milk to skim")
+      cream = tag(tab, "Cream drawn off from Cream to pour back")
+      [for_wheel, for_brie] = tab.texts(css(".answer")) else panic("a vat has no answer")
+      expect for_wheel.contains("Skim {milk.cut(',').0} of")
+      expect for_brie.contains("Draw off {cream.cut(',').0} of")
+    }
+  }
+}
