@@ -30,6 +30,7 @@ test "a target that's out of reach says what's short, on the vat too" {
   expect tab.texts(css(".answer > *")) == [
     "Short of 4.95 kg of fat.",
     "The vat gets 1.25, not 1.50. It would take about 13.38 kg more of 40% cream.",
+    "Skim 0.00 kg of the 600.00 kg of milk.",
   ]
   expect tab.texts(css(".kind-vat .summary")) == ["Short of 4.95 kg of fat"]
   expect tag(tab, "Cream from Separator") == "0.00 kg, Nothing flows here"

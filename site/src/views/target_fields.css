@@ -23,4 +23,4 @@
 .answer strong { font: 700 16px/1.25 var(--font-heading) }
 .answer p { margin: 0; font-size: 13px; line-height: 1.35 }
 .missed { background: var(--red-wash) }
-.missed strong { color: var(--red-pencil) }
+.missed strong:first-child { color: var(--red-pencil) }

@@ -64,8 +64,7 @@ view Answer(make: Make, vat: Id) {
       <p>{advice.remedy(make, vat) else ""}</p>
     } else if splits.is_empty() {
       <strong>"The milk is right as it is."</strong>
-    } else {
-      for split in splits { <strong>{advice.instruction(make, split)}</strong> }
     }
+    for split in splits { <strong>{advice.instruction(make, split)}</strong> }
   </div>
 }
