@@ -6,6 +6,7 @@ with test_tabs
 const cream = "Actual kg of Cream from Separator"
 const butter = "Actual kg of Butter from Churn"
 const curd = "Actual kg of Curd from Tomme vat"
+const whey = "Actual kg of Whey from Tomme vat"
 
 test "the yields list each product with its share of the 25.2 kg of fat" {
   expect open_tab("/").texts(css(".yield")) == [
@@ -90,4 +91,41 @@ test "the table parts each difference into what came from upstream and what aros
   expect tab.texts(css(".unaccounted")) == ["Unaccounted loss at Separator: 2.05 kg."]
   enter(tab, cream, "15")
   expect tab.has_text(css(".unaccounted"), "Unaccounted gain at Separator: 0.95 kg.")
+}
+
+test "whey that's light by what the curd gained hasn't slipped" {
+  tab = open_tab("/")
+  enter(tab, curd, "74.00")
+  enter(tab, whey, "509.36")
+  expect tab.texts(css(".slip")) == ["Nothing that you’ve weighed has slipped."]
+  expect tab.count(css(".mark.under, .weigh-in .short")) == 0
+  expect tab.texts(css(".mark")) == ["+7.56", "−7.56"]
+  expect tab.attribute(css(".mark", text: "−7.56"), "data-tip")
+    == "Whey is 7.56 kg under the 516.92 kg predicted, which is no slip after what the curd gained."
+  expect tab.texts(css(".weigh-in tbody tr:has(b)")) == [
+    "Curd from Tomme vat 66.44 74.00 0.00 +7.56",
+    "Whey from Tomme vat 516.92 509.36 0.00 −7.56",
+  ]
+}
+
+test "whey has slipped by what's still missing after the curd's gain" {
+  tab = open_tab("/")
+  enter(tab, curd, "74.00")
+  enter(tab, whey, "490.00")
+  expect tab.texts(css(".slip")) == [
+    "The yield slipped most at Tomme vat. "
+      + "Whey is 19.36 kg (3.75%) under the 516.92 kg predicted, beyond what the curd gained.",
+  ]
+  expect tab.texts(css(".mark.under, .weigh-in .short"))
+    == ["−26.92", "−26.92", "Unaccounted loss at Tomme vat: 19.36 kg."]
+}
+
+test "heavy butter and light buttermilk don't hide a slip at the vat" {
+  tab = open_tab("/")
+  enter(tab, butter, "6.70")
+  enter(tab, "Actual kg of Buttermilk from Churn", "6.62")
+  enter(tab, curd, "64.50")
+  expect tab.texts(css(".slip")) == [
+    "The yield slipped most at Tomme vat. Curd is 1.94 kg (2.92%) under the 66.44 kg predicted.",
+  ]
 }
