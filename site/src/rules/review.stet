@@ -42,8 +42,26 @@ fn is_near(weight: Hundredths, wanted: Hundredths) -> Bool {
 // for. That's negative if more came out than went in.
 pub data Review { readings: List<Reading> = [], unaccounted: Map<Id, Hundredths> = Map() }
 
+// Cream, curd, ricotta or butter that weighs at least what was expected.
+spec fn is_good_yield(sheet: Sheet, reading: Reading) -> Bool {
+  sheet.stations.get(reading.outlet.station)?.kind() is some(:separator | :vat | :kettle | :churn)
+    and reading.outlet.side == :first
+    and reading.weighed >= reading.expected
+}
+
+spec fn has_slipped(readings: [Reading], id: Id) -> Bool {
+  any reading in readings { reading.outlet.station == id and reading.verdict() == :under }
+}
+
 pub fn Review.of(sheet: Sheet, plan: Plan) -> Review {
   claim every reading in result.readings { sheet.weighed.get(reading.outlet) == reading.weighed }
+
+  // A box that made what was expected of it, with nothing unaccounted for, hasn't slipped.
+  claim every made in result.readings {
+    if is_good_yield(sheet, made) and not result.unaccounted.has(made.outlet.station) {
+      not has_slipped(result.readings, made.outlet.station)
+    }
+  }
 
   var review = Review {}, lines = List<Line>()
   for id in sheet.links.order {
@@ -68,6 +86,11 @@ pub fn Review.reading(self, outlet: Outlet) -> Reading? {
 
 // The reading that's furthest under, for its size.
 pub fn Review.worst(self) -> Reading? {
+  claim match result {
+    some(reading) => @readings.has(reading) and reading.verdict() == :under
+    none => every reading in @readings { reading.verdict() != :under }
+  }
+
   @readings
     .filter(reading => reading.verdict() == :under)
     .max_by(reading => reading.slip_percent() else 0)

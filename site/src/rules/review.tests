@@ -1,4 +1,7 @@
-import ./fixtures { churn, first, second, separator, skimming_sheet, split, vat }
+import ./fixtures {
+  churn, empty_sheet, first, put, second, separator, skimming_sheet, split, tank, tank_of, vat,
+}
+import ./kinds { Kind }
 
 // The plan skims 500 kg, for 50 kg of cream, 25 kg of butter and 86.76 kg of curd.
 fn review_of(weights: [(Outlet, Kilograms)]) -> Review {
@@ -43,4 +46,29 @@ test "milk that was skimmed against the plan still makes cream" {
   sheet.weigh(first(split), 100)
   sheet.weigh(first(separator), 10)
   expect Review.of(sheet, Plan.of(sheet)).reading(first(separator))?.expected == 10
+}
+
+const makers: List<Kind> = [:separator, :vat, :kettle, :churn]
+const only_box = 1
+
+// A tank pours into one box. Its first line is `gain` over its prediction, and its two lines
+// together lack `lost`. There's no review if a weight would be below zero.
+fn review_of_box(kind: Kind, milk: Kilograms, gain: Hundredths, lost: Hundredths) -> Review? {
+  var sheet = empty_sheet()
+  put(edit sheet, tank_of(milk))
+  put(edit sheet, kind.usual_process(), from: [first(tank)])
+  plan = Plan.of(sheet)
+  predicted = plan.flow.stream_from(first(only_box)).weight()
+  both = units.kilograms(predicted + plan.flow.stream_from(second(only_box)).weight())
+  made = try Kilograms.of(units.kilograms(predicted) + gain)
+  sheet.weigh(first(only_box), made)
+  sheet.weigh(second(only_box), try Kilograms.of(both - made - lost))
+  Review.of(sheet, plan)
+}
+
+test "a box that made enough, with nothing unaccounted for, hasn't slipped" (milk: u16, gain: u8) {
+  for kind in makers {
+    review = review_of_box(kind, Hundredths.units(milk), Hundredths.units(gain), 0) else continue
+    expect review.unaccounted.is_empty() and review.worst() is none
+  }
 }
