@@ -13,24 +13,39 @@ import ./units { Hundredths, Kilograms, Milligrams }
 pub const tolerance_percent = 1
 
 // `planned` is the prediction, and `expected` is that corrected by the weights measured upstream.
-pub data Reading { outlet: Outlet, planned: Hundredths, expected: Hundredths, weighed: Kilograms }
+// A box's second line has the `gain_beside` it, in cream, curd, ricotta or butter.
+pub data Reading {
+  outlet: Outlet,
+  planned: Hundredths,
+  expected: Hundredths,
+  weighed: Kilograms,
+  gain_beside: Hundredths = 0,
+}
 
-// With `inherited`, a weight is off the plan, but right for what reached its box.
-pub type Verdict = under | close | inherited | over
+// With `inherited`, a weight is off the plan, but right for what reached its box. With `made_up`,
+// it's light, but the gain beside it accounts for that.
+pub type Verdict = under | made_up | close | inherited | over
 
 // The difference from the plan has two parts: what arose here, and what came from upstream.
 pub fn Reading.slip(self) -> Hundredths { @weighed - @expected }
 pub fn Reading.inherited(self) -> Hundredths { @expected - @planned }
 
+// A light line has slipped only by what's still missing after the gain beside it.
+pub fn Reading.net_slip(self) -> Hundredths {
+  if @slip() < 0 { min(@slip() + @gain_beside, 0) } else { @slip() }
+}
+
 pub fn Reading.slip_percent(self) -> Hundredths? {
-  units.as_percent(@slip().units.abs(), @expected.units)
+  units.as_percent(@net_slip().units.abs(), @expected.units)
 }
 
 pub fn Reading.verdict(self) -> Verdict {
   if is_near(@weighed, @expected) {
     if is_near(@weighed, @planned) { :close } else { :inherited }
+  } else if @slip() < 0 {
+    if is_near(@expected + @net_slip(), @expected) { :made_up } else { :under }
   } else {
-    if @slip() < 0 { :under } else { :over }
+    :over
   }
 }
 
@@ -64,15 +79,16 @@ pub fn Review.of(sheet: Sheet, plan: Plan) -> Review {
   }
 
   var review = Review {}, lines = List<Line>()
-  for id in sheet.links.order {
-    step = flow.visit(sheet, id, flow.arriving(lines, id), plan.openings)
-    expected = flow.lines_from(sheet, step)
-    for line in expected {
-      review.readings.push(reading_of(sheet, plan, line) else continue)
+  for at, id in sheet.links.order {
+    invariant every reading in review.readings {
+      sheet.links.order[..at].has(reading.outlet.station)
     }
 
+    step = flow.visit(sheet, id, flow.arriving(lines, id), plan.openings)
+    expected = flow.lines_from(sheet, step)
     actual = expected.map(line => as_weighed(sheet, step, line, expected))
     missing = units.kilograms(weight_of(expected) - weight_of(actual))
+    review.readings.append(readings_at(sheet, plan, step, missing))
     if missing != 0 { review.unaccounted[id] = missing }
     lines.append(actual)
   }
@@ -103,6 +119,26 @@ fn reading_of(sheet: Sheet, plan: Plan, line: Line) -> Reading? {
     expected: units.kilograms(line.stream.weight()),
     weighed: try sheet.weighed.get(line.outlet),
   }
+}
+
+// One box's readings. If both lines were weighed, a gain in the first is set against the second.
+fn readings_at(sheet: Sheet, plan: Plan, step: Step, unaccounted: Hundredths) -> List<Reading> {
+  claim every reading in result {
+    reading.outlet.station == step.id and sheet.weighed.get(reading.outlet) == reading.weighed
+  }
+
+  claim every made in result {
+    if is_good_yield(sheet, made) and unaccounted == 0 { not has_slipped(result, step.id) }
+  }
+
+  kind = sheet.stations[step.id].kind()
+  readings = flow.lines_from(sheet, step).filter_map(line => reading_of(sheet, plan, line))
+  [made, other] = readings else return readings
+  if kind is not :separator | :vat | :kettle | :churn or made.slip() < 0 { return readings }
+
+  // Each line is rounded apart, so a gain that accounts for everything can look 10 grams short.
+  gain = if unaccounted <= 0 { max(made.slip(), -other.slip()) } else { made.slip() }
+  [made, Reading { ..other, gain_beside: gain }]
 }
 
 // A line that wasn't weighed carries whatever the box's other line left for it.

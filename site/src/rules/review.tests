@@ -69,6 +69,45 @@ fn review_of_box(kind: Kind, milk: Kilograms, gain: Hundredths, lost: Hundredths
 test "a box that made enough, with nothing unaccounted for, hasn't slipped" (milk: u16, gain: u8) {
   for kind in makers {
     review = review_of_box(kind, Hundredths.units(milk), Hundredths.units(gain), 0) else continue
-    expect review.unaccounted.is_empty() and review.worst() is none
+    expect review.worst() is none
+
+    // A total that ends in exactly 5 grams is weighed 5 over, which rounds to a gain of 10.
+    expect review.unaccounted.all((_, missing) => missing == -0.01)
   }
+}
+
+test "rounding alone doesn't make a small batch slip" {
+  for kind in makers {
+    for milk in 1..200 {
+      for gain in 0..2 {
+        review = review_of_box(kind, Hundredths.units(milk), Hundredths.units(gain), 0)
+        expect review?.worst() is none
+      }
+    }
+  }
+}
+
+test "what's still missing after a gain has slipped if it's over one percent" (gain: u8) {
+  for kind in makers {
+    expected = review_of_box(kind, 1000, 0, 0)?.readings[1].expected else panic("no review")
+    allowed = Hundredths.units(expected.units / 100)
+    expect review_of_box(kind, 1000, Hundredths(gain), allowed)?.worst() is none
+    worst = review_of_box(kind, 1000, Hundredths(gain), allowed + 0.01)?.worst()
+    expect worst?.outlet == second(only_box) and worst?.net_slip() == -allowed - 0.01
+  }
+}
+
+test "a light line with no gain beside it has slipped by all that it lacks" {
+  // Heavy skim milk is no gain, and nor is a heavy line from a split, or cream that wasn't weighed.
+  expect review_of([(first(separator), 44), (second(separator), 456)]).worst()?.net_slip() == -6
+  expect review_of([(first(split), 520), (second(split), 480)]).worst()?.net_slip() == -20
+  expect review_of([(second(separator), 440)]).worst()?.net_slip() == -10
+  expect review_of([(first(separator), 49), (second(separator), 400)]).worst()?.net_slip() == -50
+}
+
+test "the worst slip is chosen after the gains are counted" {
+  // The buttermilk is 20% light, of which 4% is still missing. The curd is 4.61% light.
+  review = review_of([(first(churn), 29), (second(churn), 20), (first(vat), 82.76)])
+  expect review.reading(second(churn))?.verdict() == Verdict.under
+  expect review.worst()?.outlet == first(vat)
 }

@@ -69,15 +69,21 @@ pub fn remedy(make: Make, vat: Id) -> Text? {
 // How a measured weight compares with what reached its box.
 pub fn finding(make: Make, reading: Reading) -> Text {
   basis = if reading.inherited() == 0 { "predicted" } else { "expected from the weights upstream" }
-  size = "{figure(reading.slip().abs())} kg"
+  expected = "the {figure(reading.expected)} kg {basis}"
+  made = make.line_label(Outlet { ..reading.outlet, side: :first }).lower_ascii()
+  size = "{figure(reading.net_slip().abs())} kg"
   share = reading.slip_percent().map(percent => " ({figure(percent)}%)") else ""
   comparison = match reading.verdict() {
-    :close | :inherited => "within {review.tolerance_percent}% of"
-    :under => "{size}{share} under"
-    :over => "{size}{share} over"
+    :close | :inherited => "within {review.tolerance_percent}% of {expected}"
+    :made_up =>
+      "{figure(-reading.slip())} kg under {expected}, which is no slip after what the {made} gained"
+    :under if reading.gain_beside > 0 =>
+      "{size}{share} under {expected}, beyond what the {made} gained"
+    :under => "{size}{share} under {expected}"
+    :over => "{size}{share} over {expected}"
   }
 
-  "{make.line_label(reading.outlet)} is {comparison} the {figure(reading.expected)} kg {basis}."
+  "{make.line_label(reading.outlet)} is {comparison}."
 }
 
 expect small_weight(1_200) == "2 g" and small_weight(100_000) == "0.10 kg"

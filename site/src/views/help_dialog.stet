@@ -13,7 +13,8 @@ pub view HelpDialog(on.close) {
     <p>
       <b>"As you work, "</b>
       "write your actual weights in the blanks. They never change the predictions, and nothing but "
-      "you changes them. A red mark is a weight that’s light for what reached its box."
+      "you changes them. A red mark is a weight that’s light for what reached its box, beyond "
+      "what that box gained in cream, curd, ricotta or butter."
     </p>
     <p>
       <b>"To redraw, "</b>

@@ -51,7 +51,7 @@
 }
 
 .close { background: var(--green-pencil) }
-.inherited { background: var(--faint-ink) }
+.inherited, .made_up { background: var(--faint-ink) }
 .under { background: var(--red-pencil) }
 .over { background: var(--pen) }
 

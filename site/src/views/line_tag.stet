@@ -34,7 +34,7 @@ pub view LineTag(make: Make, line: Line) {
         match reading.verdict() {
           :close => "✓"
           :inherited => "{words.signed(reading.inherited())} upstream"
-          :under | :over => "{words.signed(reading.slip())}"
+          :under | :made_up | :over => "{words.signed(reading.slip())}"
         }
       </span>
     }
