@@ -41,6 +41,26 @@ test "on a phone, only the diagram scrolls sideways" {
   expect not tab.overflows_horizontally(css("#frame"))
 }
 
+// Each cell in one row of the balance, after the heading that stands over its middle.
+fn under_headings(tab: BrowserTab, row: Str) -> List<Text> {
+  (headings, cells) = (css(".accounts thead th"), css(".accounts tbody {row} > *"))
+  (titles, columns) = (tab.texts(headings), tab.bounding_boxes(headings))
+  (figures, areas) = (tab.texts(cells), tab.bounding_boxes(cells))
+  List.filled_by(figures.size, at => {
+    middle = areas[at].x + areas[at].width / 2.0
+    over = columns.find_where(column => column.x <= middle < column.x + column.width)
+    "{over.map(it => titles[it]) else "Nothing"}: {figures[at]}"
+  })
+}
+
+test "on a phone, the balance's figures are in view under their own headings" {
+  tab = open_tab("/")
+  tab.resize(390, 800)
+  expect under_headings(tab, "tr:has(.total)")[..4]
+    == ["What: Total in", "Weight kg: 600.00", "Fat kg: 25.20", "Protein kg: 20.10"]
+  expect tab.bounding_boxes(css(".accounts td")).all(cell => cell.x + cell.width <= 390.0)
+}
+
 test "on a phone, a box's settings don't cover it" {
   tab = open_tab("/")
   tab.resize(390, 800)
