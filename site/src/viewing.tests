@@ -61,6 +61,23 @@ test "on a phone, the balance's figures are in view under their own headings" {
   expect tab.bounding_boxes(css(".accounts td")).all(cell => cell.x + cell.width <= 390.0)
 }
 
+test "at any width, the balance fits, and every cell is in its heading's column" {
+  set_time_limit(120s)
+  tab = open_tab("/")
+  enter(tab, "Weight of Morning milk", each("600", "100000"))
+  for width in [1280, 860, 769, 768, 600, 390, 360, 320, 1000] {
+    tab.resize(width, 800)
+    columns = tab.bounding_boxes(css(".accounts thead th"))
+    cells = tab.bounding_boxes(css(".accounts tbody tr:has(span) > *"))
+    expect columns.size >= 4 and cells.size == 13 * columns.size
+    for at, cell in cells { expect cell.x == columns[at % columns.size].x }
+    expect not tab.overflows_horizontally(css(".accounts .data-table"))
+    for column in 3..=5 {
+      expect not tab.overflows_horizontally(css(".accounts th:nth-child({column})"))
+    }
+  }
+}
+
 test "on a phone, a box's settings don't cover it" {
   tab = open_tab("/")
   tab.resize(390, 800)
