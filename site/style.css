@@ -83,6 +83,16 @@ body {
 .record th:first-child { width: 36% }
 .record tr:has(.total) { --row-background: var(--highlight); font-weight: 700 }
 
+/* The balance's names wrap, so that its figures are always in view. */
+.accounts table { width: 100%; min-width: 0; table-layout: auto }
+.accounts td:first-child { min-width: 0; overflow-wrap: anywhere }
+
+/* A phone has no room for "Counted as". One rule hides its heading and its cells together. */
+@media screen and (width <= 48rem) {
+  .accounts tr > :nth-child(2) { display: none }
+  .accounts :is(td, th) { padding-inline: 4px }
+}
+
 .handwritten { color: var(--pen); font: italic 700 15px var(--font-heading) }
 
 @media print {

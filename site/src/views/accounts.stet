@@ -46,7 +46,7 @@ fn accounts_of(make: Make) -> List<Account> {
 // Sorting would part the totals from what they add up.
 const columns = [
   column("name", "What", sortable: false, cell_class: "wrap"),
-  column("role", "Counted as", sortable: false, cell_class: "wide-only"),
+  column("role", "Counted as", sortable: false),
   column("weight", "Weight kg", sortable: false),
   column("fat", "Fat kg", sortable: false),
   column("protein", "Protein kg", sortable: false),
