@@ -1,5 +1,6 @@
-import test_tabs { open_blank_tab, open_tab, role }
-import ./reading { enter, tag }
+import test_tabs { BrowserTab, css, open_blank_tab, open_tab, role }
+import ./reading { box, enter, tag }
+import ./rules/units { Hundredths }
 
 with test_tabs
 
@@ -22,4 +23,61 @@ test "a number may be written as it is in the reader's language" {
   tab.visit("/")
   enter(tab, "Weight of Morning milk", typed)
   expect tag(tab, "Milk from Morning milk").starts_with("1,200.50 kg")
+}
+
+// The label of each field for a number that's in this part of the page.
+fn number_fields(tab: BrowserTab, part: Str) -> List<Text> {
+  labels: List<Text> = tab.screen().split('<').list()[1..].map(field => "{field.cut(':').0}")
+  labels.filter(label => tab.count(css("{part} [inputmode][aria-label='{label}']")) == 1)
+}
+
+fn refusal(tab: BrowserTab, field: Str, text: Str) -> Text? {
+  enter(tab, field, text)
+  if tab.count(css("[aria-label='{field}']:invalid")) == 0 { return none }
+  tab.texts(role(:alert)).join(" ")
+}
+
+// Each field's refusal has to give the very range that it keeps to. Returns how many there are.
+fn try_fields(tab: BrowserTab, part: Str) -> Int {
+  fields = number_fields(tab, part)
+  for field in fields {
+    sentence = refusal(tab, field, "1.234") else "It was accepted."
+    expect sentence.starts_with("{field}: ") and sentence.contains("two decimals at most")
+    words = sentence.replace(",", "").split(' ').list().map(word => Hundredths.read(word))
+    [least, most] = words.filter_map(number => number) else panic("the refusal gives no range")
+    expect refusal(tab, field, "{least - 0.01}") == sentence
+    expect refusal(tab, field, "{least}") is none
+    expect refusal(tab, field, "{most + 0.01}") == sentence
+    expect refusal(tab, field, "{most}") is none
+  }
+
+  fields.size
+}
+
+test "each of the morning's fields and each blank says what it takes" {
+  set_time_limit(120s)
+  (part, count) = each(("aside", 4), (".sheet", 12))
+  expect try_fields(open_tab("/"), part) == count
+}
+
+test "each of a box's settings says what it takes" {
+  set_time_limit(120s)
+  (name, count) = each(
+    ("Morning milk", 3),
+    ("Separator", 3),
+    ("Tomme vat", 5),
+    ("Whey kettle", 4),
+    ("Churn", 3),
+    ("Cave", 1),
+  )
+  tab = open_tab("/")
+  tab.click(box(name))
+  expect try_fields(tab, ".inspector") == count
+}
+
+test "a split's share or weight says what it takes" {
+  tab = open_tab("/")
+  tab.click(box("Milk to skim"))
+  tab.click(each("Draw off a share", "Draw off a weight"))
+  expect try_fields(tab, ".inspector") == 1
 }
