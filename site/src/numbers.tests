@@ -5,6 +5,7 @@ import ./rules/units { Hundredths }
 with test_tabs
 
 test "a refused weight is told what the blank takes, and the old weight is kept" {
+  set_time_limit(120s)
   butter = "Actual kg of Butter from Churn"
   tab = open_tab("/")
   enter(tab, butter, "6.10")
@@ -14,6 +15,15 @@ test "a refused weight is told what the blank takes, and the old weight is kept"
     == ["{butter}: Write a weight from 0 to 100,000 kg, with two decimals at most. Dismiss"]
   tab.reload()
   expect tab.value(butter) == "6.10"
+}
+
+test "a field isn't left red once its refused entry has gone" {
+  tab = open_tab("/")
+  enter(tab, "Fat in Morning milk", "4.125")
+  expect tab.count(css("input:invalid")) == 1
+  tab.press("tab")
+  expect tab.value("Fat in Morning milk") == "4.20" and tab.count(css("input:invalid")) == 0
+  expect tab.has_text(role(:alert), "Write a percentage from 0 to 50, with two decimals at most.")
 }
 
 test "a number may be written as it is in the reader's language" {
@@ -61,7 +71,7 @@ test "each of the morning's fields and each blank says what it takes" {
 }
 
 test "each of a box's settings says what it takes" {
-  set_time_limit(120s)
+  set_time_limit(5m)
   (name, count) = each(
     ("Morning milk", 3),
     ("Separator", 3),

@@ -1,10 +1,12 @@
 // The tag on a line, which gives its predicted weight, fat and protein, and has a blank for the
 // actual weight.
+import browser
 import ../rules/flow { Line }
 import ../rules/layout
 import ../rules/make { Make }
 import ../state/book
 import ./advice
+import ./refusals
 import ./words
 
 pub view LineTag(make: Make, line: Line) {
@@ -27,6 +29,7 @@ pub view LineTag(make: Make, line: Line) {
       autocomplete="off"
       aria-label="Actual kg of {make.line_name(line.outlet)}"
       value={make.sheet.weighed.get(line.outlet)}
+      on.mount={refusals.explain(element, :kilograms)}
       on.change={book.change(it => it.weigh(line.outlet, value))}
     />
     if make.review.reading(line.outlet) is some(reading) {

@@ -1,9 +1,11 @@
 // The morning's weight and test results for one tank.
+import browser
 import ../rules/links { Id }
 import ../rules/process { Supply }
 import ../rules/stream { Content }
 import ../state/book
 import ./labeled { Labeled }
+import ./refusals
 
 // Typical milk from a grazing herd of cows.
 table Season | label: Str | fat: Content | protein: Content {
@@ -22,6 +24,7 @@ pub view MilkFields(id: Id, name: Str, supply: Supply) {
         inputmode="decimal"
         aria-label="Weight of {name}"
         value={supply.weight}
+        on.mount={refusals.explain(element, :kilograms)}
         on.change={set(Supply { ..supply, weight: value })}
       />
     </Labeled>
@@ -30,6 +33,7 @@ pub view MilkFields(id: Id, name: Str, supply: Supply) {
         inputmode="decimal"
         aria-label="Fat in {name}"
         value={supply.fat}
+        on.mount={refusals.explain(element, :content)}
         on.change={set(Supply { ..supply, fat: value })}
       />
     </Labeled>
@@ -38,6 +42,7 @@ pub view MilkFields(id: Id, name: Str, supply: Supply) {
         inputmode="decimal"
         aria-label="Protein in {name}"
         value={supply.protein}
+        on.mount={refusals.explain(element, :content)}
         on.change={set(Supply { ..supply, protein: value })}
       />
     </Labeled>

@@ -1,12 +1,20 @@
 // The recovery rates and other settings of each kind of box.
+import browser
 import ../rules/kinds { Kind }
 import ../rules/process { Curdling, Skimming }
 import ../rules/units { Percent }
 import ./labeled { Labeled }
+import ./refusals
 
 pub view PercentField(caption: Str, percent: Percent, on.set: Percent) {
   <Labeled caption={caption} unit="%">
-    <input inputmode="decimal" aria-label={caption} value={percent} on.change={on.set(value)}/>
+    <input
+      inputmode="decimal"
+      aria-label={caption}
+      value={percent}
+      on.mount={refusals.explain(element, :percent)}
+      on.change={on.set(value)}
+    />
   </Labeled>
 }
 
@@ -18,6 +26,7 @@ pub view SkimmingFields(kind: Kind, made: Str, rates: Skimming, on.set: Skimming
         inputmode="decimal"
         aria-label="Fat in the {made}"
         value={rates.richness}
+        on.mount={refusals.explain(element, :richness)}
         on.change={on.set(Skimming { ..rates, richness: value })}
       />
     </Labeled>
@@ -51,6 +60,7 @@ pub view CurdlingFields(kind: Kind, made: Str, rates: Curdling, on.set: Curdling
         inputmode="decimal"
         aria-label="Moisture in the {made}"
         value={rates.moisture}
+        on.mount={refusals.explain(element, :moisture)}
         on.change={on.set(Curdling { ..rates, moisture: value })}
       />
     </Labeled>

@@ -1,4 +1,5 @@
 // How much a split draws off.
+import browser
 import ../rules/links { Id, Outlet }
 import ../rules/make { Make }
 import ../rules/process { Draw }
@@ -7,6 +8,7 @@ import ../state/book
 import ./advice
 import ./labeled { Labeled }
 import ./rate_fields { PercentField }
+import ./refusals
 
 pub view SplitFields(make: Make, id: Id, draw: Draw) {
   fn set(changed: Draw) { book.adjust(id, :split(changed)) }
@@ -39,6 +41,7 @@ pub view SplitFields(make: Make, id: Id, draw: Draw) {
         inputmode="decimal"
         aria-label="Weight to draw off"
         value={weight}
+        on.mount={refusals.explain(element, :kilograms)}
         on.change={set(:weight(value))}
       />
     </Labeled>

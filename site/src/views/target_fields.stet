@@ -1,10 +1,12 @@
 // The balance of fat to protein that's wanted in a vat, and the sheet's answer to it.
+import browser
 import ../rules/links { Id }
 import ../rules/make { Make }
 import ../rules/process { Curdling }
 import ../rules/units { Hundredths, Ratio }
 import ../state/book
 import ./advice
+import ./refusals
 
 pub view TargetFields(make: Make, id: Id, rates: Curdling, target: Ratio?) {
   // A new target starts at what the vat already gets, so that ticking the box upsets nothing.
@@ -47,6 +49,7 @@ pub view TargetFields(make: Make, id: Id, rates: Curdling, target: Ratio?) {
       inputmode="decimal"
       aria-label="Target for {name}"
       value={wanted}
+      on.mount={refusals.explain(element, :ratio)}
       on.change={book.adjust(id, :vat(rates, value))}
     />
     <span>": 1"</span>
