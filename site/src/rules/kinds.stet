@@ -1,5 +1,6 @@
 // The kinds of box that can be put on a sheet, and the rates that a new one starts with.
-import ./process { Curdling, Process, Skimming, Supply }
+import ./process { Curdling, Opening, Process, Skimming, Supply }
+import ./stream { Stream }
 
 // `loss_name` is what the sheet calls the part that this equipment loses by itself.
 pub table Kind | label: Str    | loss_name: Str?    | purpose: Str {
@@ -41,5 +42,12 @@ pub fn Kind.usual_process(self) -> Process {
     :cave => :cave(8)
     :product => :product
     :loss => :loss
+  }
+}
+
+// A loss box goes by its own name, and any other box that loses something has a name for the cause.
+pub proof fn every_loss_is_named(process: Process, input: Stream, opening: Opening) {
+  claim if process.run(input, opening).lost != Stream {} {
+    process is :loss or Kind.of(process).loss_name is not none
   }
 }

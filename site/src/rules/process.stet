@@ -87,6 +87,11 @@ pub fn Process.run(self, input: Stream, opening: Opening) -> Outcome {
   claim (result.first is not none) == @has_outlet(:first)
   claim (result.second is not none) == @has_outlet(:second)
 
+  // The balance alone would let milk vanish into a figure that the page doesn't show for that box.
+  claim result.kept == if self is :product { input } else { Stream {} }
+  claim if self is :tank(_) | :split(_) | :product { result.lost == Stream {} }
+  claim if self is :kettle(_) | :cave(_) { result.lost.fat == 0 and result.lost.protein == 0 }
+
   match self {
     :tank(_) => Outcome { first: input }
     :split(draw) => divide(input, Stream {}, left => draw.from(left, opening))
