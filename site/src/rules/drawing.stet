@@ -13,6 +13,8 @@ const usual_paper_width = 920
 // Adds a box with the middle of its top edge as near to `point` as there's room for.
 pub fn add_near(edit sheet: Sheet, kind: Kind, name: Str, point: Point) -> Id {
   claim identical(sheet.weighed, old sheet.weighed)
+  claim identical(sheet.links.targets, old sheet.links.targets)
+  claim not (old sheet.stations).has(result)
 
   process = kind.usual_process()
   spot = layout.snapped(Point { x: point.x - layout.width_of(process) / 2, y: point.y })
@@ -24,6 +26,9 @@ pub fn add_near(edit sheet: Sheet, kind: Kind, name: Str, point: Point) -> Id {
 // Adds a box for an outlet to pour into. Without a `point`, it goes under that outlet.
 pub fn add_after(edit sheet: Sheet, outlet: Outlet, kind: Kind, name: Str, point: Point?) -> Id {
   claim identical(sheet.weighed, old sheet.weighed)
+  claim sheet.links.targets.get(outlet) == result
+    and sheet.links.keeps_other_lines(old sheet.links, outlet)
+  claim not (old sheet.stations).has(result)
 
   id = add_near(edit sheet, kind, name, point else below(sheet, outlet))
   link_new(edit sheet, outlet, id)
@@ -33,6 +38,16 @@ pub fn add_after(edit sheet: Sheet, outlet: Outlet, kind: Kind, name: Str, point
 // Puts a split into a line. What it doesn't draw off goes on to wherever the line went.
 pub fn split_line(edit sheet: Sheet, outlet: Outlet) -> Id {
   claim identical(sheet.weighed, old sheet.weighed)
+  claim every from: Outlet {
+    sheet.links.targets.get(from)
+      == if from == outlet {
+        some(result)
+      } else if from.station == result and from.side == :second {
+        (old sheet.links.targets).get(outlet)
+      } else {
+        (old sheet.links.targets).get(from)
+      }
+  }
 
   destination = sheet.links.targets.get(outlet)
   if destination is not none { open_row(edit sheet, layout.spout(sheet, outlet).y) }

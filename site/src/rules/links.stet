@@ -40,6 +40,18 @@ pub spec fn Links.is_route(self, route: [Id], start: Id, end: Id) -> Bool {
     and every at in 1..route.size { feeds(@targets, route[at - 1], route[at]) }
 }
 
+// Whether every outlet but this one leads just where it did before.
+pub spec fn Links.keeps_other_lines(self, before: Links, outlet: Outlet) -> Bool {
+  every other: Outlet {
+    other == outlet or @targets.get(other) == before.targets.get(other)
+  }
+}
+
+// Where an outlet would lead if this box were gone.
+pub spec fn Links.target_without(self, outlet: Outlet, id: Id) -> Id? {
+  if outlet.station == id or @targets.get(outlet) == id { none } else { @targets.get(outlet) }
+}
+
 pub fn Links.new() -> Links { Links { order: [], targets: Map() } }
 
 pub fn Links.outlets_to(self, id: Id) -> List<Outlet> {
@@ -59,12 +71,21 @@ pub fn Links.remove(edit self, id: Id) {
     @order.has(other) == (other != id and (old @order).has(other))
   }
 
+  claim every outlet: Outlet {
+    @targets.get(outlet) == (old self).target_without(outlet, id)
+  }
+
   at = @order.find(id) else return
   _ = @order.remove(at)
   @targets.retain((outlet, to) => outlet.station != id and to != id)
 }
 
-pub fn Links.unlink(edit self, outlet: Outlet) { _ = @targets.swap_remove(outlet) }
+pub fn Links.unlink(edit self, outlet: Outlet) {
+  claim not @targets.has(outlet) and @keeps_other_lines(old self, outlet)
+  claim @order == old @order
+
+  _ = @targets.swap_remove(outlet)
+}
 
 // Sends an outlet to a box, in place of wherever it went before.
 pub fn Links.link(edit self, outlet: Outlet, to: Id) -> Refusal? {
@@ -75,10 +96,7 @@ pub fn Links.link(edit self, outlet: Outlet, to: Id) -> Refusal? {
   }
 
   claim if result is not none { identical(self, old self) }
-  claim every other: Outlet {
-    other == outlet or @targets.get(other) == (old @targets).get(other)
-  }
-
+  claim @keeps_other_lines(old self, outlet)
   claim every id: Id { @order.has(id) == (old @order).has(id) }
 
   if not (@order.has(outlet.station) and @order.has(to)) { return :missing }

@@ -42,8 +42,17 @@ pub fn Sheet.all_milk(self) -> Stream {
   stream.total(@stations.map((_, station) => station.process.supply()))
 }
 
+// Whether every box but this one is just as it was before.
+pub spec fn Sheet.keeps_other_boxes(self, before: Sheet, id: Id) -> Bool {
+  every other: Id {
+    other == id or @stations.get(other) == before.stations.get(other)
+  }
+}
+
 pub fn Sheet.add(edit self, take station: Station) -> ignorable Id {
   claim identical(@weighed, old @weighed)
+  claim identical(@links.targets, old @links.targets) and @keeps_other_boxes(old self, result)
+  claim not (old @stations).has(result) and @stations.get(result) == old station
 
   id = Int(@next_id)
   @next_id += 1
@@ -52,11 +61,17 @@ pub fn Sheet.add(edit self, take station: Station) -> ignorable Id {
   id
 }
 
-// Only the weights of the box's own outlets go with it.
+// Only the box's own lines, and the weights of its own outlets, go with it.
 pub fn Sheet.remove(edit self, id: Id) {
   claim every outlet, weight in old @weighed {
     outlet.station == id or @weighed.get(outlet) == weight
   }
+
+  claim every outlet: Outlet {
+    @links.targets.get(outlet) == (old @links).target_without(outlet, id)
+  }
+
+  claim not @stations.has(id) and @keeps_other_boxes(old self, id)
 
   @stations.retain((other, _) => other != id)
   @links.remove(id)
@@ -65,6 +80,7 @@ pub fn Sheet.remove(edit self, id: Id) {
 
 pub fn Sheet.rename(edit self, id: Id, name: Str) {
   claim identical(@weighed, old @weighed)
+  claim identical(@links, old @links) and @keeps_other_boxes(old self, id)
 
   if name.is_blank() { return }
   if edit @stations.get(id) is some(station) { station.name = name.trim() }
@@ -72,6 +88,7 @@ pub fn Sheet.rename(edit self, id: Id, name: Str) {
 
 pub fn Sheet.move(edit self, id: Id, spot: Spot) {
   claim identical(@weighed, old @weighed)
+  claim identical(@links, old @links) and @keeps_other_boxes(old self, id)
 
   if edit @stations.get(id) is some(station) { station.spot = spot }
 }
@@ -79,6 +96,7 @@ pub fn Sheet.move(edit self, id: Id, spot: Spot) {
 // Changes a box's settings. It stays the same kind of box, so that it keeps its outlets.
 pub fn Sheet.adjust(edit self, id: Id, process: Process) {
   claim identical(@weighed, old @weighed)
+  claim identical(@links, old @links) and @keeps_other_boxes(old self, id)
 
   if edit @stations.get(id) is some(station) and Kind.of(station.process) == Kind.of(process) {
     station.process = process
@@ -92,6 +110,7 @@ pub fn Sheet.has_outlet(self, outlet: Outlet) -> Bool {
 pub fn Sheet.link(edit self, outlet: Outlet, to: Id) -> Refusal? {
   claim identical(@weighed, old @weighed)
   claim if result is none { @links.targets.get(outlet) == to } else { identical(self, old self) }
+  claim identical(@stations, old @stations) and @links.keeps_other_lines(old @links, outlet)
   claim (result is some(:missing)) == not (@has_outlet(outlet) and @stations.has(to))
   claim if result is some(:makes_loop(route)) { @links.is_route(route, to, outlet.station) }
 
@@ -101,12 +120,15 @@ pub fn Sheet.link(edit self, outlet: Outlet, to: Id) -> Refusal? {
 
 pub fn Sheet.unlink(edit self, outlet: Outlet) {
   claim identical(@weighed, old @weighed)
+  claim identical(@stations, old @stations) and @links.keeps_other_lines(old @links, outlet)
+  claim not @links.targets.has(outlet)
 
   @links.unlink(outlet)
 }
 
 // Fills in one blank, or rubs it out.
 pub fn Sheet.weigh(edit self, outlet: Outlet, weight: Kilograms?) {
+  claim identical(@stations, old @stations) and identical(@links, old @links)
   claim if @has_outlet(outlet) { @weighed.get(outlet) == weight }
   claim every other: Outlet {
     other == outlet or @weighed.get(other) == (old @weighed).get(other)
@@ -122,5 +144,8 @@ pub fn Sheet.weigh(edit self, outlet: Outlet, weight: Kilograms?) {
 
 // The same make on a fresh sheet, with its blanks empty.
 pub fn Sheet.copy_for(self, day: time.Date) -> Sheet {
+  claim identical(result.stations, @stations) and identical(result.links, @links)
+  claim result.weighed.is_empty()
+
   Sheet { ..self, day, notes: "", weighed: Map() }
 }
