@@ -17,9 +17,11 @@ spec fn net(step: Step, part: Part) -> Int {
   step.supplied.amount(part) - step.outcome.kept.amount(part) - step.outcome.lost.amount(part)
 }
 
-// The lines out of a box carry just what the lines into it did, apart from what it adds or takes.
+// A box receives what the lines into it carry, and the lines out of it carry just that, apart from
+// what it adds or takes.
 pub spec fn box_balances(step: Step, lines: [Line], part: Part) -> Bool {
   carried_from(lines, step.id, part) == carried_to(lines, step.id, part) + net(step, part)
+    and step.received.amount(part) == carried_to(lines, step.id, part)
 }
 
 // All that's in the tanks ends as a product, as a loss or left standing, and none of it twice.
@@ -65,6 +67,7 @@ pub proof fn survives_a_step(
     line.outlet.station == step.id and line.to == links.targets.get(line.outlet)
   }
 
+  require step.received.amount(part) == carried_to(lines, step.id, part)
   require carried_from(leaving, step.id, part) == carried_to(lines, step.id, part) + net(step, part)
   claim holds_so_far(links.order[..at + 1], steps + [step], lines + leaving, part)
 

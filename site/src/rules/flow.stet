@@ -25,14 +25,40 @@ pub fn Flow.step(self, id: Id) -> Step? { @steps.first_where(step => step.id == 
 pub fn Flow.input_of(self, id: Id) -> Stream { @step(id)?.input() else Stream {} }
 
 pub fn Flow.stream_from(self, outlet: Outlet) -> Stream {
+  claim if @lines.count(line => line.outlet == outlet) == 1 {
+    every line in @lines {
+      if line.outlet == outlet { result == line.stream }
+    }
+  }
+
   @lines.first_where(line => line.outlet == outlet)?.stream else Stream {}
 }
 
 pub fn Flow.lines_to(self, to: Id?) -> List<Line> { @lines.filter(line => line.to == to) }
 
+// Whether a step is what its own box, with its own settings, makes of all that's in it.
+pub spec fn Step.fits(self, sheet: Sheet, openings: Openings) -> Bool {
+  equipment = sheet.stations.get(@id)?.process else return false
+  @supplied == equipment.supply()
+    and @outcome == equipment.run(@input(), openings.get(@id) else half_open)
+}
+
 pub fn follow(sheet: Sheet, openings: Openings) -> Flow {
   claim result.steps.map(step => step.id) == sheet.links.order
-  claim every step in result.steps { step.supplied == sheet.stations[step.id].process.supply() }
+  claim every step in result.steps { step.fits(sheet, openings) }
+
+  // Each outlet has just one line, which carries what left by that outlet to wherever she drew it.
+  claim every outlet: Outlet {
+    result.lines.count(line => line.outlet == outlet)
+      == if sheet.has_outlet(outlet) { 1 } else { 0 }
+  }
+
+  claim every line in result.lines {
+    every step in result.steps {
+      if line.outlet.station == step.id { line.stream == step.outcome.from(line.outlet.side) }
+    }
+  }
+
   claim every line in result.lines { line.to == sheet.links.targets.get(line.outlet) }
   claim every part: Part {
     every step in result.steps { box_balances(step, result.lines, part) }
@@ -43,7 +69,22 @@ pub fn follow(sheet: Sheet, openings: Openings) -> Flow {
   var steps = List<Step>(), lines = List<Line>()
   for at, id in sheet.links.order {
     invariant balance.has_reached(sheet.links, at, steps, lines)
-    invariant every done in steps { done.supplied == sheet.stations[done.id].process.supply() }
+    invariant every done in steps { done.fits(sheet, openings) }
+    invariant every outlet: Outlet {
+      lines.count(line => line.outlet == outlet)
+        == if sheet.has_outlet(outlet) and sheet.links.order[..at].has(outlet.station) {
+          1
+        } else {
+          0
+        }
+    }
+
+    invariant every line in lines {
+      every done in steps {
+        if line.outlet.station == done.id { line.stream == done.outcome.from(line.outlet.side) }
+      }
+    }
+
     invariant every part: Part {
       balance.holds_so_far(sheet.links.order[..at], steps, lines, part)
     }
@@ -70,6 +111,8 @@ pub fn arriving(lines: [Line], id: Id) -> Stream {
 }
 
 pub fn visit(sheet: Sheet, id: Id, received: Stream, openings: Openings) -> Step {
+  claim result.id == id and result.received == received and result.fits(sheet, openings)
+
   equipment = sheet.stations[id].process
   supplied = equipment.supply()
   outcome = equipment.run(supplied.plus(received), openings.get(id) else half_open)
