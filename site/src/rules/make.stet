@@ -7,12 +7,20 @@ import ./review { Review }
 import ./sheet { Sheet }
 import ./substances { Substance }
 
-pub data Make { sheet: Sheet, plan: Plan, review: Review, substances: Map<Outlet, Substance> }
+// Other files can only get one from `Make.of`, so its parts always belong together.
+pub type Make {
+  pub readonly sheet: Sheet,
+  pub readonly plan: Plan,
+  pub readonly review: Review,
+  pub readonly substances: Map<Outlet, Substance>,
+}
 
 pub fn Make.of(sheet: Sheet) -> Make {
   // Recalculating leaves the sheet as she wrote it, with every weight that she measured.
   claim identical(result.sheet, sheet)
   claim result.plan.flow == flow.follow(sheet, result.plan.openings)
+  claim identical(result.plan, Plan.of(sheet))
+  claim identical(result.review, Review.of(sheet, result.plan))
 
   plan = Plan.of(sheet)
   Make {
