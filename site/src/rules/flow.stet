@@ -43,9 +43,18 @@ pub spec fn Step.fits(self, sheet: Sheet, openings: Openings) -> Bool {
     and @outcome == equipment.run(@input(), openings.get(@id) else half_open)
 }
 
+// The part of that which the accounts rely on. A proof can't get it from `fits`, since running a
+// box isn't known to return.
+pub spec fn Step.suits_its_kind(self, sheet: Sheet) -> Bool {
+  equipment = sheet.stations.get(@id)?.process else return false
+  @supplied == equipment.supply()
+    and if equipment is :product { @outcome.lost == Stream {} } else { @outcome.kept == Stream {} }
+}
+
 pub fn follow(sheet: Sheet, openings: Openings) -> Flow {
   claim result.steps.map(step => step.id) == sheet.links.order
   claim every step in result.steps { step.fits(sheet, openings) }
+  claim every step in result.steps { step.suits_its_kind(sheet) }
 
   // Each outlet has just one line, which carries what left by that outlet to wherever she drew it.
   claim every outlet: Outlet {
@@ -70,6 +79,7 @@ pub fn follow(sheet: Sheet, openings: Openings) -> Flow {
   for at, id in sheet.links.order {
     invariant balance.has_reached(sheet.links, at, steps, lines)
     invariant every done in steps { done.fits(sheet, openings) }
+    invariant every done in steps { done.suits_its_kind(sheet) }
     invariant every outlet: Outlet {
       lines.count(line => line.outlet == outlet)
         == if sheet.has_outlet(outlet) and sheet.links.order[..at].has(outlet.station) {
@@ -112,6 +122,7 @@ pub fn arriving(lines: [Line], id: Id) -> Stream {
 
 pub fn visit(sheet: Sheet, id: Id, received: Stream, openings: Openings) -> Step {
   claim result.id == id and result.received == received and result.fits(sheet, openings)
+  claim result.suits_its_kind(sheet)
 
   equipment = sheet.stations[id].process
   supplied = equipment.supply()

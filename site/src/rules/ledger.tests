@@ -42,8 +42,8 @@ test "the accounts balance however a sheet is edited" (edits: [Edit; 12]) {
   }
 
   make = Make.of(sheet)
-  listed = entries(make)
-  expect total(listed, [:supply]) == make.sheet.all_milk()
-  expect total(listed, [:product, :standing, :loss]) == make.sheet.all_milk()
+  listed = Ledger.of(make)
+  expect listed.incoming.total == make.sheet.all_milk()
+  expect listed.outgoing.total == make.sheet.all_milk()
   expect make.review.readings.size == sheet.weighed.size
 }

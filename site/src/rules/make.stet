@@ -1,10 +1,12 @@
 // A sheet together with all that's worked out from it. The views draw one of these.
+import ./balance { sheet_balances }
 import ./flow
 import ./kinds { Kind }
 import ./links { Id, Outlet }
 import ./plan { Plan }
 import ./review { Review }
 import ./sheet { Sheet }
+import ./stream { Part }
 import ./substances { Substance }
 
 // Other files can only get one from `Make.of`, so its parts always belong together.
@@ -14,6 +16,9 @@ pub type Make {
   pub readonly review: Review,
   pub readonly substances: Map<Outlet, Substance>,
 }
+  claim @plan.flow.steps.map(step => step.id) == @sheet.links.order
+  claim every step in @plan.flow.steps { step.suits_its_kind(@sheet) }
+  claim every part: Part { sheet_balances(@plan.flow, part) }
 
 pub fn Make.of(sheet: Sheet) -> Make {
   // Recalculating leaves the sheet as she wrote it, with every weight that she measured.

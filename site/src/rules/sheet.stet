@@ -5,7 +5,7 @@ import time
 import ./kinds { Kind }
 import ./links { Id, Links, Outlet, Refusal }
 import ./process { Process }
-import ./stream { Stream }
+import ./stream { Part, Stream }
 import ./units { Kilograms }
 
 pub const paper_limit = 50_000
@@ -38,7 +38,15 @@ pub Sheet is Json
 
 pub fn Sheet.new(title: Str, day: time.Date) -> Sheet { Sheet { title, day } }
 
+pub spec fn Sheet.supply_at(self, id: Id, part: Part) -> Int {
+  @stations.get(id)?.process.supply().amount(part) else 0
+}
+
 pub fn Sheet.all_milk(self) -> Stream {
+  claim every part: Part {
+    result.amount(part) == @stations.keys().sum(id => @supply_at(id, part))
+  }
+
   stream.total(@stations.map((_, station) => station.process.supply()))
 }
 

@@ -1,7 +1,7 @@
 // The table of everything that came in and everything that it's predicted to become.
 import fields
 import extra/data_table { column }
-import ../rules/ledger { Entry, Role }
+import ../rules/ledger { Ledger, Section }
 import ../rules/make { Make }
 import ../rules/stream { Stream }
 import ../rules/units { Hundredths, kilograms }
@@ -28,17 +28,15 @@ fn Account.of(name: Str, role: Str, stream: Stream) -> Account {
   }
 }
 
-// The entries that have these roles, and then their total, which has no role.
-fn section(entries: [Entry], roles: [Role], total_name: Str) -> List<Account> {
-  listed = entries.filter(entry => roles.has(entry.role))
-  listed.map(entry => Account.of(entry.name, entry.role.label, entry.stream))
-    + [Account.of(total_name, "", ledger.total(entries, roles))]
+// The entries, and then their total, which has no role.
+fn rows_of(section: Section, total_name: Str) -> List<Account> {
+  section.entries.map(entry => Account.of(entry.name, entry.role.label, entry.stream))
+    + [Account.of(total_name, "", section.total)]
 }
 
 fn accounts_of(make: Make) -> List<Account> {
-  entries = ledger.entries(make)
-  var accounts = section(entries, [:supply], "Total in")
-    + section(entries, [:product, :standing, :loss], "Total out")
+  Ledger { incoming, outgoing } = Ledger.of(make)
+  var accounts = rows_of(incoming, "Total in") + rows_of(outgoing, "Total out")
   for at in 0..accounts.size { accounts[at].id = at }
   accounts
 }

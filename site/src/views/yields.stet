@@ -22,7 +22,7 @@ pub view Yields(make: Make) {
           <Picture kind={:product} substance={entry.substance}/>
         </Yield>
       }
-      <Yield name="All losses" made={ledger.total(entries, [:loss])} milk={milk}>
+      <Yield name="All losses" made={ledger.total(entries, :loss)} milk={milk}>
         <Picture kind={:loss}/>
       </Yield>
     </ul>
