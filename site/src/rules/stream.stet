@@ -13,6 +13,9 @@ pub type Content = Hundredths where 0 <= it <= 50, "Write a percentage from 0 to
 pub fn Stream.tested(weight: Kilograms, fat: Content, protein: Content) -> Stream {
   claim result.weight() == units.milligrams(weight)
 
+  // A hundredth of a percent of 10 grams is just a milligram.
+  claim result.fat == weight.units * fat.units and result.protein == weight.units * protein.units
+
   whole = units.milligrams(weight)
   fat_weight = units.percent_of(whole, fat)
   protein_weight = units.percent_of(whole, protein)

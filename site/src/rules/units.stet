@@ -18,10 +18,22 @@ pub type Milligrams = Int where it >= 0
 pub const hundred_percent = 10_000
 const milligrams_per_hundredth = 10_000
 
-pub fn milligrams(weight: Kilograms) -> Milligrams { weight.units * milligrams_per_hundredth }
+pub fn milligrams(weight: Kilograms) -> Milligrams {
+  claim result == weight.units * 10_000
+
+  weight.units * milligrams_per_hundredth
+}
+
+// Whether these kilograms are within 5 grams of these milligrams. A tie goes away from zero.
+pub spec fn is_rounded(shown: Hundredths, amount: Int) -> Bool {
+  excess = shown.units * 10_000 - amount
+  if amount >= 0 { -5000 < excess <= 5000 } else { -5000 <= excess < 5000 }
+}
 
 // Rounds to the nearest 10 grams, which is how every weight is shown.
 pub fn kilograms(amount: Int) -> Hundredths {
+  claim is_rounded(result, amount)
+
   size = (amount.abs() + milligrams_per_hundredth / 2) / milligrams_per_hundredth
   Hundredths.units(if amount < 0 { -size } else { size })
 }
@@ -29,6 +41,7 @@ pub fn kilograms(amount: Int) -> Hundredths {
 // Multiplies an amount by a fraction, and rounds down.
 pub fn scaled(amount: Milligrams, numerator: Int, denominator: Int) -> Milligrams {
   require numerator >= 0 and denominator > 0
+  claim result == amount * numerator / denominator
   claim if numerator <= denominator { result <= amount }
   claim if numerator == denominator { result == amount }
 
