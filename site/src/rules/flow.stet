@@ -18,6 +18,10 @@ pub data Step { id: Id, supplied: Stream, received: Stream, outcome: Outcome }
 
 pub fn Step.input(self) -> Stream { @supplied.plus(@received) }
 
+pub fn Step.outlet(self, side: Side) -> Outlet { Outlet { station: @id, side } }
+
+pub spec fn Step.weight_from(self, side: Side) -> Int { @outcome.from(side).exact_weight() }
+
 pub data Flow { steps: List<Step> = [], lines: List<Line> = [] }
 
 pub fn Flow.step(self, id: Id) -> Step? { @steps.first_where(step => step.id == id) }
@@ -43,11 +47,13 @@ pub spec fn Step.fits(self, sheet: Sheet, openings: Openings) -> Bool {
     and @outcome == equipment.run(@input(), openings.get(@id) else half_open)
 }
 
-// The part of that which the accounts rely on. A proof can't get it from `fits`, since running a
+// The part of that which other proofs rely on. A proof can't get it from `fits`, since running a
 // box isn't known to return.
 pub spec fn Step.suits_its_kind(self, sheet: Sheet) -> Bool {
   equipment = sheet.stations.get(@id)?.process else return false
   @supplied == equipment.supply()
+    and (@outcome.first is not none) == equipment.has_outlet(:first)
+    and (@outcome.second is not none) == equipment.has_outlet(:second)
     and if equipment is :product { @outcome.lost == Stream {} } else { @outcome.kept == Stream {} }
 }
 

@@ -42,6 +42,10 @@ pub type Process =
 // A box has up to two outlets.
 pub type Side = first | second
 
+pub fn Side.other(self) -> Side {
+  if self == :first { :second } else { :first }
+}
+
 // Everything that leaves a box: by each of its outlets, as a finished product, and as its loss.
 pub data Outcome {
   first: Stream? = none,

@@ -1,13 +1,13 @@
 // Compares the measured weights with the plan, to find where the yield slipped.
 //
-// Butter that's light because the cream was light isn't the churn's fault. So the milk is followed
-// a second time, with each measured weight in place of its prediction, and each box is judged by
-// what really reached it.
-import ./flow { Line, Step }
+// Butter that's light because the cream was light isn't the churn's fault. So each box is judged
+// by what really reached it, which actual.stet works out.
+import ./actual
+import ./flow { Flow, Line, Step }
 import ./links { Id, Outlet }
 import ./plan { Plan }
 import ./sheet { Sheet }
-import ./units { Hundredths, Kilograms, Milligrams }
+import ./units { Hundredths, Kilograms }
 
 // A weight that's within this percentage of what's expected hasn't slipped.
 pub const tolerance_percent = 1
@@ -55,7 +55,7 @@ fn is_near(weight: Hundredths, wanted: Hundredths) -> Bool {
 
 // Once all of a box's outlets are weighed, what entered it and didn't come out is `unaccounted`
 // for. That's negative if more came out than went in.
-pub data Review { readings: List<Reading> = [], unaccounted: Map<Id, Hundredths> = Map() }
+pub data Review { actual: Flow, readings: List<Reading>, unaccounted: Map<Id, Hundredths> }
 
 // Cream, curd, ricotta or butter that weighs at least what was expected.
 spec fn is_good_yield(sheet: Sheet, reading: Reading) -> Bool {
@@ -78,22 +78,23 @@ pub fn Review.of(sheet: Sheet, plan: Plan) -> Review {
     }
   }
 
-  var review = Review {}, lines = List<Line>()
-  for at, id in sheet.links.order {
-    invariant every reading in review.readings {
-      sheet.links.order[..at].has(reading.outlet.station)
+  followed = actual.follow(sheet, plan.openings)
+  var readings = List<Reading>(), unaccounted = Map<Id, Hundredths>()
+  for at, step in followed.steps {
+    invariant every reading in readings { sheet.links.order[..at].has(reading.outlet.station) }
+    invariant every made in readings {
+      if is_good_yield(sheet, made) and not unaccounted.has(made.outlet.station) {
+        not has_slipped(readings, made.outlet.station)
+      }
     }
 
-    step = flow.visit(sheet, id, flow.arriving(lines, id), plan.openings)
-    expected = flow.lines_from(sheet, step)
-    actual = expected.map(line => as_weighed(sheet, step, line, expected))
-    missing = units.kilograms(weight_of(expected) - weight_of(actual))
-    review.readings.append(readings_at(sheet, plan, step, missing))
-    if missing != 0 { review.unaccounted[id] = missing }
-    lines.append(actual)
+    prove step.id == sheet.links.order[at]
+    missing = units.kilograms(actual.missing_from(sheet, step))
+    readings.append(readings_at(sheet, plan, step, missing))
+    if missing != 0 { unaccounted[step.id] = missing }
   }
 
-  review
+  Review { actual: followed, readings, unaccounted }
 }
 
 pub fn Review.reading(self, outlet: Outlet) -> Reading? {
@@ -140,18 +141,3 @@ fn readings_at(sheet: Sheet, plan: Plan, step: Step, unaccounted: Hundredths) ->
   gain = if unaccounted <= 0 { max(made.slip(), -other.slip()) } else { made.slip() }
   [made, Reading { ..other, gain_beside: gain }]
 }
-
-// A line that wasn't weighed carries whatever the box's other line left for it.
-fn as_weighed(sheet: Sheet, step: Step, line: Line, leaving: [Line]) -> Line {
-  others = leaving.filter(other => other.outlet != line.outlet)
-  taken = others.sum(other => measured(sheet, other) else other.stream.weight())
-  weight = measured(sheet, line) else max(0, weight_of(leaving) - taken)
-  sample = if line.stream.is_empty() { step.input() } else { line.stream }
-  Line { ..line, stream: sample.resized(weight) }
-}
-
-fn measured(sheet: Sheet, line: Line) -> Milligrams? {
-  units.milligrams(try sheet.weighed.get(line.outlet))
-}
-
-fn weight_of(lines: [Line]) -> Int { lines.sum(line => line.stream.weight()) }

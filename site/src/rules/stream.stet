@@ -24,6 +24,9 @@ pub fn Stream.tested(weight: Kilograms, fat: Content, protein: Content) -> Strea
 
 pub fn Stream.weight(self) -> Milligrams { @fat + @protein + @serum }
 
+// The same for claims, where a sum can't overflow.
+pub spec fn Stream.exact_weight(self) -> Int { @fat + @protein + @serum }
+
 pub fn Stream.is_empty(self) -> Bool { @weight() == 0 }
 
 pub fn Stream.amount(self, part: Part) -> Milligrams {

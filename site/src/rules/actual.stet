@@ -1,0 +1,139 @@
+// Follows the milk a second time, with each measured weight in place of its prediction.
+import ./balance { carried_to }
+import ./flow { Flow, Line, Openings, Step }
+import ./links { Outlet }
+import ./process { Side }
+import ./sheet { Sheet }
+import ./stream { Part }
+import ./units { Milligrams }
+
+// What a line really carried. If it wasn't weighed, that's whatever the box's other line left for
+// it.
+pub spec fn real_weight(sheet: Sheet, step: Step, side: Side) -> Int {
+  (own, other) = (step.outlet(side), step.outlet(side.other()))
+  if not sheet.has_outlet(own) { return 0 }
+  if sheet.weighed.get(own) is some(weight) { return weight.units * 10_000 }
+  if sheet.has_outlet(other) and sheet.weighed.get(other) is some(taken) {
+    return max(0, step.weight_from(:first) + step.weight_from(:second) - taken.units * 10_000)
+  }
+
+  step.weight_from(side)
+}
+
+// Here a step's outcome is what's expected of its box, and its lines are what really came out.
+pub fn follow(sheet: Sheet, openings: Openings) -> Flow {
+  claim result.steps.map(step => step.id) == sheet.links.order
+  claim every step in result.steps { step.fits(sheet, openings) }
+  claim every step in result.steps { step.suits_its_kind(sheet) }
+  claim every part: Part {
+    every step in result.steps {
+      step.received.amount(part) == carried_to(result.lines, step.id, part)
+    }
+  }
+
+  claim every outlet: Outlet {
+    result.lines.count(line => line.outlet == outlet)
+      == if sheet.has_outlet(outlet) { 1 } else { 0 }
+  }
+
+  claim every line in result.lines { line.to == sheet.links.targets.get(line.outlet) }
+  claim have_real_weights(sheet, result.steps, result.lines)
+
+  var steps = List<Step>(), lines = List<Line>()
+  for at, id in sheet.links.order {
+    invariant balance.has_reached(sheet.links, at, steps, lines)
+    invariant every done in steps { done.fits(sheet, openings) }
+    invariant every done in steps { done.suits_its_kind(sheet) }
+    invariant every part: Part {
+      every done in steps {
+        done.received.amount(part) == carried_to(lines, done.id, part)
+      }
+    }
+
+    invariant every outlet: Outlet {
+      lines.count(line => line.outlet == outlet)
+        == if sheet.has_outlet(outlet) and sheet.links.order[..at].has(outlet.station) {
+          1
+        } else {
+          0
+        }
+    }
+
+    invariant have_real_weights(sheet, steps, lines)
+
+    step = flow.visit(sheet, id, flow.arriving(lines, id), openings)
+    leaving = lines_from(sheet, step)
+    prove every line in leaving {
+      if line.to is some(to) { not sheet.links.order[..at + 1].has(to) }
+    }
+
+    prove every part: Part {
+      every visited in sheet.links.order[..at + 1] { carried_to(leaving, visited, part) == 0 }
+    }
+
+    lines.extend(leaving)
+    steps.push(step)
+  }
+
+  Flow { steps, lines }
+}
+
+spec fn have_real_weights(sheet: Sheet, steps: [Step], lines: [Line]) -> Bool {
+  every line in lines {
+    every step in steps {
+      if line.outlet.station == step.id {
+        line.stream.exact_weight() == real_weight(sheet, step, line.outlet.side)
+      }
+    }
+  }
+}
+
+fn lines_from(sheet: Sheet, step: Step) -> List<Line> {
+  proved require step.suits_its_kind(sheet)
+  claim every outlet: Outlet {
+    result.count(line => line.outlet == outlet)
+      == if sheet.has_outlet(outlet) and outlet.station == step.id { 1 } else { 0 }
+  }
+
+  claim every line in result {
+    line.outlet.station == step.id
+      and line.to == sheet.links.targets.get(line.outlet)
+      and line.stream.exact_weight() == real_weight(sheet, step, line.outlet.side)
+  }
+
+  flow.lines_from(sheet, step).map(line => {
+    sample = if line.stream.is_empty() { step.input() } else { line.stream }
+    Line { ..line, stream: sample.resized(weight_on(sheet, step, line.outlet.side)) }
+  })
+}
+
+// What should have come down a box's lines and didn't. It's negative if more did.
+pub fn missing_from(sheet: Sheet, step: Step) -> Int {
+  claim result == real_shortfall(sheet, step)
+
+  both_lines(step) - weight_on(sheet, step, :first) - weight_on(sheet, step, :second)
+}
+
+pub spec fn real_shortfall(sheet: Sheet, step: Step) -> Int {
+  step.weight_from(:first)
+    + step.weight_from(:second)
+    - real_weight(sheet, step, :first)
+    - real_weight(sheet, step, :second)
+}
+
+fn weight_on(sheet: Sheet, step: Step, side: Side) -> Milligrams {
+  claim result == real_weight(sheet, step, side)
+
+  if not sheet.has_outlet(step.outlet(side)) { return 0 }
+  taken = measured(sheet, step.outlet(side.other())) else step.outcome.from(side.other()).weight()
+  measured(sheet, step.outlet(side)) else max(0, both_lines(step) - taken)
+}
+
+fn measured(sheet: Sheet, outlet: Outlet) -> Milligrams? {
+  if not sheet.has_outlet(outlet) { return none }
+  units.milligrams(try sheet.weighed.get(outlet))
+}
+
+fn both_lines(step: Step) -> Milligrams {
+  step.outcome.from(:first).weight() + step.outcome.from(:second).weight()
+}
