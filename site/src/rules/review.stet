@@ -36,10 +36,24 @@ pub fn Reading.net_slip(self) -> Hundredths {
 }
 
 pub fn Reading.slip_percent(self) -> Hundredths? {
+  // The worst slip is picked by this, so it has to be the true share, to within half a hundredth.
+  spec lacking = @expected.units - @weighed.units - @gain_beside.units
+  claim if lacking > 0 and @gain_beside >= 0 {
+    result is some(percent)
+      and -@expected.units
+        <= 20_000 * lacking - 2 * percent.units * @expected.units
+        < @expected.units
+  }
+
   units.as_percent(@net_slip().units.abs(), @expected.units)
 }
 
 pub fn Reading.verdict(self) -> Verdict {
+  claim if @expected >= 0 and @gain_beside >= 0 {
+    (result == :under) == (100 * (@weighed.units + @gain_beside.units) < 99 * @expected.units)
+      and (result == :over) == (100 * @weighed.units > 101 * @expected.units)
+  }
+
   if is_near(@weighed, @expected) {
     if is_near(@weighed, @planned) { :close } else { :inherited }
   } else if @slip() < 0 {
@@ -57,9 +71,13 @@ fn is_near(weight: Hundredths, wanted: Hundredths) -> Bool {
 // for. That's negative if more came out than went in.
 pub data Review { actual: Flow, readings: List<Reading>, unaccounted: Map<Id, Hundredths> }
 
+spec fn has_yield(sheet: Sheet, id: Id) -> Bool {
+  sheet.stations.get(id)?.kind() is some(:separator | :vat | :kettle | :churn)
+}
+
 // Cream, curd, ricotta or butter that weighs at least what was expected.
 spec fn is_good_yield(sheet: Sheet, reading: Reading) -> Bool {
-  sheet.stations.get(reading.outlet.station)?.kind() is some(:separator | :vat | :kettle | :churn)
+  has_yield(sheet, reading.outlet.station)
     and reading.outlet.side == :first
     and reading.weighed >= reading.expected
 }
@@ -68,8 +86,57 @@ spec fn has_slipped(readings: [Reading], id: Id) -> Bool {
   any reading in readings { reading.outlet.station == id and reading.verdict() == :under }
 }
 
+spec fn is_weighed(sheet: Sheet, outlet: Outlet) -> Bool {
+  sheet.has_outlet(outlet) and sheet.weighed.has(outlet)
+}
+
+// By how much a box's yield was weighed over what's expected, if it was weighed and isn't light.
+spec fn gain_at(sheet: Sheet, step: Step) -> Int? {
+  weight = sheet.weighed.get(step.outlet(:first)) else return none
+  gain = weight.units - (step.weight_from(:first) + 5000) / 10_000
+  if has_yield(sheet, step.id) and gain >= 0 { gain } else { none }
+}
+
+// A line is expected to weigh what its box made. Nothing excuses a light one but a real gain beside
+// it, and 10 grams for that gain's rounding.
+spec fn Reading.is_judged_by(self, sheet: Sheet, step: Step) -> Bool {
+  units.is_rounded(@expected, step.weight_from(@outlet.side))
+    and if @outlet.side == :second and gain_at(sheet, step) is some(gain) {
+      gain <= @gain_beside.units <= gain + 1
+    } else {
+      @gain_beside == 0
+    }
+}
+
 pub fn Review.of(sheet: Sheet, plan: Plan) -> Review {
+  claim result.actual == actual.follow(sheet, plan.openings)
+
+  // Each blank that she filled in has just one reading, with her weight and the plan's.
+  claim every outlet: Outlet {
+    result.readings.count(reading => reading.outlet == outlet)
+      == if is_weighed(sheet, outlet) { 1 } else { 0 }
+  }
+
+  claim every reading in result.readings {
+    units.is_rounded(reading.planned, plan.flow.stream_from(reading.outlet).exact_weight())
+  }
+
   claim every reading in result.readings { sheet.weighed.get(reading.outlet) == reading.weighed }
+
+  claim every step in result.actual.steps {
+    units.is_rounded(result.unaccounted.get(step.id) else 0, actual.real_shortfall(sheet, step))
+  }
+
+  claim every id, missing in result.unaccounted { sheet.stations.has(id) and missing != 0 }
+
+  claim every reading in result.readings {
+    every step in result.actual.steps {
+      if reading.outlet.station == step.id { reading.is_judged_by(sheet, step) }
+    }
+  }
+
+  // No slip is overlooked, since `verdict` promises its answer for any such reading.
+  claim every reading in result.readings { reading.expected >= 0 and reading.gain_beside >= 0 }
 
   // A box that made what was expected of it, with nothing unaccounted for, hasn't slipped.
   claim every made in result.readings {
@@ -82,6 +149,26 @@ pub fn Review.of(sheet: Sheet, plan: Plan) -> Review {
   var readings = List<Reading>(), unaccounted = Map<Id, Hundredths>()
   for at, step in followed.steps {
     invariant every reading in readings { sheet.links.order[..at].has(reading.outlet.station) }
+    invariant every outlet: Outlet {
+      readings.count(reading => reading.outlet == outlet)
+        == if is_weighed(sheet, outlet) and sheet.links.order[..at].has(outlet.station) {
+          1
+        } else {
+          0
+        }
+    }
+
+    invariant every id, missing in unaccounted { sheet.links.order[..at].has(id) and missing != 0 }
+    invariant every done in followed.steps[..at] {
+      units.is_rounded(unaccounted.get(done.id) else 0, actual.real_shortfall(sheet, done))
+    }
+
+    invariant every reading in readings {
+      every done in followed.steps[..at] {
+        if reading.outlet.station == done.id { reading.is_judged_by(sheet, done) }
+      }
+    }
+
     invariant every made in readings {
       if is_good_yield(sheet, made) and not unaccounted.has(made.outlet.station) {
         not has_slipped(readings, made.outlet.station)
@@ -89,8 +176,17 @@ pub fn Review.of(sheet: Sheet, plan: Plan) -> Review {
     }
 
     prove step.id == sheet.links.order[at]
+    prove not sheet.links.order[..at].has(step.id)
+    prove every done in followed.steps[..at] { done.id != step.id }
     missing = units.kilograms(actual.missing_from(sheet, step))
-    readings.append(readings_at(sheet, plan, step, missing))
+    here = readings_at(sheet, plan, step, missing)
+    prove every made in readings { not has_slipped(here, made.outlet.station) }
+    prove not has_slipped(readings, step.id)
+    prove every id: Id {
+      has_slipped(readings + here, id) == (has_slipped(readings, id) or has_slipped(here, id))
+    }
+
+    readings.append(here)
     if missing != 0 { unaccounted[step.id] = missing }
   }
 
@@ -98,13 +194,24 @@ pub fn Review.of(sheet: Sheet, plan: Plan) -> Review {
 }
 
 pub fn Review.reading(self, outlet: Outlet) -> Reading? {
+  claim match result {
+    some(reading) => @readings.has(reading) and reading.outlet == outlet
+    none => every reading in @readings { reading.outlet != outlet }
+  }
+
   @readings.first_where(reading => reading.outlet == outlet)
 }
 
 // The reading that's furthest under, for its size.
 pub fn Review.worst(self) -> Reading? {
   claim match result {
-    some(reading) => @readings.has(reading) and reading.verdict() == :under
+    some(reading) => @readings.has(reading)
+      and reading.verdict() == :under
+      and every other in @readings {
+        if other.verdict() == :under {
+          (other.slip_percent() else 0) <= (reading.slip_percent() else 0)
+        }
+      }
     none => every reading in @readings { reading.verdict() != :under }
   }
 
@@ -124,6 +231,19 @@ fn reading_of(sheet: Sheet, plan: Plan, line: Line) -> Reading? {
 
 // One box's readings. If both lines were weighed, a gain in the first is set against the second.
 fn readings_at(sheet: Sheet, plan: Plan, step: Step, unaccounted: Hundredths) -> List<Reading> {
+  proved require step.suits_its_kind(sheet)
+  proved require units.is_rounded(unaccounted, actual.real_shortfall(sheet, step))
+  claim every outlet: Outlet {
+    result.count(reading => reading.outlet == outlet)
+      == if is_weighed(sheet, outlet) and outlet.station == step.id { 1 } else { 0 }
+  }
+
+  claim every reading in result {
+    units.is_rounded(reading.planned, plan.flow.stream_from(reading.outlet).exact_weight())
+  }
+
+  claim every reading in result { reading.is_judged_by(sheet, step) }
+  claim every reading in result { reading.expected >= 0 and reading.gain_beside >= 0 }
   claim every reading in result {
     reading.outlet.station == step.id and sheet.weighed.get(reading.outlet) == reading.weighed
   }
