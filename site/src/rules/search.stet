@@ -8,7 +8,7 @@ import ./process { Opening, fully_open }
 import ./sheet { Sheet }
 import ./stream { Stream }
 import ./target
-import ./units { Ratio }
+import ./units { Milligrams, Ratio }
 
 // The search turns a dial for each split, which has no ends: 0 is half open, and the far negative
 // and positive are shut and open.
@@ -27,6 +27,11 @@ const crack = fully_open / 1_000_000
 // An empty vat counts as further from its target than any milk could be.
 const empty_vat_gap = 100.0
 
+// In a few grams of milk, rounding can make up a ratio that's out of reach. So no vat is drained
+// below 100 g, or, if it's a very small one, below a tenth of what it gets with the splits half
+// open.
+const trusted_milk = 100_000
+
 pub data Goal { vat: Id, target: Ratio }
 
 // A split, and the goal that it's chiefly set for.
@@ -35,7 +40,7 @@ pub data Duty { split: Id, goal: Goal }
 pub data Proposal { duties: List<Duty>, openings: Openings }
 
 // What a vat has to get. That's its target, or the ratio of the milk that it has had to settle for.
-data Aim { goal: Goal, settled_for: Stream? = none }
+data Aim { goal: Goal, least_milk: Milligrams, settled_for: Stream? = none }
 
 // The vats are served in the order that they were drawn. Each comes as near to its target as it can
 // with no regard to the later ones, and is then held to the ratio that it got.
@@ -45,12 +50,13 @@ pub fn propose(sheet: Sheet) -> Proposal {
     choices.push(duties_open_to(sheet, goal))
     splits = hand_out(choices).map(duty => duty.split)
     pinned = needed_ends(sheet, aims, goal, openings)
-    if reach(sheet, copy aims + [Aim { goal }], splits, pinned) is some(found) {
+    aim = Aim.of(sheet, goal)
+    if reach(sheet, copy aims + [aim], splits, pinned) is some(found) {
       openings = found
-      aims.push(Aim { goal })
+      aims.push(aim)
     } else {
-      openings = come_closest(sheet, aims, goal, splits, pinned, openings)
-      aims.push(Aim { goal, settled_for: milk_for(sheet, openings, goal) })
+      openings = come_closest(sheet, aims, aim, splits, pinned, openings)
+      aims.push(aim.settled(milk_for(sheet, openings, goal)))
     }
   }
 
@@ -147,7 +153,7 @@ fn starting_points(dial_count: Int, count: Int) -> List<List<F64>> {
 fn come_closest(
   sheet: Sheet,
   earlier: [Aim],
-  goal: Goal,
+  aim: Aim,
   splits: [Id],
   take pinned: Openings,
   take openings: Openings,
@@ -157,7 +163,7 @@ fn come_closest(
   while not untried.is_empty() {
     (split, end) = untried.remove(0)
     trial = reach(sheet, earlier, splits, with_opening(pinned, split, end)) else continue
-    if distance(sheet, trial, goal) < distance(sheet, openings, goal) - least_effect {
+    if distance(sheet, trial, aim) < distance(sheet, openings, aim) - least_effect {
       (openings, pinned[split]) = (trial, end)
 
       // The vat's milk has changed, so a stream that made it leaner may now make it richer.
@@ -170,13 +176,31 @@ fn come_closest(
   openings
 }
 
+fn Aim.of(sheet: Sheet, goal: Goal) -> Aim {
+  Aim { goal, least_milk: min(trusted_milk, milk_for(sheet, Map(), goal).weight() / 10) }
+}
+
+// The earlier vats may have left it less than the least that it should have.
+fn Aim.settled(self, milk: Stream) -> Aim {
+  Aim {
+    ..self,
+    least_milk: if milk.weight() < @least_milk { 0 } else { @least_milk },
+    settled_for: milk,
+  }
+}
+
+fn Aim.gap(self, milk: Stream) -> F64 {
+  if milk.weight() < @least_milk { return empty_vat_gap }
+  gap(milk, @goal) else empty_vat_gap
+}
+
 fn Aim.error(self, followed: Flow) -> F64 {
-  allowed = @settled_for.map(milk => gap(milk, @goal) else empty_vat_gap) else 0.0
-  (gap(followed.input_of(@goal.vat), @goal) else empty_vat_gap) - allowed
+  @gap(followed.input_of(@goal.vat)) - (@settled_for.map(milk => @gap(milk)) else 0.0)
 }
 
 fn Aim.is_met(self, followed: Flow) -> Bool {
   milk = followed.input_of(@goal.vat)
+  if milk.weight() < @least_milk { return false }
   settled = @settled_for else return target.shortage(milk, @goal.target) is none
   ((fat_share(milk) else empty_vat_gap) - (fat_share(settled) else empty_vat_gap)).abs()
     < same_share
@@ -186,20 +210,20 @@ fn milk_for(sheet: Sheet, openings: Openings, goal: Goal) -> Stream {
   flow.follow(sheet, openings).input_of(goal.vat)
 }
 
-fn distance(sheet: Sheet, openings: Openings, goal: Goal) -> F64 {
-  (gap(milk_for(sheet, openings, goal), goal) else empty_vat_gap).abs()
+fn distance(sheet: Sheet, openings: Openings, aim: Aim) -> F64 {
+  aim.gap(milk_for(sheet, openings, aim.goal)).abs()
 }
 
 // Fat as a share of the fat and protein. A milligram moves this far less than it does the gap of
 // skim milk.
 fn fat_share(milk: Stream) -> F64? {
-  if milk.fat == 0 and milk.protein == 0 { return none }
+  if target.is_too_little(milk) { return none }
   F64(milk.fat) / F64(milk.fat + milk.protein)
 }
 
 // The logarithm of a vat's ratio over its target, so that twice and half are equally far off.
 fn gap(milk: Stream, goal: Goal) -> F64? {
-  if milk.fat == 0 and milk.protein == 0 { return none }
+  if target.is_too_little(milk) { return none }
   (F64(max(milk.fat, 1)) / F64(max(milk.protein, 1)) / F64(goal.target)).ln()
 }
 

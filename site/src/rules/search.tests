@@ -141,6 +141,51 @@ test "a vat that's short does without milk that helped only until the skim was s
   expect flow.follow(sheet, propose(sheet).openings).input_of(rich).fat_to_protein() == cream_ratio
 }
 
+test "skim milk isn't drained to a drop whose rounding meets the target" {
+  // This vat was once said to be right with 23 mg of milk, which had 1 mg each of fat and protein.
+  var sheet = empty_sheet()
+  put(edit sheet, Kind.tank.usual_process())
+  put(edit sheet, :split(:for_target), from: [first(tank)])
+  next = put(edit sheet, :split(:for_target), from: [second(split)])
+  skimmer = put(edit sheet, Kind.separator.usual_process(), from: [second(next)])
+  lean = put(edit sheet, vat_for(1), from: [second(skimmer)])
+  milk = flow.follow(sheet, propose(sheet).openings).input_of(lean)
+  expect units.kilograms(milk.weight()) == 22.49 and milk.fat_to_protein() == 0.02
+}
+
+test "nor to a few grams, where a milligram of fat still changes the ratio" {
+  var sheet = empty_sheet()
+  put(edit sheet, Kind.tank.usual_process())
+  skimmer = put(edit sheet, Kind.separator.usual_process(), from: [first(tank)])
+  skim = put(edit sheet, :split(:for_target), from: [second(skimmer)])
+  rest = put(edit sheet, :split(:for_target), from: [second(skim)])
+  put(edit sheet, vat_for(1.64), from: [first(skimmer), second(rest)])
+  put(edit sheet, vat_for(0.01), from: [first(skim)])
+  expect shortages(sheet) is [none, some(:protein(_))]
+}
+
+test "a later target doesn't empty an earlier vat" {
+  // The last target once left the middle vat 180 mg of its 500 kg.
+  var sheet = empty_sheet()
+  put(edit sheet, tank_of(1000))
+  small_tank = put(edit sheet, Kind.tank.usual_process())
+  upper = put(edit sheet, :split(:for_target), from: [first(small_tank)])
+  large = put(edit sheet, :split(:for_target), from: [first(tank)])
+  middle = put(edit sheet, :split(:for_target), from: [second(upper)])
+  lower = put(edit sheet, :split(:for_target), from: [second(middle)])
+  put(edit sheet, vat_for(2.06), from: [first(upper)])
+  earlier = put(edit sheet, vat_for(1.44), from: [first(large), second(lower)])
+  put(edit sheet, vat_for(50), from: [first(middle)])
+  milk = flow.follow(sheet, propose(sheet).openings).input_of(earlier)
+  expect units.kilograms(milk.weight()) >= 0.1 and milk.fat_to_protein() == milk_ratio
+}
+
+test "the smallest pot that she can write down is still skimmed to its target" {
+  var sheet = skimming_sheet(1)
+  sheet.adjust(tank, tank_of(0.01))
+  expect shortages(sheet) == [none]
+}
+
 // Two tanks feed up to three vats, through splits and separators that are linked at random. The
 // vats have no targets yet.
 fn drawn_sheet(edit chance: random.Rng) -> Sheet {

@@ -3,15 +3,21 @@
 import ./stream { Stream }
 import ./units { Milligrams, Ratio }
 
-// With `milk`, there's neither fat nor protein to balance.
+// With `milk`, there's nothing to balance.
 pub type Shortage = fat(Milligrams) | protein(Milligrams) | milk
 
 // How far the fat is above the target, in hundredths of a milligram.
 spec fn surplus(fat: Int, protein: Int, target: Ratio) -> Int { 100 * fat - target.units * protein }
 
+// A few drops, which are shown as 0.00 kg, have whatever ratio their rounding left them with.
+pub fn is_too_little(milk: Stream) -> Bool {
+  (milk.fat == 0 and milk.protein == 0) or units.kilograms(milk.weight()) == 0
+}
+
 pub fn shortage(milk: Stream, target: Ratio) -> Shortage? {
-  // A target is met just when the ratio, as the page shows it, is the target.
-  claim (result is none) == (milk.fat_to_protein() == target)
+  // A target is met just when there's milk to show, and its ratio, as it's shown, is the target.
+  spec has_milk = milk.exact_weight() >= 5000 and milk.fat + milk.protein > 0
+  claim (result is none) == (has_milk and milk.fat_to_protein() == target)
 
   // What's said to be short would reach the target, and a milligram less wouldn't.
   claim if result is some(:fat(more)) {
@@ -26,9 +32,9 @@ pub fn shortage(milk: Stream, target: Ratio) -> Shortage? {
       < surplus(milk.fat, milk.protein + more - 1, target)
   }
 
-  claim (result is some(:milk)) == (milk.fat == 0 and milk.protein == 0)
+  claim (result is some(:milk)) == not has_milk
 
-  if milk.fat == 0 and milk.protein == 0 { return :milk }
+  if is_too_little(milk) { return :milk }
   if milk.fat_to_protein() == target { return none }
   fat_needed = (milk.protein * target.units).ceil_div(100)
   if fat_needed > milk.fat { return :fat(fat_needed - milk.fat) }
@@ -52,3 +58,5 @@ expect shortage(Stream.tested(1000, 4, 3), 1.5) == Shortage.fat(5_000_000)
 expect shortage(Stream.tested(1000, 4, 3), 1.25) == Shortage.protein(2_000_000)
 expect shortage(Stream.tested(1000, 4, 0), 2) == Shortage.protein(20_000_000)
 expect shortage(Stream.tested(0, 4, 3), 1) == Shortage.milk
+expect shortage(Stream { fat: 150, protein: 150, serum: 4699 }, 1) == Shortage.milk
+expect shortage(Stream { fat: 150, protein: 150, serum: 4700 }, 1) is none
