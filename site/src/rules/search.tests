@@ -7,6 +7,7 @@ import ./fixtures {
 }
 import ./kinds { Kind }
 import ./links { Outlet }
+import ./process { Process, Supply }
 import ./target { Shortage }
 import ./units { Hundredths }
 
@@ -186,23 +187,33 @@ test "the smallest pot that she can write down is still skimmed to its target" {
   expect shortages(sheet) == [none]
 }
 
-// Two tanks feed up to three vats, through splits and separators that are linked at random. The
-// vats have no targets yet.
+fn drawn_box(edit chance: random.Rng) -> Process {
+  match chance.below(16) {
+    0..=3 => Kind.separator.usual_process()
+    4 | 5 => :split(:weight(Hundredths(1 + chance.below(300))))
+    6 => :split(:weight(Hundredths(chance.below(20))))
+    7 => :split(:share(Hundredths(chance.below(101))))
+    else => :split(:for_target)
+  }
+}
+
+// Two tanks feed from two to six vats, through separators and splits of every sort that are linked
+// at random. The vats have no targets yet.
 fn drawn_sheet(edit chance: random.Rng) -> Sheet {
   var sheet = empty_sheet()
   var loose: List<Outlet> = [
     first(put(edit sheet, tank_of(1000))),
     first(put(edit sheet, Kind.tank.usual_process())),
   ]
-  for _ in 0..2 + chance.below(4) {
-    kind: Kind = if chance.below(3) == 0 { :separator } else { :split }
-    id = put(edit sheet, kind.usual_process(), from: [loose.remove(chance.below(loose.size))])
+  vat_count = 2 + chance.below(5)
+  for _ in 0..vat_count - 1 + chance.below(5) {
+    id = put(edit sheet, drawn_box(edit chance), from: [loose.remove(chance.below(loose.size))])
     loose.extend([first(id), second(id)])
   }
 
-  vats = List.filled_by(3, _ => put(edit sheet, vat_for(none)))
+  vats = List.filled_by(vat_count, _ => put(edit sheet, vat_for(none)))
   for outlet in loose {
-    expect sheet.link(outlet, vats.get(chance.below(4)) else continue) is none
+    expect sheet.link(outlet, vats.get(chance.below(vat_count + 1)) else continue) is none
   }
 
   sheet
@@ -221,26 +232,62 @@ fn vats_of(sheet: Sheet) -> List<Id> {
   sheet.stations.keys().filter(id => sheet.stations[id].kind() == :vat)
 }
 
-// How far a vat is from its target, in fat as a share of fat and protein together.
-fn miss(sheet: Sheet, openings: Openings, goal: Goal) -> F64 {
-  milk = flow.follow(sheet, openings).input_of(goal.vat)
+// How far a vat is from its target, in fat as a share of fat and protein together. One that's shown
+// as 0.00 kg is as far off as can be, whatever the ratio of its few drops.
+fn miss(milk: Stream, goal: Goal) -> F64 {
+  if milk.weight() < 5000 or milk.fat + milk.protein == 0 { return 1.0 }
   if milk.fat_to_protein() == goal.target { return 0.0 }
-  if milk.fat + milk.protein == 0 { return 1.0 }
   (F64(milk.fat) / F64(milk.fat + milk.protein) - F64(goal.target) / F64(goal.target + 1)).abs()
+}
+
+// The same sheet with a hundred times the milk, where rounding counts for a hundredth as much.
+fn magnified(sheet: Sheet) -> Sheet {
+  var larger = copy sheet
+  for id, station in sheet.stations {
+    larger.adjust(id, match station.process {
+      :tank(supply) => :tank(Supply { ..supply, weight: supply.weight * 100 })
+      :split(:weight(weight)) => :split(:weight(weight * 100))
+      else => continue
+    })
+  }
+
+  larger
+}
+
+// Whether a vat is said to have met its target only because of the rounding of its milligrams. A
+// ratio that's shown as the target may be half a hundredth off, and this allows half as much again.
+fn is_met_by_rounding(sheet: Sheet, openings: Openings, goal: Goal) -> Bool {
+  milk = flow.follow(sheet, openings).input_of(goal.vat)
+  finer = flow.follow(magnified(sheet), openings).input_of(goal.vat)
+  target.shortage(milk, goal.target) is none
+    and (F64(finer.fat) / F64(finer.protein) - F64(goal.target)).abs() > 0.0075
 }
 
 // That's about 2 g of fat in a vat of 600 kg.
 const unnoticed_miss = 0.00002
 
+// Gives the vats of a drawn sheet their targets one at a time, and looks back at the earlier ones.
+fn expect_vats_served_in_order(seed: u32) {
+  var chance = random.new(seed)
+  var sheet = drawn_sheet(edit chance), served = List<(Goal, Stream)>()
+  untouched = flow.follow(sheet, Map())
+  for id in vats_of(sheet) {
+    latest = Goal { vat: id, target: drawn_target(edit chance) }
+    sheet.adjust(id, vat_for(latest.target))
+    openings = propose(sheet).openings
+    followed = flow.follow(sheet, openings)
+    served.push((latest, followed.input_of(id)))
+    for (goal, before) in served {
+      now = followed.input_of(goal.vat)
+      expect miss(now, goal) <= miss(before, goal) + unnoticed_miss
+      expect not is_met_by_rounding(sheet, openings, goal)
+      least = min(100_000, untouched.input_of(goal.vat).weight() / 10)
+      if before.weight() >= least { expect now.weight() >= least }
+    }
+  }
+}
+
 test "a later vat's target never leaves an earlier vat further from its own" (seed: u32) {
   set_time_limit(120s)
-  var chance = random.new(seed)
-  var sheet = drawn_sheet(edit chance), misses = List<F64>()
-  for id in vats_of(sheet) {
-    sheet.adjust(id, vat_for(drawn_target(edit chance)))
-    openings = propose(sheet).openings
-    now = goals(sheet).map(goal => miss(sheet, openings, goal))
-    for at, before in misses { expect now[at] <= before + unnoticed_miss }
-    misses.push(now[misses.size])
-  }
+  expect_vats_served_in_order(seed)
 }
