@@ -47,6 +47,9 @@ data Aim { goal: Goal, least_milk: Milligrams, settled_for: Stream? = none }
 pub fn propose(sheet: Sheet) -> Proposal {
   var openings = Openings(), aims = List<Aim>(), choices = List<List<Duty>>()
   for goal in goals(sheet) {
+    // Every vat that has been served still has what it got.
+    invariant are_kept(sheet, aims, openings)
+
     choices.push(duties_open_to(sheet, goal))
     splits = hand_out(choices).map(duty => duty.split)
     pinned = needed_ends(sheet, aims, goal, openings)
@@ -119,6 +122,8 @@ fn is_end(opening: Opening) -> Bool { opening == 0 or opening == fully_open }
 
 // Openings that meet all of these aims at once, without moving the splits that are `pinned`.
 fn reach(sheet: Sheet, aims: [Aim], splits: [Id], pinned: Openings) -> Openings? {
+  claim if result is some(proposed) { are_kept(sheet, aims, proposed) }
+
   free = splits.filter(split => not pinned.has(split))
   for start in starting_points(free.size, 1 + starts_per_goal * aims.size) {
     dials = least_squares.minimize(copy start, tried => {
@@ -158,6 +163,9 @@ fn come_closest(
   take pinned: Openings,
   take openings: Openings,
 ) -> Openings {
+  proved require are_kept(sheet, earlier, openings)
+  claim are_kept(sheet, earlier, result)
+
   var untried = splits.filter(it => not pinned.has(it)).flat_map(it => [(it, 0), (it, fully_open)])
   var tried = List<(Id, Int)>()
   while not untried.is_empty() {
@@ -202,8 +210,18 @@ fn Aim.is_met(self, followed: Flow) -> Bool {
   milk = followed.input_of(@goal.vat)
   if milk.weight() < @least_milk { return false }
   settled = @settled_for else return target.shortage(milk, @goal.target) is none
-  ((fat_share(milk) else empty_vat_gap) - (fat_share(settled) else empty_vat_gap)).abs()
-    < same_share
+  milk == settled
+    or ((fat_share(milk) else empty_vat_gap) - (fat_share(settled) else empty_vat_gap)).abs()
+      < same_share
+}
+
+// Every one of these vats gets what it has to, unless following the milk panics.
+spec fn are_kept(sheet: Sheet, aims: [Aim], openings: Openings) -> Bool {
+  if flow.follow(sheet, openings) returns followed {
+    every aim in aims {
+      if aim.is_met(followed) returns is_met { is_met }
+    }
+  }
 }
 
 fn milk_for(sheet: Sheet, openings: Openings, goal: Goal) -> Stream {
