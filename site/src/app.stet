@@ -16,6 +16,9 @@ import ./views/top_bar { TopBar }
 import ./views/weigh_in { WeighIn }
 import ./views/yields { Yields }
 
+// A sheet's weights can't be brought back once it's deleted, so nothing deletes one without a yes.
+claim before book.tear_out(_) { dialog.confirm returned true }
+
 view Page() {
   <div class="desk light" on.keydown={commands.press(event)}>
     <TopBar/>

@@ -4,6 +4,7 @@ import ./fixtures {
 }
 import ./links { Outlet }
 import ./process { Supply }
+import ./recipes { Recipe }
 
 fn weight_of(plan: Plan, outlet: Outlet) -> units.Hundredths {
   units.kilograms(plan.flow.stream_from(outlet).weight())
@@ -86,4 +87,11 @@ test "a measured weight changes no prediction" {
   var sheet = skimming_sheet(1)
   sheet.weigh(first(split), 300)
   expect Plan.of(sheet) == Plan.of(skimming_sheet(1))
+}
+
+test "nor do any weights on any recipe" (recipe: Recipe, weights: [units.Kilograms?; 20]) {
+  var sheet = recipe.sheet(empty_sheet().day)
+  plan = Plan.of(sheet)
+  for at, line in plan.flow.lines { sheet.weigh(line.outlet, weights[at % weights.size]) }
+  expect Plan.of(sheet) == plan
 }

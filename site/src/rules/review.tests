@@ -2,6 +2,7 @@ import ./fixtures {
   churn, empty_sheet, first, put, second, separator, skimming_sheet, split, tank, tank_of, vat,
 }
 import ./kinds { Kind }
+import ./recipes { Recipe }
 
 // The plan skims 500 kg, for 50 kg of cream, 25 kg of butter and 86.76 kg of curd.
 fn review_of(weights: [(Outlet, Kilograms)]) -> Review {
@@ -110,4 +111,30 @@ test "the worst slip is chosen after the gains are counted" {
   review = review_of([(first(churn), 29), (second(churn), 20), (first(vat), 82.76)])
   expect review.reading(second(churn))?.verdict() == Verdict.under
   expect review.worst()?.outlet == first(vat)
+}
+
+test "one light weight, on any line of any recipe, is the slip that's found" {
+  for recipe in Recipe.all {
+    blank = recipe.sheet(empty_sheet().day)
+    plan = Plan.of(blank)
+    for line in plan.flow.lines {
+      planned = units.kilograms(line.stream.weight())
+      var sheet = copy blank
+      sheet.weigh(line.outlet, Hundredths.units(planned.units * 98 / 100))
+      worst = Review.of(sheet, plan).worst()
+      expect worst?.outlet == line.outlet and worst?.expected == planned
+    }
+  }
+}
+
+test "a short tank makes every weight light, and is blamed for all of them" {
+  var sheet = Recipe.tomme.sheet(empty_sheet().day)
+  plan = Plan.of(sheet)
+  for line in plan.flow.lines {
+    sheet.weigh(line.outlet, units.kilograms(line.stream.weight() * 9 / 10))
+  }
+
+  readings = Review.of(sheet, plan).readings
+  expect readings[0].outlet == first(tank) and readings[0].verdict() == :under
+  expect readings.size == 12 and readings[1..].all(reading => reading.verdict() == :inherited)
 }
