@@ -86,6 +86,15 @@ spec fn has_slipped(readings: [Reading], id: Id) -> Bool {
   any reading in readings { reading.outlet.station == id and reading.verdict() == :under }
 }
 
+// Each of a box's lines weighs all that's expected, once the gain beside it is counted.
+spec fn lacks_nothing(readings: [Reading], id: Id) -> Bool {
+  every reading in readings {
+    if reading.outlet.station == id {
+      reading.weighed.units + reading.gain_beside.units >= reading.expected.units
+    }
+  }
+}
+
 spec fn is_weighed(sheet: Sheet, outlet: Outlet) -> Bool {
   sheet.has_outlet(outlet) and sheet.weighed.has(outlet)
 }
@@ -171,7 +180,7 @@ pub fn Review.of(sheet: Sheet, plan: Plan) -> Review {
 
     invariant every made in readings {
       if is_good_yield(sheet, made) and not unaccounted.has(made.outlet.station) {
-        not has_slipped(readings, made.outlet.station)
+        lacks_nothing(readings, made.outlet.station)
       }
     }
 
@@ -179,14 +188,7 @@ pub fn Review.of(sheet: Sheet, plan: Plan) -> Review {
     prove not sheet.links.order[..at].has(step.id)
     prove every done in followed.steps[..at] { done.id != step.id }
     missing = units.kilograms(actual.missing_from(sheet, step))
-    here = readings_at(sheet, plan, step, missing)
-    prove every made in readings { not has_slipped(here, made.outlet.station) }
-    prove not has_slipped(readings, step.id)
-    prove every id: Id {
-      has_slipped(readings + here, id) == (has_slipped(readings, id) or has_slipped(here, id))
-    }
-
-    readings.append(here)
+    readings.append(readings_at(sheet, plan, step, missing))
     if missing != 0 { unaccounted[step.id] = missing }
   }
 
@@ -249,7 +251,7 @@ fn readings_at(sheet: Sheet, plan: Plan, step: Step, unaccounted: Hundredths) ->
   }
 
   claim every made in result {
-    if is_good_yield(sheet, made) and unaccounted == 0 { not has_slipped(result, step.id) }
+    if is_good_yield(sheet, made) and unaccounted == 0 { lacks_nothing(result, step.id) }
   }
 
   kind = sheet.stations[step.id].kind()

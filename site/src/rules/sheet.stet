@@ -89,6 +89,7 @@ pub fn Sheet.remove(edit self, id: Id) {
 pub fn Sheet.rename(edit self, id: Id, name: Str) {
   claim identical(@weighed, old @weighed)
   claim identical(@links, old @links) and @keeps_other_boxes(old self, id)
+  claim @stations.get(id)?.process == (old @stations).get(id)?.process
 
   if name.is_blank() { return }
   if edit @stations.get(id) is some(station) { station.name = name.trim() }
@@ -97,6 +98,9 @@ pub fn Sheet.rename(edit self, id: Id, name: Str) {
 pub fn Sheet.move(edit self, id: Id, spot: Spot) {
   claim identical(@weighed, old @weighed)
   claim identical(@links, old @links) and @keeps_other_boxes(old self, id)
+  claim if (old @stations).get(id) is some(before) {
+    @stations.get(id) == Station { ..before, spot }
+  }
 
   if edit @stations.get(id) is some(station) { station.spot = spot }
 }
@@ -105,6 +109,10 @@ pub fn Sheet.move(edit self, id: Id, spot: Spot) {
 pub fn Sheet.adjust(edit self, id: Id, process: Process) {
   claim identical(@weighed, old @weighed)
   claim identical(@links, old @links) and @keeps_other_boxes(old self, id)
+  claim if (old @stations).get(id) is some(before) {
+    @stations.get(id)
+      == if before.kind() == Kind.of(process) { Station { ..before, process } } else { before }
+  }
 
   if edit @stations.get(id) is some(station) and Kind.of(station.process) == Kind.of(process) {
     station.process = process

@@ -70,6 +70,9 @@ pub fn Stream.without(self, other: Stream) -> Stream {
 pub fn Stream.portion(self, numerator: Int, denominator: Int) -> Stream {
   proved require 0 <= numerator <= denominator and denominator > 0
   claim @holds(result)
+  claim every part: Part {
+    result.amount(part) == @amount(part) * numerator / denominator
+  }
 
   Stream {
     fat: units.scaled(@fat, numerator, denominator),
