@@ -129,3 +129,22 @@ test "heavy butter and light buttermilk don't hide a slip at the vat" {
     "The yield slipped most at Tomme vat. Curd is 1.94 kg (2.92%) under the 66.44 kg predicted.",
   ]
 }
+
+test "cream and butter that weigh just what was predicted haven't slipped" {
+  tab = open_tab("/")
+  enter(tab, "Weight of Morning milk", "20")
+  expect tag(tab, "Cream from Separator").starts_with("0.45 kg")
+  expect tag(tab, "Butter from Churn").starts_with("0.21 kg")
+  enter(tab, cream, "0.45")
+  enter(tab, butter, "0.21")
+  expect tab.texts(css(".slip")) == ["Nothing that you’ve weighed has slipped."]
+}
+
+test "weights that are just as predicted leave nothing unaccounted for" {
+  tab = open_tab("/")
+  enter(tab, cream, "13.45")
+  enter(tab, "Actual kg of Skim milk from Separator", "116.60")
+  enter(tab, curd, "66.44")
+  enter(tab, "Actual kg of Cheese from Cave", "61.13")
+  expect tab.texts(css(".mark, .unaccounted")) == ["✓", "✓", "✓", "✓"]
+}
