@@ -86,6 +86,12 @@ spec fn has_slipped(readings: [Reading], id: Id) -> Bool {
   any reading in readings { reading.outlet.station == id and reading.verdict() == :under }
 }
 
+spec fn has_weight_off(readings: [Reading], id: Id) -> Bool {
+  any reading in readings {
+    reading.outlet.station == id and reading.weighed != reading.expected
+  }
+}
+
 // Each of a box's lines weighs all that's expected, once the gain beside it is counted.
 spec fn lacks_nothing(readings: [Reading], id: Id) -> Bool {
   every reading in readings {
@@ -154,6 +160,9 @@ pub fn Review.of(sheet: Sheet, plan: Plan) -> Review {
     }
   }
 
+  // Rounding alone leaves nothing unaccounted for: some weight there has to be off.
+  claim every id, _ in result.unaccounted { has_weight_off(result.readings, id) }
+
   followed = actual.follow(sheet, plan.openings)
   var readings = List<Reading>(), unaccounted = Map<Id, Hundredths>()
   for at, step in followed.steps {
@@ -168,6 +177,7 @@ pub fn Review.of(sheet: Sheet, plan: Plan) -> Review {
     }
 
     invariant every id, missing in unaccounted { sheet.links.order[..at].has(id) and missing != 0 }
+    invariant every id, _ in unaccounted { has_weight_off(readings, id) }
     invariant every done in followed.steps[..at] {
       units.is_rounded(unaccounted.get(done.id) else 0, actual.real_shortfall(sheet, done))
     }

@@ -2,6 +2,7 @@ import ./fixtures {
   churn, empty_sheet, first, put, second, separator, skimming_sheet, split, tank, tank_of, vat,
 }
 import ./kinds { Kind }
+import ./process { Supply }
 import ./recipes { Recipe }
 
 // The plan skims 500 kg, for 50 kg of cream, 25 kg of butter and 86.76 kg of curd.
@@ -137,4 +138,23 @@ test "a short tank makes every weight light, and is blamed for all of them" {
   readings = Review.of(sheet, plan).readings
   expect readings[0].outlet == first(tank) and readings[0].verdict() == :under
   expect readings.size == 12 and readings[1..].all(reading => reading.verdict() == :inherited)
+}
+
+test "whichever blanks are filled with their predictions, every one is right" (
+  recipe: Recipe,
+  milk: u16,
+  is_left_blank: [Bool; 20],
+) {
+  var sheet = recipe.sheet(empty_sheet().day)
+  sheet.adjust(tank, :tank(Supply { weight: Hundredths.units(milk), fat: 4.2, protein: 3.35 }))
+  plan = Plan.of(sheet)
+  for at, line in plan.flow.lines {
+    if not is_left_blank[at] {
+      sheet.weigh(line.outlet, units.kilograms(line.stream.weight()))
+    }
+  }
+
+  review = Review.of(sheet, plan)
+  expect review.readings.all(it => it.verdict() == :close and it.slip() == 0)
+  expect review.unaccounted.is_empty()
 }
