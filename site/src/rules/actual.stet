@@ -7,11 +7,21 @@ import ./sheet { Sheet }
 import ./stream { Part }
 import ./units { Milligrams }
 
+// Whether all of a box's weights are just what's expected of it, as far as a blank can say.
+spec fn went_as_expected(sheet: Sheet, step: Step) -> Bool {
+  every side: Side {
+    if sheet.has_outlet(step.outlet(side)) and sheet.weighed.get(step.outlet(side)) is some(weight) {
+      units.is_rounded(weight, step.weight_from(side))
+    }
+  }
+}
+
 // What a line really carried. If it wasn't weighed, that's whatever the box's other line left for
-// it.
+// it. If the box went as expected, the rounding of its weights isn't passed on as a loss or a gain.
 pub spec fn real_weight(sheet: Sheet, step: Step, side: Side) -> Int {
   (own, other) = (step.outlet(side), step.outlet(side.other()))
   if not sheet.has_outlet(own) { return 0 }
+  if went_as_expected(sheet, step) { return step.weight_from(side) }
   if sheet.weighed.get(own) is some(weight) { return weight.units * 10_000 }
   if sheet.has_outlet(other) and sheet.weighed.get(other) is some(taken) {
     return max(0, step.weight_from(:first) + step.weight_from(:second) - taken.units * 10_000)
@@ -125,8 +135,17 @@ fn weight_on(sheet: Sheet, step: Step, side: Side) -> Milligrams {
   claim result == real_weight(sheet, step, side)
 
   if not sheet.has_outlet(step.outlet(side)) { return 0 }
+  if not is_off(sheet, step, :first) and not is_off(sheet, step, :second) {
+    return step.outcome.from(side).weight()
+  }
+
   taken = measured(sheet, step.outlet(side.other())) else step.outcome.from(side.other()).weight()
   measured(sheet, step.outlet(side)) else max(0, both_lines(step) - taken)
+}
+
+fn is_off(sheet: Sheet, step: Step, side: Side) -> Bool {
+  measured(sheet, step.outlet(side)) is some(weight)
+    and units.kilograms(weight) != units.kilograms(step.outcome.from(side).weight())
 }
 
 fn measured(sheet: Sheet, outlet: Outlet) -> Milligrams? {

@@ -264,6 +264,8 @@ fn readings_at(sheet: Sheet, plan: Plan, step: Step, unaccounted: Hundredths) ->
     if is_good_yield(sheet, made) and unaccounted == 0 { lacks_nothing(result, step.id) }
   }
 
+  claim if unaccounted != 0 { has_weight_off(result, step.id) }
+
   kind = sheet.stations[step.id].kind()
   readings = flow.lines_from(sheet, step).filter_map(line => reading_of(sheet, plan, line))
   [made, other] = readings else return readings
