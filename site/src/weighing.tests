@@ -148,3 +148,13 @@ test "weights that are just as predicted leave nothing unaccounted for" {
   enter(tab, "Actual kg of Cheese from Cave", "61.13")
   expect tab.texts(css(".mark, .unaccounted")) == ["✓", "✓", "✓", "✓"]
 }
+
+test "thin cream isn't blamed on the churn" {
+  // Only 5.47 kg of fat went into the separator, so 16 kg of cream can't have 6.40.
+  tab = open_tab("/")
+  enter(tab, "Actual kg of Milk drawn off from Milk to skim", "130.31")
+  enter(tab, cream, "16")
+  enter(tab, butter, "6.43")
+  expect tab.texts(css(".slip")) == ["Nothing that you’ve weighed has slipped."]
+  expect tab.texts(css(".mark")) == ["✓", "+2.55", "✓"]
+}
