@@ -10,7 +10,8 @@ import ./units { Milligrams }
 // Whether all of a box's weights are just what's expected of it, as far as a blank can say.
 spec fn went_as_expected(sheet: Sheet, step: Step) -> Bool {
   every side: Side {
-    if sheet.has_outlet(step.outlet(side)) and sheet.weighed.get(step.outlet(side)) is some(weight) {
+    if sheet.has_outlet(step.outlet(side))
+        and sheet.weighed.get(step.outlet(side)) is some(weight) {
       units.is_rounded(weight, step.weight_from(side))
     }
   }
@@ -48,6 +49,7 @@ pub fn follow(sheet: Sheet, openings: Openings) -> Flow {
 
   claim every line in result.lines { line.to == sheet.links.targets.get(line.outlet) }
   claim have_real_weights(sheet, result.steps, result.lines)
+  claim invent_nothing(sheet, result.steps, result.lines)
 
   var steps = List<Step>(), lines = List<Line>()
   for at, id in sheet.links.order {
@@ -70,6 +72,7 @@ pub fn follow(sheet: Sheet, openings: Openings) -> Flow {
     }
 
     invariant have_real_weights(sheet, steps, lines)
+    invariant invent_nothing(sheet, steps, lines)
 
     step = flow.visit(sheet, id, flow.arriving(lines, id), openings)
     leaving = lines_from(sheet, step)
@@ -98,6 +101,24 @@ spec fn have_real_weights(sheet: Sheet, steps: [Step], lines: [Line]) -> Bool {
   }
 }
 
+spec fn invent_nothing(sheet: Sheet, steps: [Step], lines: [Line]) -> Bool {
+  every line in lines {
+    every step in steps {
+      if line.outlet.station == step.id { could_be_made(sheet, step, line) }
+    }
+  }
+}
+
+// However heavy it is, what a box makes has no more fat or protein than it had for both its lines.
+// A heavy line from a tank or a split only means that there was more milk.
+spec fn could_be_made(sheet: Sheet, step: Step, line: Line) -> Bool {
+  (made, other) = (step.outcome.from(:first), step.outcome.from(:second))
+  if line.outlet.side == :first
+      and sheet.stations.get(step.id)?.kind() is not some(:tank | :split) {
+    line.stream.fat <= made.fat + other.fat and line.stream.protein <= made.protein + other.protein
+  }
+}
+
 fn lines_from(sheet: Sheet, step: Step) -> List<Line> {
   proved require step.suits_its_kind(sheet)
   claim every outlet: Outlet {
@@ -110,6 +131,8 @@ fn lines_from(sheet: Sheet, step: Step) -> List<Line> {
       and line.to == sheet.links.targets.get(line.outlet)
       and line.stream.exact_weight() == real_weight(sheet, step, line.outlet.side)
   }
+
+  claim every line in result { could_be_made(sheet, step, line) }
 
   flow.lines_from(sheet, step).map(line => {
     sample = if line.stream.is_empty() { step.input() } else { line.stream }
