@@ -4,7 +4,7 @@ import ./flow { Flow, Line, Openings, Step }
 import ./links { Outlet }
 import ./process { Side }
 import ./sheet { Sheet }
-import ./stream { Part }
+import ./stream { Part, Stream }
 import ./units { Milligrams }
 
 // Whether all of a box's weights are just what's expected of it, as far as a blank can say.
@@ -134,10 +134,30 @@ fn lines_from(sheet: Sheet, step: Step) -> List<Line> {
 
   claim every line in result { could_be_made(sheet, step, line) }
 
-  flow.lines_from(sheet, step).map(line => {
-    sample = if line.stream.is_empty() { step.input() } else { line.stream }
-    Line { ..line, stream: sample.resized(weight_on(sheet, step, line.outlet.side)) }
-  })
+  flow.lines_from(sheet, step)
+    .map(line => Line { ..line, stream: stream_on(sheet, step, line.outlet.side) })
+}
+
+// A scale can't tell a line's fat and protein, so it's taken to be more or less of the same stuff.
+// But what a box makes can only be heavy with what was meant for its other line: heavy cream has
+// more skim milk in it, and heavy curd more whey.
+fn stream_on(sheet: Sheet, step: Step, side: Side) -> Stream {
+  (expected, weight) = (step.outcome.from(side), weight_on(sheet, step, side))
+  is_made_here = side == :first and sheet.stations[step.id].kind() is not :tank | :split
+  if is_made_here and weight > expected.weight() {
+    return expected.plus(taken_from(step.outcome.from(:second), weight - expected.weight()))
+  }
+
+  sample = if expected.is_empty() { step.input() } else { expected }
+  sample.resized(weight)
+}
+
+// If the line hasn't that much, the rest is water.
+fn taken_from(line: Stream, weight: Milligrams) -> Stream {
+  claim result.exact_weight() == weight and result.fat <= line.fat and result.protein <= line.protein
+
+  if weight <= line.weight() { return line.resized(weight) }
+  line.plus(Stream { serum: weight - line.weight() })
 }
 
 // What should have come down a box's lines and didn't. It's negative if more did.

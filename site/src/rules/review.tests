@@ -50,6 +50,14 @@ test "milk that was skimmed against the plan still makes cream" {
   expect Review.of(sheet, Plan.of(sheet)).reading(first(separator))?.expected == 10
 }
 
+test "heavy cream has the skim milk that's missing beside it, and a heavy tank has more milk" {
+  // The 50 kg of cream has 20 of fat and 0.9375 of protein, and skim milk is 3.125% protein.
+  thin = review_of([(first(separator), 60)]).actual.stream_from(first(separator))
+  expect (thin.fat, thin.protein) == (20_000_000, 1_250_000)
+  expect review_of([(first(tank), 1200), (first(churn), 30)]).reading(first(churn))?.expected == 30
+  expect review_of([(first(split), 600), (first(churn), 30)]).reading(first(churn))?.expected == 30
+}
+
 const makers: List<Kind> = [:separator, :vat, :kettle, :churn]
 const only_box = 1
 
