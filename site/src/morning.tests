@@ -1,5 +1,5 @@
 import test_tabs { BrowserTab, css, open_tab }
-import ./reading { enter, tag }
+import ./reading { enter, pour, tag }
 
 with test_tabs
 
@@ -57,6 +57,21 @@ test "without a target, the split goes half each way" {
   expect tab.texts(css(".kind-split .summary")) == ["Half each way, until a target needs it"]
   tab.click("Fix the fat to protein in Tomme vat")
   expect tab.value("Target for Tomme vat") == "0.66"
+}
+
+test "splitting both the cream and the skim milk doesn't put a target out of reach" {
+  // With all the milk skimmed, the vat could have any ratio from 0.02 to 19.07.
+  tab = open_tab("/")
+  pour(tab, "Cream from Separator", into: "Tomme vat")
+  for line in ["Cream", "Skim milk"] {
+    tab.click("Send {line} from Separator")
+    tab.click("Split this line")
+  }
+
+  tab.click("Done")
+  enter(tab, "Target for Tomme vat", "0.5")
+  expect tab.texts(css(".kind-vat .summary"))[0].ends_with("at 0.50 fat : protein")
+  expect tab.texts(css(".answer strong"))[0].starts_with("Skim ")
 }
 
 // Its Wheel vat was drawn before its Brie vat.

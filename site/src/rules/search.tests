@@ -187,6 +187,14 @@ test "the smallest pot that she can write down is still skimmed to its target" {
   expect shortages(sheet) == [none]
 }
 
+test "a vat that's empty with the splits half open isn't short of milk if one could fill it" {
+  // The first 60 kg of cream is sold, and skimming half of the milk gives only 50.
+  var sheet = skimming_sheet(none)
+  sold = put(edit sheet, :split(:weight(60)), from: [first(separator)])
+  put(edit sheet, vat_for(cream_ratio), from: [second(sold)])
+  expect shortages(sheet) == [none]
+}
+
 fn drawn_box(edit chance: random.Rng) -> Process {
   match chance.below(16) {
     0..=3 => Kind.separator.usual_process()
