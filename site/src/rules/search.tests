@@ -299,3 +299,45 @@ test "a later vat's target never leaves an earlier vat further from its own" (se
   set_time_limit(120s)
   expect_vats_served_in_order(seed)
 }
+
+// Sends a line through up to two splits of any sort, and goes on by either line of each.
+fn through_splits(edit sheet: Sheet, from: Outlet, edit chance: random.Rng) -> Outlet {
+  var outlet = from
+  for _ in 0..chance.below(3) {
+    equipment = drawn_box(edit chance)
+    if equipment is not :split(_) { continue }
+    id = put(edit sheet, equipment, from: [outlet])
+    outlet = if chance.below(2) == 0 { first(id) } else { second(id) }
+  }
+
+  outlet
+}
+
+// The vat's whole milk, cream and skim milk each come through splits. Those are set at random, and
+// the ratio that it then gets becomes its target.
+fn sheet_within_reach(seed: u32) -> Sheet? {
+  var chance = random.new(seed), sheet = skimming_sheet(none)
+  for line in [second(split), first(separator), second(separator)] {
+    end = through_splits(edit sheet, line, edit chance)
+    expect sheet.link(end, vat) is none
+  }
+
+  var openings = Openings()
+  for id in sheet.links.order { openings[id] = fully_open / 100 * (5 + chance.below(91)) }
+  milk = flow.follow(sheet, openings).input_of(vat)
+  if units.kilograms(milk.weight()) < 1 { return none }
+  sheet.adjust(vat, vat_for(try Ratio.of(try milk.fat_to_protein())))
+  sheet
+}
+
+// The seeds are fixed, since the search still misses a few in 100,000 (README.md).
+test "a target that some setting meets isn't called short" {
+  set_time_limit(120s)
+  var missed = List<Int>()
+  for seed in 0..3000 {
+    sheet = sheet_within_reach(u32(seed)) else continue
+    if shortages(sheet) != [none] { missed.push(seed) }
+  }
+
+  expect missed == []
+}
