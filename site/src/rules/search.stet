@@ -15,8 +15,15 @@ import ./units { Milligrams, Ratio }
 const widest_start = 6.0
 const starts_per_goal = 6
 
+// To see whether a split affects a vat, it's opened this far, at this many settings of the others.
+const probed_percents = [0, 1, 50, 99, 100]
+const probed_settings = 12
+
 // A split that moves a vat's ratio by less than this only changes how full the vat is.
 const least_effect = 0.001
+
+// How many milligrams of fat or protein may be lost or gained by rounding on the way to a vat.
+const rounded_away = 5.0
 
 // Milligrams are whole, so shares of fat that differ by less than this are taken to be the same.
 const same_share = 0.00001
@@ -71,9 +78,16 @@ fn goals(sheet: Sheet) -> List<Goal> {
     .filter_map(vat => Goal { vat, target: try sheet.stations[vat].process.target() })
 }
 
+// One split can hide another's effect. If the cream and the skim milk are both halved, say, it
+// makes no odds how much was skimmed. So each is tried with the others set in many ways.
 fn duties_open_to(sheet: Sheet, goal: Goal) -> List<Duty> {
-  sheet.links.order
-    .filter(id => sheet.stations[id].process is :split(:for_target) and has_effect(sheet, id, goal))
+  upstream = sheet.links.order.filter(id => {
+    sheet.stations[id].process is :split(:for_target) and sheet.links.routes_from(id).has(goal.vat)
+  })
+
+  settings = starting_points(upstream.size, probed_settings).map(it => dialed(Map(), upstream, it))
+  upstream
+    .filter(split => settings.any(others => has_effect(sheet, others, split, goal)))
     .map(split => Duty { split, goal })
 }
 
@@ -91,12 +105,18 @@ fn hand_out(choices: [List<Duty>]) -> List<Duty> {
   duties
 }
 
-fn has_effect(sheet: Sheet, split: Id, goal: Goal) -> Bool {
-  gaps = [0, 1, 50, 99, 100].filter_map(percent => {
-    gap(milk_for(sheet, with_opening(Map(), split, fully_open / 100 * percent), goal), goal)
+// Whether the split moves the vat's ratio by more than rounding could, or fills one that's empty.
+fn has_effect(sheet: Sheet, others: Openings, split: Id, goal: Goal) -> Bool {
+  ranges = probed_percents.filter_map(percent => {
+    milk = milk_for(sheet, with_opening(others, split, fully_open / 100 * percent), goal)
+    middle = try gap(milk, goal)
+    doubt = rounded_away / F64(max(1, min(milk.fat, milk.protein)))
+    (middle - doubt, middle + doubt)
   })
 
-  gaps.any(other => (other - gaps[0]).abs() > least_effect)
+  can_fill = 0 < ranges.size < probed_percents.size
+  if can_fill and target.is_too_little(milk_for(sheet, Map(), goal)) { return true }
+  ranges.any(((low, _)) => ranges.any(((_, high)) => low - high > least_effect))
 }
 
 // The splits that stay shut or fully open for the earlier vats while this goal is served. From the
@@ -185,7 +205,9 @@ fn come_closest(
 }
 
 fn Aim.of(sheet: Sheet, goal: Goal) -> Aim {
-  Aim { goal, least_milk: min(trusted_milk, milk_for(sheet, Map(), goal).weight() / 10) }
+  usual = milk_for(sheet, Map(), goal)
+  if usual.is_empty() { return Aim { goal, least_milk: trusted_milk } }
+  Aim { goal, least_milk: min(trusted_milk, usual.weight() / 10) }
 }
 
 // The earlier vats may have left it less than the least that it should have.
