@@ -54,3 +54,13 @@ test "the amount to skim is right when it's the split's other line that's skimme
   expect tag(tab, "Milk drawn off from Milk to skim").starts_with("469.69 kg")
   expect tab.texts(css(".answer")) == ["Skim 130.31 kg of the 600.00 kg of milk."]
 }
+
+test "a vat that gets what's left at a split is told how much that is" {
+  tab = open_tab("/")
+  tab.click("New sheet")
+  tab.click("Brie and a lean wheel")
+  pour(tab, "Cream drawn off from Cream to pour back", into: "Table cream")
+  pour(tab, "Cream left from Cream to pour back", into: "Brie vat")
+  expect tab.texts(css(".answer"))[1]
+    == "Draw off 7.57 kg of the 20.20 kg of cream, and use the 12.63 kg that’s left."
+}
