@@ -10,16 +10,26 @@ import ./words { figure, kg }
 pub fn instruction(make: Make, split: Id) -> Text {
   whole = "the {kg(make.plan.flow.input_of(split).weight())} of {contents(make, split)}"
   outlets = Side.all.map(side => Outlet { station: split, side })
-  match outlets.first_where(outlet => goes_to_separator(make, outlet)) {
-    some(skimmed) => "Skim {weight_on(make, skimmed)} of {whole}."
-    none => "Draw off {weight_on(make, outlets[0])} of {whole}."
+  if outlets.first_where(outlet => goes_to_separator(make, outlet)) is some(skimmed) {
+    return "Skim {weight_on(make, skimmed)} of {whole}."
   }
+
+  draw_off = "Draw off {weight_on(make, outlets[0])} of {whole}"
+  if make.plan.vat_served_by(split) is some(vat) and not leads_to(make, outlets[0], vat) {
+    return "{draw_off}, and use the {weight_on(make, outlets[1])} that’s left."
+  }
+
+  "{draw_off}."
 }
 
 fn contents(make: Make, id: Id) -> Text { make.substance_in(id).label.lower_ascii() }
 
 fn goes_to_separator(make: Make, outlet: Outlet) -> Bool {
   make.sheet.links.targets.get(outlet) is some(to) and make.kind(to) == :separator
+}
+
+fn leads_to(make: Make, outlet: Outlet, vat: Id) -> Bool {
+  make.sheet.links.targets.get(outlet) is some(to) and make.sheet.links.routes_from(to).has(vat)
 }
 
 fn weight_on(make: Make, outlet: Outlet) -> Text { kg(make.plan.flow.stream_from(outlet).weight()) }
