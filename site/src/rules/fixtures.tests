@@ -46,3 +46,20 @@ pub fn skimming_sheet(target: Ratio?) -> Sheet {
   ])
   sheet
 }
+
+// All of the milk is separated. Each vat draws some cream and some skim, and the last has the rest.
+pub fn vats_in_a_row(targets: [Ratio]) -> Sheet {
+  var sheet = empty_sheet()
+  put(edit sheet, tank_of(1000))
+  skimmer = put(edit sheet, perfect_separator, from: [first(tank)])
+  var left = [first(skimmer), second(skimmer)]
+  for wanted in targets[..targets.size - 1] {
+    cream = put(edit sheet, :split(:for_target), from: [left[0]])
+    skim = put(edit sheet, :split(:for_target), from: [left[1]])
+    put(edit sheet, vat_for(wanted), from: [first(cream), first(skim)])
+    left = [second(cream), second(skim)]
+  }
+
+  put(edit sheet, vat_for(targets.last()), from: left)
+  sheet
+}

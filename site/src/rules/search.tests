@@ -3,7 +3,7 @@
 // for a vat to lose out to a later one, which is tried on sheets that are drawn at random.
 import ./fixtures {
   empty_sheet, first, perfect_separator, put, second, separator, skimming_sheet, split, tank,
-  tank_of, vat, vat_for,
+  tank_of, vat, vat_for, vats_in_a_row,
 }
 import ./kinds { Kind }
 import ./links { Outlet }
@@ -18,23 +18,6 @@ const cream_ratio: Hundredths = 21.33
 fn shortages(sheet: Sheet) -> List<Shortage?> {
   followed = flow.follow(sheet, propose(sheet).openings)
   goals(sheet).map(goal => target.shortage(followed.input_of(goal.vat), goal.target))
-}
-
-// All of the milk is separated. Each vat draws some cream and some skim, and the last has the rest.
-fn vats_in_a_row(targets: [Ratio]) -> Sheet {
-  var sheet = empty_sheet()
-  put(edit sheet, tank_of(1000))
-  skimmer = put(edit sheet, perfect_separator, from: [first(tank)])
-  var left = [first(skimmer), second(skimmer)]
-  for wanted in targets[..targets.size - 1] {
-    cream = put(edit sheet, :split(:for_target), from: [left[0]])
-    skim = put(edit sheet, :split(:for_target), from: [left[1]])
-    put(edit sheet, vat_for(wanted), from: [first(cream), first(skim)])
-    left = [second(cream), second(skim)]
-  }
-
-  put(edit sheet, vat_for(targets.last()), from: left)
-  sheet
 }
 
 test "a vat that's both skimmed and has cream poured back" (wanted: Ratio) {
