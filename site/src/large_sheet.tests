@@ -1,6 +1,7 @@
 // Working this sheet backward takes seconds, so a test runs out of time if that's done at each key.
 import json
 import test_tabs { BrowserTab, css, open_tab }
+import ./reading { enter }
 import ./rules/fixtures { vats_in_a_row }
 
 with test_tabs
@@ -19,4 +20,18 @@ test "a note can be typed on a large sheet" {
   tab = open_large_sheet()
   tab.type("Notes", note)
   expect tab.value("Notes") == note
+}
+
+test "no change that leaves the predictions alone has to wait for them" {
+  set_time_limit(90s)
+  tab = open_large_sheet()
+  tab.press_in(css(".kind-tank"), "enter")
+  for day in 1..=30 {
+    tab.press_in(css(".kind-tank"), "down")
+    enter(tab, "Date", "2027-01-{day.zero_pad(2)}")
+    for field in ["Title", "Name"] { enter(tab, field, "Day {day}") }
+  }
+
+  for weight in 971..=1000 { enter(tab, "Actual kg of Milk from Day 30", "{weight}") }
+  expect tab.texts(css(".mark")) == ["✓"]
 }
