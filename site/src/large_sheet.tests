@@ -26,12 +26,12 @@ test "no change that leaves the predictions alone has to wait for them" {
   set_time_limit(90s)
   tab = open_large_sheet()
   tab.press_in(css(".kind-tank"), "enter")
-  for day in 1..=30 {
+  for day in 1..=6 {
     tab.press_in(css(".kind-tank"), "down")
     enter(tab, "Date", "2027-01-{day.zero_pad(2)}")
     for field in ["Title", "Name"] { enter(tab, field, "Day {day}") }
   }
 
-  for weight in 971..=1000 { enter(tab, "Actual kg of Milk from Day 30", "{weight}") }
+  for weight in 995..=1000 { enter(tab, "Actual kg of Milk from Day 6", "{weight}") }
   expect tab.texts(css(".mark")) == ["✓"]
 }

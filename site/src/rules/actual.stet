@@ -154,7 +154,9 @@ fn stream_on(sheet: Sheet, step: Step, side: Side) -> Stream {
 
 // If the line hasn't that much, the rest is water.
 fn taken_from(line: Stream, weight: Milligrams) -> Stream {
-  claim result.exact_weight() == weight and result.fat <= line.fat and result.protein <= line.protein
+  claim result.exact_weight() == weight
+    and result.fat <= line.fat
+    and result.protein <= line.protein
 
   if weight <= line.weight() { return line.resized(weight) }
   line.plus(Stream { serum: weight - line.weight() })

@@ -2,11 +2,17 @@
 import time
 import ./kinds { Kind }
 import ./links { Id, Outlet }
+import ./make { Make }
+import ./plan { Plan }
 import ./process { Curdling, Process, Skimming, Supply }
+import ./search
 import ./sheet { Sheet, Spot, Station }
 import ./units { Kilograms, Ratio }
 
 pub fn empty_sheet() -> Sheet { Sheet("Test", time.date(Moment.epoch())) }
+
+pub fn plan_of(sheet: Sheet) -> Plan { Plan.of(sheet, search.propose(sheet)) }
+pub fn make_of(sheet: Sheet) -> Make { Make.of(sheet, search.propose(sheet)) }
 
 pub fn first(station: Id) -> Outlet { Outlet { station, side: :first } }
 pub fn second(station: Id) -> Outlet { Outlet { station, side: :second } }

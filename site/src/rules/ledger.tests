@@ -1,4 +1,4 @@
-import ./fixtures { churn, empty_sheet, first, put, second, skimming_sheet, tank_of, vat }
+import ./fixtures { churn, empty_sheet, first, make_of, put, second, skimming_sheet, tank_of, vat }
 import ./links { Outlet }
 import ./process { Process, Side }
 import ./units { Kilograms }
@@ -8,7 +8,7 @@ test "every product and loss has a name, even on a line that goes nowhere" {
   put(edit sheet, :product, from: [first(churn)])
   put(edit sheet, :cave(10), from: [first(vat)])
   put(edit sheet, :loss, from: [second(vat), second(churn)])
-  lines = entries(Make.of(sheet))
+  lines = entries(make_of(sheet))
     .map(it => "{it.role.name}: {it.name} {units.kilograms(it.stream.weight())}")
   expect lines == [
     "supply: Tank 1000.00",
@@ -41,7 +41,7 @@ test "the accounts balance however a sheet is edited" (edits: [Edit; 12]) {
     }
   }
 
-  make = Make.of(sheet)
+  make = make_of(sheet)
   listed = Ledger.of(make)
   expect listed.incoming.total == make.sheet.all_milk()
   expect listed.outgoing.total == make.sheet.all_milk()

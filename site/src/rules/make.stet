@@ -5,6 +5,7 @@ import ./kinds { Kind }
 import ./links { Id, Outlet }
 import ./plan { Plan }
 import ./review { Review }
+import ./search { Proposal }
 import ./sheet { Sheet }
 import ./stream { Part }
 import ./substances { Substance }
@@ -20,14 +21,14 @@ pub type Make {
   claim every step in @plan.flow.steps { step.suits_its_kind(@sheet) }
   claim every part: Part { sheet_balances(@plan.flow, part) }
 
-pub fn Make.of(sheet: Sheet) -> Make {
+pub fn Make.of(sheet: Sheet, proposal: Proposal) -> Make {
   // Recalculating leaves the sheet as she wrote it, with every weight that she measured.
   claim identical(result.sheet, sheet)
   claim result.plan.flow == flow.follow(sheet, result.plan.openings)
-  claim identical(result.plan, Plan.of(sheet))
+  claim identical(result.plan, Plan.of(sheet, proposal))
   claim identical(result.review, Review.of(sheet, result.plan))
 
-  plan = Plan.of(sheet)
+  plan = Plan.of(sheet, proposal)
   Make {
     sheet,
     review: Review.of(sheet, plan),

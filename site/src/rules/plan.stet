@@ -2,7 +2,7 @@
 import ./balance { carried_to }
 import ./flow { Flow, Openings }
 import ./links { Id }
-import ./search { Duty }
+import ./search { Duty, Proposal }
 import ./sheet { Sheet }
 import ./stream { Part }
 import ./target { Shortage }
@@ -10,11 +10,13 @@ import ./units { Milligrams }
 
 pub data Plan { flow: Flow, openings: Openings, duties: List<Duty> }
 
-pub fn Plan.of(sheet: Sheet) -> Plan {
+pub fn Plan.of(sheet: Sheet, proposal: Proposal) -> Plan {
+  require proposal.workings == sheet.workings()
   claim result.flow == flow.follow(sheet, result.openings)
+  claim result.openings == proposal.openings
 
-  search.Proposal { duties, openings } = search.propose(sheet)
-  Plan { flow: flow.follow(sheet, openings), openings, duties }
+  openings = proposal.openings
+  Plan { flow: flow.follow(sheet, openings), openings, duties: proposal.duties }
 }
 
 // What a vat lacks to reach its target. It's none for a box that has no target.
@@ -52,9 +54,10 @@ pub fn Plan.vat_served_by(self, split: Id) -> Id? {
 }
 
 // The milk that a vat or a split is judged by is all that its lines bring it, and nothing else.
-pub proof fn a_box_is_judged_by_its_own_milk(sheet: Sheet, id: Id, part: Part) {
+pub proof fn a_box_is_judged_by_its_own_milk(sheet: Sheet, proposal: Proposal, id: Id, part: Part) {
+  require proposal.workings == sheet.workings()
   require sheet.stations.get(id) is some(station) and station.process is not :tank(_)
-  claim if Plan.of(sheet) returns plan {
+  claim if Plan.of(sheet, proposal) returns plan {
     plan.flow.input_of(id).amount(part) == carried_to(plan.flow.lines, id, part)
   }
 }

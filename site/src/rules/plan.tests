@@ -1,6 +1,6 @@
 import ./fixtures {
-  churn, empty_sheet, first, perfect_separator, put, second, separator, skimming_sheet, split, tank,
-  tank_of, vat, vat_for,
+  churn, empty_sheet, first, perfect_separator, plan_of, put, second, separator, skimming_sheet,
+  split, tank, tank_of, vat, vat_for,
 }
 import ./links { Outlet }
 import ./process { Supply }
@@ -13,7 +13,7 @@ fn weight_of(plan: Plan, outlet: Outlet) -> units.Hundredths {
 test "a target says how much to skim, and how much butter that leaves" {
   // Skimming a share x leaves 40 − 40x kg of fat and 30 − 1.875x of protein. Those are equal when x
   // is 10 / 38.125.
-  plan = Plan.of(skimming_sheet(1))
+  plan = plan_of(skimming_sheet(1))
   expect weight_of(plan, first(split)) == 262.30
   expect weight_of(plan, first(separator)) == 26.23
   expect weight_of(plan, first(churn)) == 13.11
@@ -22,7 +22,7 @@ test "a target says how much to skim, and how much butter that leaves" {
 
 test "a target that's richer than the milk skims nothing, and says how much fat is short" {
   sheet = skimming_sheet(1.5)
-  plan = Plan.of(sheet)
+  plan = plan_of(sheet)
   expect weight_of(plan, first(split)) == 0
   expect plan.shortage(sheet, vat) == Shortage.fat(5_000_000)
 }
@@ -30,7 +30,7 @@ test "a target that's richer than the milk skims nothing, and says how much fat 
 test "a split that's set by hand isn't moved for a target" {
   var sheet = skimming_sheet(1)
   sheet.adjust(split, :split(:share(0)))
-  expect Plan.of(sheet).shortage(sheet, vat) == Shortage.protein(10_000_000)
+  expect plan_of(sheet).shortage(sheet, vat) == Shortage.protein(10_000_000)
 }
 
 test "a split that only fills the vat isn't shut to reach a target" {
@@ -38,7 +38,7 @@ test "a split that only fills the vat isn't shut to reach a target" {
   put(edit sheet, tank_of(1000))
   put(edit sheet, :split(:for_target), from: [first(tank)])
   only_vat = put(edit sheet, vat_for(1), from: [first(split)])
-  plan = Plan.of(sheet)
+  plan = plan_of(sheet)
   expect plan.duties.is_empty() and weight_of(plan, first(split)) == 500
   expect plan.shortage(sheet, only_vat) == Shortage.protein(5_000_000)
 }
@@ -46,9 +46,9 @@ test "a split that only fills the vat isn't shut to reach a target" {
 test "a split that asks for too much says by how much" {
   var sheet = skimming_sheet(none)
   sheet.adjust(split, :split(:weight(1000)))
-  expect Plan.of(sheet).overdraft(sheet, split) is none
+  expect plan_of(sheet).overdraft(sheet, split) is none
   sheet.adjust(split, :split(:weight(1030)))
-  expect Plan.of(sheet).overdraft(sheet, split) == 30_000_000
+  expect plan_of(sheet).overdraft(sheet, split) == 30_000_000
 }
 
 test "two vats that share both their cream and their skim milk each reach their target" {
@@ -61,7 +61,7 @@ test "two vats that share both their cream and their skim milk each reach their 
   skim = put(edit sheet, :split(:for_target), from: [second(skimmer)])
   left = put(edit sheet, vat_for(left_target), from: [first(cream), first(skim)])
   right = put(edit sheet, vat_for(right_target), from: [second(cream), second(skim)])
-  plan = Plan.of(sheet)
+  plan = plan_of(sheet)
   expect plan.shortage(sheet, left) is none and plan.shortage(sheet, right) is none
 }
 
@@ -80,18 +80,18 @@ test "skimming reaches any target that's leaner than the milk" (
   wanted = units.Hundredths.units(max(1, supply.fat.units * (percent % 101) / supply.protein.units))
   var sheet = skimming_sheet(wanted)
   sheet.adjust(tank, :tank(supply))
-  expect Plan.of(sheet).flow.input_of(vat).fat_to_protein() == wanted
+  expect plan_of(sheet).flow.input_of(vat).fat_to_protein() == wanted
 }
 
 test "a measured weight changes no prediction" {
   var sheet = skimming_sheet(1)
   sheet.weigh(first(split), 300)
-  expect Plan.of(sheet) == Plan.of(skimming_sheet(1))
+  expect plan_of(sheet) == plan_of(skimming_sheet(1))
 }
 
 test "nor do any weights on any recipe" (recipe: Recipe, weights: [units.Kilograms?; 20]) {
   var sheet = recipe.sheet(empty_sheet().day)
-  plan = Plan.of(sheet)
+  plan = plan_of(sheet)
   for at, line in plan.flow.lines { sheet.weigh(line.outlet, weights[at % weights.size]) }
-  expect Plan.of(sheet) == plan
+  expect plan_of(sheet) == plan
 }

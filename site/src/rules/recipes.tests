@@ -1,7 +1,7 @@
-import ./make { Make }
+import ./fixtures { make_of }
 
 test "every recipe reaches its targets, and leaves no line loose" {
-  make = Make.of(Recipe.all[each(0..Recipe.all.size)].sheet(time.date(Moment.epoch())))
+  make = make_of(Recipe.all[each(0..Recipe.all.size)].sheet(time.date(Moment.epoch())))
   expect make.sheet.stations.all((id, _) => make.plan.shortage(make.sheet, id) is none)
   expect make.plan.flow.lines_to(none).is_empty()
 }

@@ -1,5 +1,6 @@
 import ./fixtures {
-  churn, empty_sheet, first, put, second, separator, skimming_sheet, split, tank, tank_of, vat,
+  churn, empty_sheet, first, plan_of, put, second, separator, skimming_sheet, split, tank, tank_of,
+  vat,
 }
 import ./kinds { Kind }
 import ./process { Supply }
@@ -9,7 +10,7 @@ import ./recipes { Recipe }
 fn review_of(weights: [(Outlet, Kilograms)]) -> Review {
   var sheet = skimming_sheet(none)
   for (outlet, weight) in weights { sheet.weigh(outlet, weight) }
-  Review.of(sheet, Plan.of(sheet))
+  Review.of(sheet, plan_of(sheet))
 }
 
 test "light butter from light cream is put down to the separator" {
@@ -47,7 +48,7 @@ test "milk that was skimmed against the plan still makes cream" {
   var sheet = skimming_sheet(1.5)
   sheet.weigh(first(split), 100)
   sheet.weigh(first(separator), 10)
-  expect Review.of(sheet, Plan.of(sheet)).reading(first(separator))?.expected == 10
+  expect Review.of(sheet, plan_of(sheet)).reading(first(separator))?.expected == 10
 }
 
 test "heavy cream has the skim milk that's missing beside it, and a heavy tank has more milk" {
@@ -67,7 +68,7 @@ fn review_of_box(kind: Kind, milk: Kilograms, gain: Hundredths, lost: Hundredths
   var sheet = empty_sheet()
   put(edit sheet, tank_of(milk))
   put(edit sheet, kind.usual_process(), from: [first(tank)])
-  plan = Plan.of(sheet)
+  plan = plan_of(sheet)
   predicted = plan.flow.stream_from(first(only_box)).weight()
   both = units.kilograms(predicted + plan.flow.stream_from(second(only_box)).weight())
   made = try Kilograms.of(units.kilograms(predicted) + gain)
@@ -125,7 +126,7 @@ test "the worst slip is chosen after the gains are counted" {
 test "one light weight, on any line of any recipe, is the slip that's found" {
   for recipe in Recipe.all {
     blank = recipe.sheet(empty_sheet().day)
-    plan = Plan.of(blank)
+    plan = plan_of(blank)
     for line in plan.flow.lines {
       planned = units.kilograms(line.stream.weight())
       var sheet = copy blank
@@ -138,7 +139,7 @@ test "one light weight, on any line of any recipe, is the slip that's found" {
 
 test "a short tank makes every weight light, and is blamed for all of them" {
   var sheet = Recipe.tomme.sheet(empty_sheet().day)
-  plan = Plan.of(sheet)
+  plan = plan_of(sheet)
   for line in plan.flow.lines {
     sheet.weigh(line.outlet, units.kilograms(line.stream.weight() * 9 / 10))
   }
@@ -155,7 +156,7 @@ test "whichever blanks are filled with their predictions, every one is right" (
 ) {
   var sheet = recipe.sheet(empty_sheet().day)
   sheet.adjust(tank, :tank(Supply { weight: Hundredths.units(milk), fat: 4.2, protein: 3.35 }))
-  plan = Plan.of(sheet)
+  plan = plan_of(sheet)
   for at, line in plan.flow.lines {
     if not is_left_blank[at] {
       sheet.weigh(line.outlet, units.kilograms(line.stream.weight()))

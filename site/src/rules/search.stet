@@ -44,7 +44,12 @@ pub data Goal { vat: Id, target: Ratio }
 // A split, and the goal that it's chiefly set for.
 pub data Duty { split: Id, goal: Goal }
 
-pub data Proposal { duties: List<Duty>, openings: Openings }
+// A proposal suits any sheet that has these workings.
+pub type Proposal {
+  pub readonly workings: Sheet,
+  pub readonly duties: List<Duty>,
+  pub readonly openings: Openings,
+}
 
 // What a vat has to get. That's its target, or the ratio of the milk that it has had to settle for.
 data Aim { goal: Goal, least_milk: Milligrams, settled_for: Stream? = none }
@@ -70,7 +75,7 @@ pub fn propose(sheet: Sheet) -> Proposal {
     }
   }
 
-  Proposal { duties: hand_out(choices), openings }
+  Proposal { workings: sheet.workings(), duties: hand_out(choices), openings }
 }
 
 fn goals(sheet: Sheet) -> List<Goal> {

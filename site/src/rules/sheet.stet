@@ -165,3 +165,18 @@ pub fn Sheet.copy_for(self, day: time.Date) -> Sheet {
 
   Sheet { ..self, day, notes: "", weighed: Map() }
 }
+
+// Only what the predictions depend on, which is the boxes' settings and the lines between them.
+pub fn Sheet.workings(self) -> Sheet {
+  claim identical(result.links, @links) and result.weighed.is_empty()
+  claim every id: Id {
+    result.stations.get(id)?.process == @stations.get(id)?.process
+  }
+
+  var stations = copy @stations
+  for _, edit station in stations {
+    station = Station { name: "", process: station.process, spot: Spot { x: 0, y: 0 } }
+  }
+
+  Sheet { title: "", day: time.date(Moment.epoch()), stations, links: @links, next_id: @next_id }
+}

@@ -34,3 +34,16 @@ test "a copy for another day has the same diagram and empty blanks" {
   expect sheet.copy_for(sheet.day) == skimming_sheet(1.1)
   expect json.try_decode<Sheet>(json.encode(sheet)) == sheet
 }
+
+test "words, places and weights are no part of the workings, but settings and lines are" {
+  var sheet = skimming_sheet(1)
+  before = sheet.workings()
+  (sheet.title, sheet.notes) = ("Tomme", "Slow to set")
+  sheet.day = sheet.day.plus_days(1) else panic("there's a next day")
+  sheet.rename(vat, "Copper vat")
+  sheet.move(vat, Spot { x: 50, y: 50 })
+  sheet.weigh(first(vat), 120)
+  expect sheet.workings() == before and skimming_sheet(1.1).workings() != before
+  sheet.unlink(first(separator))
+  expect sheet.workings() != before
+}

@@ -8,6 +8,7 @@ import ../rules/links { Id }
 import ../rules/make { Make }
 import ../rules/process { Process }
 import ../rules/recipes { Recipe }
+import ../rules/search
 import ../rules/sheet { Sheet }
 
 // Undo would bring back a whole sheet, and so erase a weight that another tab had written on it.
@@ -35,7 +36,12 @@ live latest_key = @saved.keys().max_by(key => (@saved[key].day, key[..])) else @
 pub live open_key = if @saved.has(@bookmark.value) { @bookmark.value } else { @latest_key }
 
 pub live sheet = @saved.get(@open_key) else @sample
-pub live worked = Make.of(@sheet)
+
+// Working backward can be slow, so it's done again only when the workings change.
+live workings = @sheet.workings()
+live proposal = search.propose(@workings)
+pub live worked = Make.of(@sheet, @proposal)
+
 pub live can_undo = @history.can_undo()
 pub live can_redo = @history.can_redo()
 pub live is_from_earlier_day = @sheet.day < @current_day

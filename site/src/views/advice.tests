@@ -1,5 +1,5 @@
 import ../rules/fixtures {
-  empty_sheet, first, perfect_separator, put, second, tank, tank_of, vat_for,
+  empty_sheet, first, make_of, perfect_separator, put, second, tank, tank_of, vat_for,
 }
 
 test "however its splits are linked, a vat's instruction has the weight that's meant for it" {
@@ -18,7 +18,7 @@ test "however its splits are linked, a vat's instruction has the weight that's m
     side: it.side.other(),
   }))
 
-  make = Make.of(sheet)
+  make = make_of(sheet)
   expect make.plan.duties.size == 2
   for duty in make.plan.duties {
     [line] = make.plan.flow.lines_to(duty.goal.vat).filter(it => it.outlet.station == duty.split)
