@@ -158,3 +158,11 @@ test "thin cream isn't blamed on the churn" {
   expect tab.texts(css(".slip")) == ["Nothing that you’ve weighed has slipped."]
   expect tab.texts(css(".mark")) == ["✓", "+2.55", "✓"]
 }
+
+test "a weight that's written without Enter is kept when the tablet is put down" {
+  tab = open_tab("/")
+  tab.type(butter, "6.10")
+  tab.hide()
+  tab.close()
+  expect open_tab("/").value(butter) == "6.10"
+}
