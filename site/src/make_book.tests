@@ -126,3 +126,20 @@ test "a tab stays on the sheet that it's writing on when another tab starts a ne
   open_tab("/").click("Next morning")
   expect dairy.value("Date") == "2027-03-01" and dairy.value(butter) == "6.10"
 }
+
+test "what's written in a field is kept, however the page is left" {
+  set_time_limit(120s)
+  way = each("reload", "close", "hide")
+  var tab = open_tab("/")
+  for field in [butter, "Fat in Morning milk", "Target for Tomme vat", "Title", "Notes"] {
+    tab.type(field, "0.75")
+    match way {
+      "reload" => tab.reload()
+      "close" => tab.close()
+      else => tab.hide()
+    }
+
+    tab = open_tab("/")
+    expect tab.value(field) == "0.75"
+  }
+}
