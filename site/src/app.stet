@@ -5,6 +5,7 @@ import widgets/tooltips
 import ./rules/make { Make }
 import ./state/book
 import ./state/commands
+import ./state/leaving
 import ./state/pencil
 import ./views/accounts { Accounts }
 import ./views/diagram { Diagram }
@@ -20,7 +21,7 @@ import ./views/yields { Yields }
 claim before book.tear_out(_) { dialog.confirm returned true }
 
 view Page() {
-  <div class="desk light" on.keydown={commands.press(event)}>
+  <div class="desk light" on.mount={leaving.listen()} on.keydown={commands.press(event)}>
     <TopBar/>
     if not book.is_loading { <OpenSheet key={book.open_key} make={book.worked}/> }
     <dialog.ConfirmDialog/>

@@ -1,4 +1,4 @@
-import test_tabs { BrowserTab, css, open_tab, wait }
+import test_tabs { BrowserTab, css, open_blank_tab, open_tab, wait }
 import ./reading { enter, pour, pour_into_new, tag }
 
 with test_tabs
@@ -127,19 +127,29 @@ test "a tab stays on the sheet that it's writing on when another tab starts a ne
   expect dairy.value("Date") == "2027-03-01" and dairy.value(butter) == "6.10"
 }
 
-test "what's written in a field is kept, however the page is left" {
-  set_time_limit(120s)
-  way = each("reload", "close", "hide")
-  var tab = open_tab("/")
-  for field in [butter, "Fat in Morning milk", "Target for Tomme vat", "Title", "Notes"] {
-    tab.type(field, "0.75")
-    match way {
-      "reload" => tab.reload()
-      "close" => tab.close()
-      else => tab.hide()
-    }
+const written_in: List<Text> = [butter, "Fat in Morning milk", "Target for Tomme vat", "Title"]
 
+test "what's written in a field is kept when the page is hidden" {
+  set_time_limit(120s)
+  var tab = open_tab("/")
+  for field in written_in + ["Notes"] {
+    tab.type(field, "0.75")
+    tab.hide()
+    expect tab.is_focused(field)
     tab = open_tab("/")
     expect tab.value(field) == "0.75"
+  }
+}
+
+test "the browser asks before a reload or a close, just when an entry isn't saved" {
+  set_time_limit(120s)
+  is_closing = each(false, true)
+  for at, field in written_in {
+    for is_saved in [false, true] {
+      tab = open_tab("/")
+      if is_saved { enter(tab, field, "0.85") } else { tab.type(field, "0.75") }
+      if is_closing { tab.close() } else { tab.reload() }
+      expect open_blank_tab().browser_messages() == List.filled(at + 1, "Leave site?")
+    }
   }
 }
