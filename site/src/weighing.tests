@@ -1,4 +1,4 @@
-import test_tabs { css, open_tab }
+import test_tabs { css, open_tab, role, wait }
 import ./reading { enter, tag }
 
 with test_tabs
@@ -165,4 +165,13 @@ test "a weight that's written without Enter is kept when the tablet is put down"
   tab.hide()
   tab.close()
   expect open_tab("/").value(butter) == "6.10"
+}
+
+test "the keyboard can read what a mark means" {
+  tab = open_tab("/")
+  enter(tab, curd, "70")
+  tab.press("tab")
+  tab.press("shift+tab")
+  wait(1s)
+  expect tab.texts(role(:tooltip)) == ["Curd is 3.56 kg (5.36%) over the 66.44 kg predicted."]
 }
