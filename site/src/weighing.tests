@@ -175,3 +175,18 @@ test "the keyboard can read what a mark means" {
   wait(1s)
   expect tab.texts(role(:tooltip)) == ["Curd is 3.56 kg (5.36%) over the 66.44 kg predicted."]
 }
+
+test "every tip on the page is also on something that takes the focus" {
+  tab = open_tab("/")
+  for (blank, weight) in [(cream, "12"), (butter, "5.74"), (curd, "74"), (whey, "509.36")] {
+    enter(tab, blank, weight)
+  }
+
+  enter(tab, "Actual kg of Milk from Morning milk", "600")
+  for_the_mouse = "[data-tip]:not(button, input)"
+  expect tab.count(css(".mark")) == 5
+  for text in tab.texts(css(for_the_mouse)) {
+    tip = tab.attribute(css(for_the_mouse, text: text), "data-tip") else ""
+    expect tab.count(css(":is(button, input)[data-tip='{tip}']")) == 1
+  }
+}
