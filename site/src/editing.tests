@@ -1,4 +1,4 @@
-import test_tabs { css, open_tab }
+import test_tabs { css, open_tab, role }
 import ./reading { box, enter, tag }
 
 with test_tabs
@@ -59,4 +59,14 @@ test "rubbing out a digit in a blank or the date doesn't remove the picked box" 
   tab.click(box("Cave"))
   for field in ["Actual kg of Cheese from Cave", "Date"] { tab.press_in(field, "backspace") }
   expect tab.count(css(".kind-cave")) == 1
+}
+
+test "undoing a box's removal doesn't bring back its line's menu" {
+  tab = open_tab("/")
+  tab.click(box("Cave"))
+  tab.click("Send Cheese from Cave")
+  expect tab.count(role(:menu)) == 1
+  tab.press("delete")
+  tab.press("ctrl+z")
+  expect tab.count(css(".kind-cave")) == 1 and tab.count(role(:menu)) == 0
 }
