@@ -1,5 +1,6 @@
 import test_tabs { css, open_tab, role }
 import ./reading { box, enter, tag }
+import ./state/commands
 
 with test_tabs
 
@@ -69,4 +70,15 @@ test "undoing a box's removal doesn't bring back its line's menu" {
   tab.press("delete")
   tab.press("ctrl+z")
   expect tab.count(css(".kind-cave")) == 1 and tab.count(role(:menu)) == 0
+}
+
+test "every shortcut puts away a line's menu" {
+  set_time_limit(120s)
+  tab = open_tab("/")
+  for command in commands.all {
+    tab.click("Send Cheese from Cave")
+    expect tab.count(role(:menu)) == 1
+    tab.press(command.keys.replace("mod", "ctrl"))
+    expect tab.count(role(:menu)) == 0
+  }
 }
