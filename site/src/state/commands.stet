@@ -3,6 +3,7 @@ import widgets/shortcuts { Command }
 import ./book
 import ./dragging
 import ./pencil
+import ./wiring
 
 pub type Action = undo | redo | remove | put_down
 
@@ -19,6 +20,7 @@ var listener = shortcuts.Listener()
 pub fn press(key: KeyEvent) {
   chosen = @listener.press(key, all) else return
   dragging.cancel()
+  wiring.close()
   match chosen {
     :undo => book.undo_step()
     :redo => book.redo_step()
