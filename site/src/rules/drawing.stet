@@ -14,7 +14,7 @@ const usual_paper_width = 920
 pub fn add_near(edit sheet: Sheet, kind: Kind, name: Str, point: Point) -> Id {
   claim identical(sheet.weighed, old sheet.weighed)
   claim identical(sheet.links.targets, old sheet.links.targets)
-  claim not (old sheet.stations).has(result)
+  claim not (old sheet.stations).has(result) and sheet.keeps_other_boxes(old sheet, result)
 
   process = kind.usual_process()
   spot = layout.snapped(Point { x: point.x - layout.width_of(process) / 2, y: point.y })
@@ -28,7 +28,7 @@ pub fn add_after(edit sheet: Sheet, outlet: Outlet, kind: Kind, name: Str, point
   claim identical(sheet.weighed, old sheet.weighed)
   claim sheet.links.targets.get(outlet) == result
     and sheet.links.keeps_other_lines(old sheet.links, outlet)
-  claim not (old sheet.stations).has(result)
+  claim not (old sheet.stations).has(result) and sheet.keeps_other_boxes(old sheet, result)
 
   id = add_near(edit sheet, kind, name, point else below(sheet, outlet))
   link_new(edit sheet, outlet, id)
@@ -49,6 +49,8 @@ pub fn split_line(edit sheet: Sheet, outlet: Outlet) -> Id {
       }
   }
 
+  claim are_only_moved(old sheet, sheet)
+
   destination = sheet.links.targets.get(outlet)
   if destination is not none { open_row(edit sheet, layout.spout(sheet, outlet).y) }
   id = add_after(edit sheet, outlet, :split, Kind.split.label, none)
@@ -57,6 +59,15 @@ pub fn split_line(edit sheet: Sheet, outlet: Outlet) -> Id {
   }
 
   id
+}
+
+// Every box that was there still has its name and its settings.
+spec fn are_only_moved(before: Sheet, after: Sheet) -> Bool {
+  every id, station in before.stations {
+    after.stations.get(id) is some(now)
+      and now.name == station.name
+      and now.process == station.process
+  }
 }
 
 fn link_new(edit sheet: Sheet, outlet: Outlet, to: Id) {
@@ -70,6 +81,8 @@ fn below(sheet: Sheet, outlet: Outlet) -> Point {
 // Moves every box that's lower than `top` down by a row.
 fn open_row(edit sheet: Sheet, top: Int) {
   for id, station in copy sheet.stations {
+    invariant are_only_moved(old sheet, sheet)
+
     if station.spot.y < top { continue }
     sheet.move(id, layout.snapped(Point { x: station.spot.x, y: station.spot.y + row_pitch }))
   }

@@ -58,8 +58,10 @@ data Aim { goal: Goal, least_milk: Milligrams, settled_for: Stream? = none }
 // with no regard to the later ones, and is then held to the ratio that it got.
 pub fn propose(sheet: Sheet) -> Proposal {
   var openings = Openings(), aims = List<Aim>(), choices = List<List<Duty>>()
-  for goal in goals(sheet) {
+  all_goals = goals(sheet)
+  for served, goal in all_goals {
     // Every vat that has been served still has what it got.
+    invariant aims.map(aim => aim.goal) == all_goals[..served]
     invariant are_kept(sheet, aims, openings)
 
     choices.push(duties_open_to(sheet, goal))
