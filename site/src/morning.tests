@@ -1,5 +1,6 @@
 import test_tabs { BrowserTab, css, open_tab }
-import ./reading { enter, pour, tag }
+import ./reading { box, enter, pour, tag }
+import ./rules/units { Hundredths }
 
 with test_tabs
 
@@ -80,6 +81,27 @@ fn open_brie_and_wheel() -> BrowserTab {
   tab.click("New sheet")
   tab.click("Brie and a lean wheel")
   tab
+}
+
+test "the cream from the wheel's milk goes into the brie" {
+  expect open_brie_and_wheel().texts(css(".answer"))
+    == ["Skim 195.68 kg of the 650.00 kg of milk.", "Draw off 12.63 kg of the 20.20 kg of cream."]
+}
+
+test "the brie's target leaves the wheel at least half of its milk" {
+  tab = open_brie_and_wheel()
+  tab.click(box("Milk for brie"))
+  tab.click("Work it out for a vat’s target")
+  tab.click("Done")
+  tab.click("Fix the fat to protein in Brie vat")
+  expect tab.texts(css(".kind-vat .summary"))[0] == "435.75 kg at 0.90 fat : protein"
+  tab.click("Fix the fat to protein in Brie vat")
+  for target in ["1.25", "1.26"] {
+    enter(tab, "Target for Brie vat", target)
+    [wheel, brie] = tab.texts(css(".kind-vat .summary")) else panic("there are two vats")
+    expect wheel.ends_with("at 0.90 fat : protein") and brie.ends_with("at {target} fat : protein")
+    expect Hundredths.read(wheel.cut(' ').0) is some(weight) and weight >= 217.87
+  }
 }
 
 test "a first vat that's short of fat isn't skimmed for the second" {

@@ -164,6 +164,27 @@ test "a later target doesn't empty an earlier vat" {
   expect units.kilograms(milk.weight()) >= 0.1 and milk.fat_to_protein() == milk_ratio
 }
 
+// The weight in each vat that has a target.
+fn batches(sheet: Sheet) -> List<Hundredths> {
+  followed = flow.follow(sheet, propose(sheet).openings)
+  goals(sheet).map(goal => units.kilograms(followed.input_of(goal.vat).weight()))
+}
+
+test "a later target that would take over half of an earlier vat's milk is short" {
+  // The second vat could have 1.33 only by taking nearly all the milk.
+  sheet = vats_in_a_row([1, 1.33])
+  var alone = copy sheet
+  alone.adjust(goals(sheet)[1].vat, vat_for(none))
+  expect batches(alone) == [560.43]
+  expect batches(sheet)[0] >= 280.21
+  expect shortages(sheet) is [none, some(:protein(_))]
+}
+
+test "a later target may take less than half" {
+  sheet = vats_in_a_row([1, 1.5])
+  expect batches(sheet) == [330, 670] and shortages(sheet) == [none, none]
+}
+
 test "the smallest pot that she can write down is still skimmed to its target" {
   var sheet = skimming_sheet(1)
   sheet.adjust(tank, tank_of(0.01))
