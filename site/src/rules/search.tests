@@ -292,6 +292,7 @@ fn expect_vats_served_in_order(seed: u32) {
     for (goal, before) in served {
       now = followed.input_of(goal.vat)
       expect miss(now, goal) <= miss(before, goal) + unnoticed_miss
+      expect 2 * now.weight() >= before.weight()
       expect not is_met_by_rounding(sheet, openings, goal)
       least = min(100_000, untouched.input_of(goal.vat).weight() / 10)
       if before.weight() >= least { expect now.weight() >= least }
@@ -299,7 +300,9 @@ fn expect_vats_served_in_order(seed: u32) {
   }
 }
 
-test "a later vat's target never leaves an earlier vat further from its own" (seed: u32) {
+test "later targets never leave a vat under half of its milk, or further from its target" (
+  seed: u32,
+) {
   set_time_limit(120s)
   expect_vats_served_in_order(seed)
 }
