@@ -31,6 +31,9 @@ const same_share = 0.00001
 // A dial never quite shuts or opens its split, so one that's this near goes the rest of the way.
 const crack = fully_open / 1_000_000
 
+// One that's pulled toward a target that's out of reach stops further from the end.
+const wide_crack = fully_open / 100
+
 // An empty vat counts as further from its target than any milk could be.
 const empty_vat_gap = 100.0
 
@@ -38,6 +41,12 @@ const empty_vat_gap = 100.0
 // below 100 g, or, if it's a very small one, below a tenth of what it gets with the splits half
 // open.
 const trusted_milk = 100_000
+
+// A descent aims to leave an earlier vat a hair over half, so that rounding doesn't take it under.
+const spared_share = 0.50005
+
+// How hard a later vat pulls against the earlier ones, at each stage of `pull_toward`.
+const pulls = [1.0, 0.1, 0.01, 0.0]
 
 pub data Goal { vat: Id, target: Ratio }
 
@@ -52,32 +61,52 @@ pub type Proposal {
 }
 
 // What a vat has to get. That's its target, or the ratio of the milk that it has had to settle for.
-data Aim { goal: Goal, least_milk: Milligrams, settled_for: Stream? = none }
+// `first_served` is the weight that it got with no regard to the later vats.
+data Aim {
+  goal: Goal,
+  least_milk: Milligrams,
+  settled_for: Stream? = none,
+  first_served: Milligrams = 0,
+}
 
 // The vats are served in the order that they were drawn. Each comes as near to its target as it can
-// with no regard to the later ones, and is then held to the ratio that it got.
+// with no regard to the later ones, and is then held to the ratio that it got, and to at least half
+// of the weight.
 pub fn propose(sheet: Sheet) -> Proposal {
   var openings = Openings(), aims = List<Aim>(), choices = List<List<Duty>>()
   all_goals = goals(sheet)
   for served, goal in all_goals {
     // Every vat that has been served still has what it got.
     invariant aims.map(aim => aim.goal) == all_goals[..served]
-    invariant are_kept(sheet, aims, openings)
+    invariant are_kept(sheet, aims, openings) and have_half(sheet, aims, openings)
 
     choices.push(duties_open_to(sheet, goal))
     splits = hand_out(choices).map(duty => duty.split)
-    pinned = needed_ends(sheet, aims, goal, openings)
     aim = Aim.of(sheet, goal)
-    if reach(sheet, copy aims + [aim], splits, pinned) is some(found) {
-      openings = found
-      aims.push(aim)
-    } else {
-      openings = come_closest(sheet, aims, aim, splits, pinned, openings)
-      aims.push(aim.settled(milk_for(sheet, openings, goal)))
-    }
+    openings = serve(sheet, aims, aim, splits, openings)
+    aims.push(aim.served(flow.follow(sheet, openings)))
   }
 
   Proposal { workings: sheet.workings(), duties: hand_out(choices), openings }
+}
+
+// Ratios alone settle most sheets, so it steers by weights only if they'd drain an earlier vat.
+fn serve(
+  sheet: Sheet,
+  earlier: [Aim],
+  aim: Aim,
+  splits: [Id],
+  take openings: Openings,
+) -> Openings {
+  proved require are_kept(sheet, earlier, openings) and have_half(sheet, earlier, openings)
+  claim are_kept(sheet, earlier, result) and have_half(sheet, earlier, result)
+
+  pinned = needed_ends(sheet, earlier, aim.goal, copy openings)
+  by_ratio = reach(sheet, earlier + [aim], splits, pinned)
+    else come_closest(sheet, earlier, aim, splits, pinned, copy openings)
+  followed = flow.follow(sheet, by_ratio)
+  if earlier.all(it => it.has_half(followed)) { return by_ratio }
+  pull_toward(sheet, earlier, aim, splits, pinned, openings)
 }
 
 fn goals(sheet: Sheet) -> List<Goal> {
@@ -159,7 +188,7 @@ fn reach(sheet: Sheet, aims: [Aim], splits: [Id], pinned: Openings) -> Openings?
     })
 
     found = dialed(pinned, free, dials)
-    for openings in [without_cracks(found), found] {
+    for openings in [without_cracks(found, crack), found] {
       followed = flow.follow(sheet, openings)
       if aims.all(aim => aim.is_met(followed)) { return openings }
     }
@@ -211,6 +240,45 @@ fn come_closest(
   openings
 }
 
+// Brings a vat to its target, or as near as it can come while the earlier ones keep their half.
+// That's seldom where a split is shut or fully open. So the vat pulls against them, less at each
+// stage, until they're back within bounds.
+fn pull_toward(
+  sheet: Sheet,
+  earlier: [Aim],
+  aim: Aim,
+  splits: [Id],
+  pinned: Openings,
+  take openings: Openings,
+) -> Openings {
+  proved require are_kept(sheet, earlier, openings) and have_half(sheet, earlier, openings)
+  claim are_kept(sheet, earlier, result) and have_half(sheet, earlier, result)
+
+  free = splits.filter(split => not pinned.has(split))
+  for start in starting_points(free.size, 1 + starts_per_goal) {
+    var dials = copy start
+    for pull in pulls {
+      dials = least_squares.minimize(dials, tried => {
+        followed = flow.follow(sheet, dialed(pinned, free, tried))
+        earlier.flat_map(it => [it.error(followed), it.drain(followed)])
+          + [pull * aim.error(followed)]
+      })
+
+      found = dialed(pinned, free, dials)
+      for trial in [without_cracks(found, wide_crack), found] {
+        followed = flow.follow(sheet, trial)
+        if not earlier.all(it => it.is_met(followed) and it.has_half(followed)) { continue }
+        if aim.is_met(followed) { return trial }
+        if distance(sheet, trial, aim) < distance(sheet, openings, aim) - least_effect {
+          openings = trial
+        }
+      }
+    }
+  }
+
+  openings
+}
+
 fn Aim.of(sheet: Sheet, goal: Goal) -> Aim {
   usual = milk_for(sheet, Map(), goal)
   if usual.is_empty() { return Aim { goal, least_milk: trusted_milk } }
@@ -218,11 +286,13 @@ fn Aim.of(sheet: Sheet, goal: Goal) -> Aim {
 }
 
 // The earlier vats may have left it less than the least that it should have.
-fn Aim.settled(self, milk: Stream) -> Aim {
+fn Aim.served(self, followed: Flow) -> Aim {
+  milk = followed.input_of(@goal.vat)
   Aim {
-    ..self,
+    goal: @goal,
     least_milk: if milk.weight() < @least_milk { 0 } else { @least_milk },
-    settled_for: milk,
+    settled_for: if @is_met(followed) { none } else { milk },
+    first_served: milk.weight(),
   }
 }
 
@@ -235,6 +305,12 @@ fn Aim.error(self, followed: Flow) -> F64 {
   @gap(followed.input_of(@goal.vat)) - (@settled_for.map(milk => @gap(milk)) else 0.0)
 }
 
+// How far the vat is under its half, as a logarithm like the gap.
+fn Aim.drain(self, followed: Flow) -> F64 {
+  weight = max(followed.input_of(@goal.vat).weight(), 1)
+  max(spared_share * F64(@first_served) / F64(weight), 1.0).ln()
+}
+
 fn Aim.is_met(self, followed: Flow) -> Bool {
   milk = followed.input_of(@goal.vat)
   if milk.weight() < @least_milk { return false }
@@ -244,11 +320,26 @@ fn Aim.is_met(self, followed: Flow) -> Bool {
       < same_share
 }
 
+fn Aim.has_half(self, followed: Flow) -> Bool {
+  2 * followed.input_of(@goal.vat).weight() >= @first_served
+}
+
 // Every one of these vats gets what it has to, unless following the milk panics.
 spec fn are_kept(sheet: Sheet, aims: [Aim], openings: Openings) -> Bool {
   if flow.follow(sheet, openings) returns followed {
     every aim in aims {
       if aim.is_met(followed) returns is_met { is_met }
+    }
+  }
+}
+
+// Every one of these vats has at least half of the milk that it was first served.
+spec fn have_half(sheet: Sheet, aims: [Aim], openings: Openings) -> Bool {
+  if flow.follow(sheet, openings) returns followed {
+    every aim in aims {
+      if followed.input_of(aim.goal.vat) returns milk {
+        2 * milk.exact_weight() >= aim.first_served
+      }
     }
   }
 }
@@ -283,10 +374,10 @@ fn dialed(pinned: Openings, free: [Id], dials: [F64]) -> Openings {
   openings
 }
 
-fn without_cracks(take openings: Openings) -> Openings {
+fn without_cracks(take openings: Openings, width: Opening) -> Openings {
   for _, edit opening in openings {
-    if opening < crack { opening = 0 }
-    if opening > fully_open - crack { opening = fully_open }
+    if opening < width { opening = 0 }
+    if opening > fully_open - width { opening = fully_open }
   }
 
   openings

@@ -48,7 +48,34 @@ test "a second vat is enriched with the first one's cream, as far as that goes" 
   }
 }
 
-test "vats that share all the cream and skim can be served if one is lean and one rich" (
+// The milk that each vat but the last gets while the later ones have no targets.
+fn first_servings(take sheet: Sheet) -> List<Stream> {
+  var servings = List<Stream>()
+  while goals(sheet) is [.., goal, later] {
+    sheet.adjust(later.vat, vat_for(none))
+    servings.insert(0, milk_for(sheet, propose(sheet).openings, goal))
+  }
+
+  servings
+}
+
+// In a row, every vat but the last can be served. So can that one, if what's left once the others
+// have their halves is between the leanest target and the richest.
+fn expect_row_served(targets: [Ratio]) {
+  sheet = vats_in_a_row(targets)
+  servings = first_servings(sheet)
+  spare = sheet.all_milk().without(stream.total(servings).portion(1, 2))
+  can_share = targets.any(it => it.units * spare.protein < 100 * spare.fat)
+    and targets.any(it => it.units * spare.protein > 100 * spare.fat)
+  followed = flow.follow(sheet, propose(sheet).openings)
+  for at, goal in goals(sheet) {
+    milk = followed.input_of(goal.vat)
+    if servings.get(at) is some(serving) { expect 2 * milk.weight() >= serving.weight() }
+    if at < servings.size or can_share { expect target.shortage(milk, goal.target) is none }
+  }
+}
+
+test "a lean and a rich vat that share the cream and skim are served, if the halves allow" (
   picks: [u16; 3],
 ) {
   set_time_limit(120s)
@@ -56,20 +83,20 @@ test "vats that share all the cream and skim can be served if one is lean and on
   rich = milk_ratio + Hundredths.units(1 + Int(picks[1]) % (cream_ratio - milk_ratio).units)
   other = Hundredths.units(1 + Int(picks[2]) % cream_ratio.units)
   rows: List<List<Ratio>> = [[lean, rich], [rich, lean], [other, rich, lean], [lean, other, rich]]
+  for targets in rows { expect_row_served(targets) }
+}
+
+test "targets that leave a vat nearly empty are still found" {
+  rows: List<List<Ratio>> = [[1.32, 1.34, 0.01], [1.34, 1.31, 15]]
   for targets in rows {
     expect shortages(vats_in_a_row(targets)).all(it => it is none)
   }
 }
 
-test "targets that leave two of three vats nearly empty are still found" {
-  rows: List<List<Ratio>> = [
-    [1.32, 1.34, 0.01],
-    [21.33, 1.32, 1.32],
-    [1.34, 1.31, 15],
-    [21.33, 21.33, 1.32],
-  ]
+test "but not if an earlier vat would have to give up nearly all of its cream" {
+  rows: List<List<Ratio>> = [[21.33, 1.32, 1.32], [21.33, 21.33, 1.32]]
   for targets in rows {
-    expect shortages(vats_in_a_row(targets)).all(it => it is none)
+    expect shortages(vats_in_a_row(targets)) is [none, none, some(:fat(_))]
   }
 }
 
@@ -178,6 +205,17 @@ test "a later target that would take over half of an earlier vat's milk is short
   expect batches(alone) == [560.43]
   expect batches(sheet)[0] >= 280.21
   expect shortages(sheet) is [none, some(:protein(_))]
+}
+
+test "a later vat that's short comes as near as the half allows" {
+  // Half of the first vat has 8.491 kg each of fat and protein, which leaves 31.509 and 21.509.
+  // That fat needs 31.509 / 1.33 of protein.
+  [none, some(:protein(more))] = shortages(vats_in_a_row([1, 1.33])) else panic("it isn't short")
+  expect units.kilograms(more) == 2.18
+}
+
+test "a target that's within reach only near the half is met" {
+  expect shortages(vats_in_a_row([1, 1.47])) == [none, none]
 }
 
 test "a later target may take less than half" {
