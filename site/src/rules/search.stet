@@ -87,7 +87,10 @@ pub fn propose(sheet: Sheet) -> Proposal {
     aims.push(aim.served(flow.follow(sheet, openings)))
   }
 
-  Proposal { workings: sheet.workings(), duties: hand_out(choices), openings }
+  duties = hand_out(choices)
+  topping_up = filling(sheet, all_goals, duties.map(duty => duty.split))
+    .filter(duty => openings.has(duty.split))
+  Proposal { workings: sheet.workings(), duties: duties + topping_up, openings }
 }
 
 // Ratios alone settle most sheets, so it steers by weights only if they'd drain an earlier vat.
@@ -105,8 +108,14 @@ fn serve(
   by_ratio = reach(sheet, earlier + [aim], splits, pinned)
     else come_closest(sheet, earlier, aim, splits, pinned, copy openings)
   followed = flow.follow(sheet, by_ratio)
-  if earlier.all(it => it.has_half(followed)) { return by_ratio }
-  pull_toward(sheet, earlier, aim, splits, pinned, openings)
+  drained = earlier.filter(it => not it.has_half(followed)).map(it => it.goal)
+  if drained.is_empty() { return by_ratio }
+
+  // A split that only fills a vat stays half open, unless the target can't be met that way.
+  nearest = pull_toward(sheet, earlier, aim, splits, pinned, openings)
+  others = filling(sheet, drained, splits).map(duty => duty.split)
+  if others.is_empty() or aim.is_met(flow.follow(sheet, nearest)) { return nearest }
+  pull_toward(sheet, earlier, aim, splits + others, pinned, nearest)
 }
 
 fn goals(sheet: Sheet) -> List<Goal> {
@@ -117,14 +126,23 @@ fn goals(sheet: Sheet) -> List<Goal> {
 // One split can hide another's effect. If the cream and the skim milk are both halved, say, it
 // makes no odds how much was skimmed. So each is tried with the others set in many ways.
 fn duties_open_to(sheet: Sheet, goal: Goal) -> List<Duty> {
-  upstream = sheet.links.order.filter(id => {
-    sheet.stations[id].process is :split(:for_target) and sheet.links.routes_from(id).has(goal.vat)
-  })
-
+  upstream = sheet.links.order.filter(id => can_serve(sheet, id, goal))
   settings = starting_points(upstream.size, probed_settings).map(it => dialed(Map(), upstream, it))
   upstream
     .filter(split => settings.any(others => has_effect(sheet, others, split, goal)))
     .map(split => Duty { split, goal })
+}
+
+fn can_serve(sheet: Sheet, id: Id, goal: Goal) -> Bool {
+  sheet.stations[id].process is :split(:for_target) and sheet.links.routes_from(id).has(goal.vat)
+}
+
+// The other splits that lead to these vats, each for the first one that it fills.
+fn filling(sheet: Sheet, served: [Goal], for_ratios: [Id]) -> List<Duty> {
+  sheet.links.order.filter(id => not for_ratios.has(id)).filter_map(split => Duty {
+    split,
+    goal: try served.first_where(goal => can_serve(sheet, split, goal)),
+  })
 }
 
 // The goals take turns to pick a split that affects them, and the one with least choice goes first.

@@ -223,6 +223,20 @@ test "a later target may take less than half" {
   expect batches(sheet) == [330, 670] and shortages(sheet) == [none, none]
 }
 
+test "a split that only fills the vats is opened for a later target, but only if that's needed" {
+  // With half of the milk, the first vat starts at 280.21 kg. At 1.45 it gets 26% of what's used.
+  cases: List<(Ratio, Bool)> = [(1.47, false), (1.45, true)]
+  (later, is_needed) = cases[each(0..2)]
+  var sheet = vats_in_a_row([1, later])
+  skimmer = sheet.links.targets[first(tank)]
+  filler = put(edit sheet, :split(:for_target), from: [first(tank)])
+  expect sheet.link(first(filler), skimmer) is none
+  expect shortages(sheet) == [none, none] and batches(sheet)[0] >= 140.1
+  proposal = propose(sheet)
+  expect proposal.openings.has(filler) == is_needed
+  expect proposal.duties.any(duty => duty.split == filler) == is_needed
+}
+
 test "the smallest pot that she can write down is still skimmed to its target" {
   var sheet = skimming_sheet(1)
   sheet.adjust(tank, tank_of(0.01))
@@ -324,8 +338,11 @@ fn expect_vats_served_in_order(seed: u32) {
   for id in vats_of(sheet) {
     latest = Goal { vat: id, target: drawn_target(edit chance) }
     sheet.adjust(id, vat_for(latest.target))
-    openings = propose(sheet).openings
+    Proposal { openings, duties, .. } = propose(sheet)
     followed = flow.follow(sheet, openings)
+
+    // She's told of every split that has been moved, once.
+    expect openings.all((moved, _) => duties.count(duty => duty.split == moved) == 1)
     served.push((latest, followed.input_of(id)))
     for (goal, before) in served {
       now = followed.input_of(goal.vat)
@@ -382,6 +399,38 @@ test "a target that some setting meets isn't called short" {
   for seed in 0..3000 {
     sheet = sheet_within_reach(u32(seed)) else continue
     if shortages(sheet) != [none] { missed.push(seed) }
+  }
+
+  expect missed == []
+}
+
+// The splits of a drawn sheet are set at random, and the ratios that two vats then get become their
+// targets. There's none if that setting doesn't leave the first vat its half.
+fn pair_within_reach(seed: u32) -> Sheet? {
+  var chance = random.new(seed)
+  var sheet = drawn_sheet(edit chance), openings = Openings()
+  for id in sheet.links.order { openings[id] = fully_open / 100 * (5 + chance.below(91)) }
+  followed = flow.follow(sheet, openings)
+  [earlier, later, ..] =
+    vats_of(sheet).filter(id => followed.input_of(id).weight() > 1_000_000) else return none
+  for id in [earlier, later] {
+    sheet.adjust(id, vat_for(try Ratio.of(try followed.input_of(id).fat_to_protein())))
+  }
+
+  if 2 * followed.input_of(earlier).weight() < first_servings(sheet)[0].weight() { return none }
+  sheet
+}
+
+// The search misses the ratios themselves on about 1 in 100 of these (README.md).
+test "a later target isn't called short for the half's sake, if some setting leaves the half" {
+  set_time_limit(120s)
+  var missed = List<Int>()
+  for seed in 0..4000 {
+    sheet = pair_within_reach(u32(seed)) else continue
+    if shortages(sheet) == [none, none] { continue }
+    aims = goals(sheet).map(goal => Aim.of(sheet, goal))
+    splits = propose(sheet).duties.map(duty => duty.split)
+    if reach(sheet, aims, splits, Map()) is not none { missed.push(seed) }
   }
 
   expect missed == []
