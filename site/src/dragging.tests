@@ -1,5 +1,5 @@
 import test_tabs { BrowserTab, css, open_tab, role }
-import ./reading { tag }
+import ./reading { tag, total_in }
 
 with test_tabs
 
@@ -56,6 +56,20 @@ test "a line that's let go on bare paper offers a new box there" {
   tab.pointer_up()
   tab.click(role(:menuitem, "Product"))
   expect spot_of(tab, css(".kind-product", text: "Cream 13.45 kg")) == (720.0, 100.0)
+}
+
+test "whey that's dragged to a new tank is still just whey, and one Undo puts it back" {
+  tab = open_tab("/")
+  tab.hover("Send Whey from Tomme vat")
+  tab.pointer_down()
+  tab.point_at(paper, 820.0, 450.0)
+  tab.pointer_up()
+  tab.click(role(:menuitem, "Tank"))
+  expect tag(tab, "Whey from Tank") == "516.92 kg, 0.34% fat · 0.92% protein"
+  expect total_in(tab) == "600.00"
+  tab.click("Undo")
+  expect tab.texts(css(".kind-kettle .summary")) == ["516.92 kg in"]
+  expect tab.count(css(".kind-tank")) == 1 and tab.is_disabled("Undo")
 }
 
 test "Escape abandons a drag" {

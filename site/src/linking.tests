@@ -1,5 +1,5 @@
 import test_tabs { css, open_tab, wait }
-import ./reading { enter, pour, pour_into_new, tag }
+import ./reading { enter, pour, pour_into_new, tag, total_in }
 
 with test_tabs
 
@@ -45,6 +45,19 @@ test "unlinked whey is left standing until it's sent to a new kettle" {
   pour_into_new(tab, "Whey from Tomme vat", "Whey kettle")
   expect tag(tab, "Ricotta from Whey kettle 2").starts_with("16.89 kg")
   expect tag(tab, "Ricotta from Whey kettle").starts_with("0.00 kg")
+}
+
+test "a tank that's made to hold the cream has no milk of its own until she writes some in" {
+  tab = open_tab("/")
+  pour_into_new(tab, "Cream from Separator", "Tank")
+  expect tag(tab, "Cream from Tank").starts_with("13.45 kg, 40.00% fat")
+  expect total_in(tab) == "600.00"
+  enter(tab, "Weight of Tank", "50")
+  expect tag(tab, "Milk from Tank").starts_with("63.45 kg") and total_in(tab) == "650.00"
+  tab.reload()
+  expect total_in(tab) == "650.00"
+  tab.click("Add Tank")
+  expect total_in(tab) == "750.00"
 }
 
 test "the amount to skim is right when it's the split's other line that's skimmed" {

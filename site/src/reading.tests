@@ -8,6 +8,11 @@ pub fn tag(tab: BrowserTab, line: Str) -> Text {
 
 pub fn box(name: Str) -> Text { css(".box strong", text: name) }
 
+// The weight in the first total of "Where the milk goes".
+pub fn total_in(tab: BrowserTab) -> Text {
+  tab.texts(css(".accounts tr:has(.total) > :nth-child(3)"))[0]
+}
+
 // Writes in a field, and presses Enter.
 pub fn enter(tab: BrowserTab, field: Str, text: Str) {
   tab.type(field, text)
