@@ -3,6 +3,7 @@ import ./kinds { Kind }
 import ./layout { Area, Point, margin, row_pitch }
 import ./links { Id, Outlet }
 import ./sheet { Sheet, Station }
+import ./stream { Part }
 
 const search_step = 30
 const search_reach = 15
@@ -29,6 +30,7 @@ pub fn add_after(edit sheet: Sheet, outlet: Outlet, kind: Kind, name: Str, point
   claim sheet.links.targets.get(outlet) == result
     and sheet.links.keeps_other_lines(old sheet.links, outlet)
   claim not (old sheet.stations).has(result) and sheet.keeps_other_boxes(old sheet, result)
+  claim has_same_milk(old sheet, sheet)
 
   id = add_near(edit sheet, kind, name, point else below(sheet, outlet))
   link_new(edit sheet, outlet, id)
@@ -49,7 +51,7 @@ pub fn split_line(edit sheet: Sheet, outlet: Outlet) -> Id {
       }
   }
 
-  claim are_only_moved(old sheet, sheet)
+  claim are_only_moved(old sheet, sheet) and has_same_milk(old sheet, sheet)
 
   destination = sheet.links.targets.get(outlet)
   if destination is not none { open_row(edit sheet, layout.spout(sheet, outlet).y) }
@@ -67,6 +69,13 @@ spec fn are_only_moved(before: Sheet, after: Sheet) -> Bool {
     after.stations.get(id) is some(now)
       and now.name == station.name
       and now.process == station.process
+  }
+}
+
+// No box, old or new, brings any more or less milk to the sheet than it did.
+spec fn has_same_milk(before: Sheet, after: Sheet) -> Bool {
+  every id: Id {
+    every part: Part { after.supply_at(id, part) == before.supply_at(id, part) }
   }
 }
 

@@ -1,5 +1,6 @@
 import time
-import ./fixtures { empty_sheet, first, second }
+import ./fixtures { empty_sheet, first, make_of, second }
+import ./ledger { Ledger }
 import ./recipes { Recipe }
 
 fn is_roomy(sheet: Sheet) -> Bool {
@@ -27,4 +28,15 @@ test "any line can be split, and what's left goes on to the same box" {
   expect sheet.links.targets.get(first(split)) is none
   expect sheet.links.targets.get(second(split)) == destination
   expect is_roomy(sheet)
+}
+
+test "pouring any line into a new box of any kind leaves Total in as it was" {
+  before = make_of(Recipe.all[each(0..Recipe.all.size)].sheet(time.date(Moment.epoch())))
+  kind = Kind.all[each(0..Kind.all.size)]
+  for line in before.plan.flow.lines {
+    var sheet = copy before.sheet
+    id = add_after(edit sheet, line.outlet, kind, kind.label, none)
+    expect sheet.stations[id].kind() == kind
+    expect Ledger.of(make_of(sheet)).incoming == Ledger.of(before).incoming
+  }
 }
