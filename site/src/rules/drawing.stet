@@ -2,6 +2,7 @@
 import ./kinds { Kind }
 import ./layout { Area, Point, margin, row_pitch }
 import ./links { Id, Outlet }
+import ./process { Process }
 import ./sheet { Sheet, Station }
 import ./stream { Part }
 
@@ -12,12 +13,12 @@ const search_reach = 15
 const usual_paper_width = 920
 
 // Adds a box with the middle of its top edge as near to `point` as there's room for.
-pub fn add_near(edit sheet: Sheet, kind: Kind, name: Str, point: Point) -> Id {
+pub fn add_near(edit sheet: Sheet, process: Process, name: Str, point: Point) -> Id {
   claim identical(sheet.weighed, old sheet.weighed)
   claim identical(sheet.links.targets, old sheet.links.targets)
   claim not (old sheet.stations).has(result) and sheet.keeps_other_boxes(old sheet, result)
+  claim sheet.stations.get(result)?.process == process
 
-  process = kind.usual_process()
   spot = layout.snapped(Point { x: point.x - layout.width_of(process) / 2, y: point.y })
   station = Station { name: unused_name(sheet, name), process, spot }
   room = free_room(sheet, layout.area_of(station))
@@ -32,7 +33,7 @@ pub fn add_after(edit sheet: Sheet, outlet: Outlet, kind: Kind, name: Str, point
   claim not (old sheet.stations).has(result) and sheet.keeps_other_boxes(old sheet, result)
   claim has_same_milk(old sheet, sheet)
 
-  id = add_near(edit sheet, kind, name, point else below(sheet, outlet))
+  id = add_near(edit sheet, kind.empty_process(), name, point else below(sheet, outlet))
   link_new(edit sheet, outlet, id)
   id
 }

@@ -11,7 +11,7 @@ fn is_roomy(sheet: Sheet) -> Bool {
 test "boxes that are added at one point get their own names and places" {
   var sheet = empty_sheet()
   for _ in 0..12 {
-    _ = add_near(edit sheet, :vat, "Vat", Point { x: 400, y: 100 })
+    _ = add_near(edit sheet, Kind.vat.usual_process(), "Vat", Point { x: 400, y: 100 })
   }
 
   expect sheet.stations.values()[..3].map(station => station.name) == ["Vat", "Vat 2", "Vat 3"]

@@ -45,6 +45,16 @@ pub fn Kind.usual_process(self) -> Process {
   }
 }
 
+// A box that's made for a line to pour into has no milk of its own.
+pub fn Kind.empty_process(self) -> Process {
+  claim Kind.of(result) == self and result.supply() == Stream {}
+
+  match @usual_process() {
+    :tank(supply) => :tank(Supply { ..supply, weight: 0 })
+    other => other
+  }
+}
+
 // A loss box goes by its own name, and any other box that loses something has a name for the cause.
 pub proof fn every_loss_is_named(process: Process, input: Stream, opening: Opening) {
   claim if process.run(input, opening).lost != Stream {} {

@@ -31,7 +31,7 @@ pub fn deselect() { @picked = none }
 
 pub fn add(kind: Kind) {
   point = paper.point_in_view() else return
-  add_by(sheet => drawing.add_near(edit sheet, kind, kind.label, point))
+  add_by(sheet => drawing.add_near(edit sheet, kind.usual_process(), kind.label, point))
 }
 
 // A product or a loss is named for what's poured into it.
