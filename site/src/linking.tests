@@ -60,6 +60,13 @@ test "a tank that's made to hold the cream has no milk of its own until she writ
   expect total_in(tab) == "750.00"
 }
 
+test "cream that's poured into a new vat makes curd by the same formula as milk" {
+  tab = open_tab("/")
+  pour_into_new(tab, "Cream from Separator", "Vat")
+  expect tag(tab, "Curd from Vat") == "9.90 kg, 49.22% fat · 2.16% protein"
+  expect tag(tab, "Whey from Vat").starts_with("3.49 kg")
+}
+
 test "the amount to skim is right when it's the split's other line that's skimmed" {
   tab = open_tab("/")
   pour(tab, "Milk drawn off from Milk to skim", into: "Tomme vat")

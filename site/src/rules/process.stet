@@ -96,6 +96,10 @@ pub fn Process.run(self, input: Stream, opening: Opening) -> Outcome {
   claim if self is :tank(_) | :split(_) | :product { result.lost == Stream {} }
   claim if self is :kettle(_) | :cave(_) { result.lost.fat == 0 and result.lost.protein == 0 }
 
+  claim if self is :vat(rates, _) | :kettle(rates) {
+    rates.follows_van_slyke(result.from(:first), result.from(:second))
+  }
+
   match self {
     :tank(_) => Outcome { first: input }
     :split(draw) => divide(input, Stream {}, left => draw.from(left, opening))
@@ -147,8 +151,20 @@ fn Skimming.cream_from(self, input: Stream) -> Stream {
   Stream { ..up_to(Stream { ..input, fat: 0 }, liquid_weight), fat }
 }
 
+// The curd has its share of the fat and protein, and its dry part weighs 1.09 times those. It's
+// lighter only by up to 21 mg of rounding, or if the whey has no liquid left to give.
+spec fn Curdling.follows_van_slyke(self, curd: Stream, whey: Stream) -> Bool {
+  solids = (curd.fat + curd.protein) * 10_900
+  dry_share = 10_000 - @moisture.units
+  curd.fat == (curd.fat + whey.fat) * @fat_recovery.units / 10_000
+    and curd.protein == (curd.protein + whey.protein) * @protein_recovery.units / 10_000
+    and curd.exact_weight() * dry_share <= solids
+    and ((curd.exact_weight() + 21) * dry_share > solids or whey.serum == 0)
+}
+
 fn Curdling.curd_from(self, input: Stream) -> Stream {
   claim input.holds(result)
+  claim @follows_van_slyke(result, input.without(result))
 
   fat = units.percent_of(input.fat, @fat_recovery)
   protein = units.percent_of(input.protein, @protein_recovery)

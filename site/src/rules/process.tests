@@ -40,6 +40,51 @@ test "a vat follows Van Slyke's formula" {
   expect figures(outcome.from(:second)) == "872.47 4.00 7.50"
 }
 
+test "curd from cream follows it too, until the liquid runs out" {
+  // (36 + 1.5) × 1.09 is 40.875 kg of solids. The cream has only 58 kg of liquid to add to 37.5.
+  cases: List<(Moisture, Str, Str)> = [
+    (50, "81.75 36.00 1.50", "18.25 4.00 0.50"),
+    (57, "95.06 36.00 1.50", "4.94 4.00 0.50"),
+    (58, "95.50 36.00 1.50", "4.50 4.00 0.50"),
+    (95, "95.50 36.00 1.50", "4.50 4.00 0.50"),
+  ]
+  (moisture, curd, whey) = cases[each(0..cases.size)]
+  rates = Curdling { fat_recovery: 90, protein_recovery: 75, moisture, loss: 0 }
+  outcome = each(Process.vat(rates, none), Process.kettle(rates)).run(Stream.tested(100, 40, 2), 0)
+  expect figures(outcome.from(:first)) == curd and figures(outcome.from(:second)) == whey
+}
+
+// Van Slyke's formula in milligrams, from what's left after the box's loss.
+fn expect_van_slyke(process: Process, rates: Curdling, input: Stream) {
+  loss = F64(rates.loss) / 100.0
+  (left, liquid) = if process is :vat(_, _) {
+    (1.0 - loss, F64(input.serum) * (1.0 - loss))
+  } else {
+    (1.0, max(0.0, F64(input.serum) - F64(input.weight()) * loss))
+  }
+
+  fat = F64(input.fat) * left * F64(rates.fat_recovery) / 100.0
+  protein = F64(input.protein) * left * F64(rates.protein_recovery) / 100.0
+  by_formula = (fat + protein) * 1.09 / (1.0 - F64(rates.moisture) / 100.0)
+  curd = process.run(input, 0).from(:first)
+
+  // A milligram of solids that's rounded away holds up to 19 of water.
+  expect (F64(curd.fat) - fat).abs() < 2.0 and (F64(curd.protein) - protein).abs() < 2.0
+  expect (F64(curd.weight()) - min(by_formula, fat + protein + liquid)).abs() < 100.0
+}
+
+test "curd and ricotta follow the formula at any rates, from whey to heavy cream" (
+  rates: Curdling,
+  supply: Supply,
+) {
+  whey_to_cream: List<(Content, Content)> = [(0.3, 0.9), (4, 3), (18, 2.7), (40, 2), (50, 1.5)]
+  for (fat, protein) in whey_to_cream + [(supply.fat, supply.protein)] {
+    for process in [Process.vat(rates, none), Process.kettle(rates)] {
+      expect_van_slyke(process, rates, Stream.tested(supply.weight, fat, protein))
+    }
+  }
+}
+
 test "a kettle and a cave lose only water" {
   rates = Curdling { fat_recovery: 90, protein_recovery: 75, moisture: 50, loss: 3 }
   expect figures(Process.kettle(rates).run(milk, 0).lost) == "30.00 0.00 0.00"
