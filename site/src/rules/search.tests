@@ -60,11 +60,14 @@ fn first_servings(take sheet: Sheet) -> List<Stream> {
 }
 
 // In a row, every vat but the last can be served. So can that one, if what's left once the others
-// have their halves is between the leanest target and the richest.
+// have their halves, and it has its 100 g, is between the leanest target and the richest.
 fn expect_row_served(targets: [Ratio]) {
   sheet = vats_in_a_row(targets)
   servings = first_servings(sheet)
-  spare = sheet.all_milk().without(stream.total(servings).portion(1, 2))
+
+  // Any blend of this cream and skim milk has 31 parts of serum to one of protein.
+  least = Stream { fat: targets[servings.size].units, protein: 100, serum: 3100 }.resized(100_000)
+  spare = sheet.all_milk().without(stream.total(servings).portion(1, 2).plus(least))
   can_share = targets.any(it => it.units * spare.protein < 100 * spare.fat)
     and targets.any(it => it.units * spare.protein > 100 * spare.fat)
   followed = flow.follow(sheet, propose(sheet).openings)
@@ -86,6 +89,10 @@ test "a lean and a rich vat that share the cream and skim are served, if the hal
   for targets in rows { expect_row_served(targets) }
 }
 
+test "a last vat that could only have a few drops within the halves is short" {
+  expect shortages(vats_in_a_row([1.07, 15.33, 19.12])) is [none, none, some(:fat(_))]
+}
+
 test "targets that leave a vat nearly empty are still found" {
   rows: List<List<Ratio>> = [[1.32, 1.34, 0.01], [1.34, 1.31, 15]]
   for targets in rows {
@@ -93,7 +100,7 @@ test "targets that leave a vat nearly empty are still found" {
   }
 }
 
-test "but not if an earlier vat would have to give up nearly all of its cream" {
+test "a last vat is short if an earlier one would have to give up nearly all of its cream" {
   rows: List<List<Ratio>> = [[21.33, 1.32, 1.32], [21.33, 21.33, 1.32]]
   for targets in rows {
     expect shortages(vats_in_a_row(targets)) is [none, none, some(:fat(_))]
