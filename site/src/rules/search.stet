@@ -112,10 +112,10 @@ fn serve(
   if drained.is_empty() { return by_ratio }
 
   // A split that only fills a vat stays half open, unless the target can't be met that way.
-  nearest = pull_toward(sheet, earlier, aim, splits, pinned, openings)
+  nearest = pull_toward(sheet, earlier, aim, splits, pinned, by_ratio, openings)
   others = filling(sheet, drained, splits).map(duty => duty.split)
   if others.is_empty() or aim.is_met(flow.follow(sheet, nearest)) { return nearest }
-  pull_toward(sheet, earlier, aim, splits + others, pinned, nearest)
+  pull_toward(sheet, earlier, aim, splits + others, pinned, by_ratio, nearest)
 }
 
 fn goals(sheet: Sheet) -> List<Goal> {
@@ -267,13 +267,17 @@ fn pull_toward(
   aim: Aim,
   splits: [Id],
   pinned: Openings,
+  by_ratio: Openings,
   take openings: Openings,
 ) -> Openings {
   proved require are_kept(sheet, earlier, openings) and have_half(sheet, earlier, openings)
   claim are_kept(sheet, earlier, result) and have_half(sheet, earlier, result)
 
   free = splits.filter(split => not pinned.has(split))
-  for start in starting_points(free.size, 1 + starts_per_goal) {
+
+  // If every other start stalls, it goes back from the setting that the ratios alone led to.
+  last_start = free.map(split => dial_for(by_ratio.get(split) else flow.half_open))
+  for start in starting_points(free.size, 1 + starts_per_goal) + [last_start] {
     var dials = copy start
     for pull in pulls {
       dials = least_squares.minimize(dials, tried => {
@@ -390,6 +394,10 @@ fn dialed(pinned: Openings, free: [Id], dials: [F64]) -> Openings {
   }
 
   openings
+}
+
+fn dial_for(opening: Opening) -> F64 {
+  (F64(opening + crack) / F64(fully_open - opening + crack)).ln()
 }
 
 fn without_cracks(take openings: Openings, width: Opening) -> Openings {

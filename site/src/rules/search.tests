@@ -94,7 +94,12 @@ test "a last vat that could only have a few drops within the halves is short" {
 }
 
 test "targets that leave a vat nearly empty are still found" {
-  rows: List<List<Ratio>> = [[1.32, 1.34, 0.01], [1.34, 1.31, 15]]
+  rows: List<List<Ratio>> = [
+    [1.32, 1.34, 0.01],
+    [1.34, 1.31, 15],
+    [1.29, 1.35, 0.21],
+    [1.25, 1.37, 0.33],
+  ]
   for targets in rows {
     expect shortages(vats_in_a_row(targets)).all(it => it is none)
   }
