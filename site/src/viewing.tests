@@ -1,5 +1,8 @@
-import test_tabs { BrowserTab, css, open_tab, wait }
-import ./reading { enter }
+import json
+import test_tabs { BrowserTab, css, open_blank_tab, open_tab, wait }
+import ./reading { box, enter }
+import ./rules/fixtures
+import ./rules/sheet { Spot, Station }
 
 with test_tabs
 
@@ -39,6 +42,51 @@ test "on a phone, only the diagram scrolls sideways" {
   expect not tab.overflows_horizontally(css("html"))
   tab.click("See it all")
   expect not tab.overflows_horizontally(css("#frame"))
+}
+
+fn is_across_phone(tab: BrowserTab, name: Str) -> Bool {
+  area = tab.bounding_box(css(".box", showing: name))
+  0.0 <= area.x and area.x + area.width <= 390.0
+}
+
+test "on a phone, the diagram opens at its tank, even if the screen was wider at first" {
+  tab = open_blank_tab()
+  tab.resize(each(390, 844, 1280), 800)
+  tab.visit("/")
+  wait(100ms)
+  tab.resize(390, 800)
+  wait(100ms)
+  expect is_across_phone(tab, "Morning milk")
+}
+
+test "the diagram opens at its first tank, even if other boxes were drawn before it" {
+  var sheet = fixtures.empty_sheet()
+  fixtures.put(edit sheet, :product)
+  for (name, x) in [("Early", 900), ("Late", 1500)] {
+    sheet.add(Station { name, process: fixtures.tank_of(100), spot: Spot { x, y: 20 } })
+  }
+
+  tab = open_tab("/")
+  tab.resize(390, 800)
+  tab.store_file("sheets/drawn", json.encode(sheet).bytes)
+  wait(100ms)
+  expect is_across_phone(tab, "Early")
+}
+
+test "once she has moved about the diagram, a change of screen leaves it where it is" {
+  tab = open_tab("/")
+  tab.resize(390, 800)
+  wait(100ms)
+  if each(false, true) {
+    tab.scroll_by(box("Morning milk"), -400.0, 0.0)
+  } else {
+    tab.focus("Actual kg of Butter from Churn")
+  }
+
+  wait(1s)
+  tab.resize(390, 500)
+  wait(100ms)
+  expect is_across_phone(tab, "Rinsings") and not is_across_phone(tab, "Morning milk")
 }
 
 // Each cell in one row of the balance, after the heading that stands over its middle.

@@ -44,11 +44,12 @@ fn fit_to_window() -> Fit? {
   }
 }
 
-// In a narrow window, this brings the head of the diagram to the middle.
-pub fn show_first_box() {
+// In a narrow window, this brings the first tank to the middle, or the first box if there's none.
+pub fn show_first_tank() {
   frame = page.rect("#frame") else return
-  first = book.sheet.links.order.first() else return
-  area = layout.area_of(book.sheet.stations[first])
+  boxes = book.sheet.stations.values()
+  first = boxes.first_where(it => it.kind() == :tank) else boxes.first() else return
+  area = layout.area_of(first)
   middle = F64(area.left + area.width / 2) * @scale
   Window.scroll("frame", whole(middle - frame.width / 2.0), 0)
 }

@@ -1,4 +1,5 @@
 // The ruled paper, with the sheet's boxes and lines on it.
+import browser
 import ../rules/layout
 import ../rules/links { Id }
 import ../rules/make { Make }
@@ -17,9 +18,15 @@ import ./station_box { StationBox }
 const printable_width = 960.0
 
 pub view Diagram(make: Make) {
+  var is_untouched = true
+
+  // A phone may be turned upright after the sheet has opened, which would leave it on bare paper.
   task open_at_the_tank {
+    run while @is_untouched
+
+    window.on_resize(_ => paper.show_first_tank())
     _ = await Window.next_frame()
-    paper.show_first_box()
+    paper.show_first_tank()
   }
 
   // The paper grows during a drag but doesn't shrink, which would scroll it under the pointer.
@@ -27,7 +34,13 @@ pub view Diagram(make: Make) {
   width = paper.indent + F64(max(before.x, now.x) + layout.margin) * paper.scale
   height = F64(max(before.y, now.y) + layout.row_pitch / 2) * paper.scale
 
-  <section id="frame" aria-label="Flow diagram">
+  <section
+    id="frame"
+    aria-label="Flow diagram"
+    on.pointerdown={@is_untouched = false}
+    on.wheel={@is_untouched = false}
+    on.focusin={@is_untouched = false}
+  >
     <div
       id="paper"
       role="presentation"
