@@ -7,6 +7,10 @@ import ./sheet { Sheet }
 import ./stream { Part, Stream }
 import ./units { Milligrams }
 
+// Cream that comes light from a separator is either less of the same stuff, or has its fat in less
+// liquid.
+pub type LightCream = less | thicker
+
 // Whether all of a box's weights are just what's expected of it, as far as a blank can say.
 spec fn went_as_expected(sheet: Sheet, step: Step) -> Bool {
   every side: Side {
@@ -32,7 +36,7 @@ pub spec fn real_weight(sheet: Sheet, step: Step, side: Side) -> Int {
 }
 
 // Here a step's outcome is what's expected of its box, and its lines are what really came out.
-pub fn follow(sheet: Sheet, openings: Openings) -> Flow {
+pub fn follow(sheet: Sheet, openings: Openings, light_cream: LightCream = :less) -> Flow {
   claim result.steps.map(step => step.id) == sheet.links.order
   claim every step in result.steps { step.fits(sheet, openings) }
   claim every step in result.steps { step.suits_its_kind(sheet) }
@@ -75,7 +79,7 @@ pub fn follow(sheet: Sheet, openings: Openings) -> Flow {
     invariant invent_nothing(sheet, steps, lines)
 
     step = flow.visit(sheet, id, flow.arriving(lines, id), openings)
-    leaving = lines_from(sheet, step)
+    leaving = lines_from(sheet, step, light_cream)
     prove every line in leaving {
       if line.to is some(to) { not sheet.links.order[..at + 1].has(to) }
     }
@@ -119,7 +123,7 @@ spec fn could_be_made(sheet: Sheet, step: Step, line: Line) -> Bool {
   }
 }
 
-fn lines_from(sheet: Sheet, step: Step) -> List<Line> {
+fn lines_from(sheet: Sheet, step: Step, light_cream: LightCream) -> List<Line> {
   proved require step.suits_its_kind(sheet)
   claim every outlet: Outlet {
     result.count(line => line.outlet == outlet)
@@ -135,21 +139,33 @@ fn lines_from(sheet: Sheet, step: Step) -> List<Line> {
   claim every line in result { could_be_made(sheet, step, line) }
 
   flow.lines_from(sheet, step)
-    .map(line => Line { ..line, stream: stream_on(sheet, step, line.outlet.side) })
+    .map(line => Line { ..line, stream: stream_on(sheet, step, line.outlet.side, light_cream) })
 }
 
 // A scale can't tell a line's fat and protein, so it's taken to be more or less of the same stuff.
 // But what a box makes can only be heavy with what was meant for its other line: heavy cream has
 // more skim milk in it, and heavy curd more whey.
-fn stream_on(sheet: Sheet, step: Step, side: Side) -> Stream {
+fn stream_on(sheet: Sheet, step: Step, side: Side, light_cream: LightCream) -> Stream {
   (expected, weight) = (step.outcome.from(side), weight_on(sheet, step, side))
   is_made_here = side == :first and sheet.stations[step.id].kind() is not :tank | :split
   if is_made_here and weight > expected.weight() {
     return expected.plus(taken_from(step.outcome.from(:second), weight - expected.weight()))
   }
 
+  is_cream = side == :first and sheet.stations[step.id].kind() == :separator
+  if is_cream and light_cream == :thicker { return thickened(expected, weight) }
   sample = if expected.is_empty() { step.input() } else { expected }
   sample.resized(weight)
+}
+
+// The cream keeps all the fat that this weight can hold, and gives up its liquid.
+fn thickened(cream: Stream, weight: Milligrams) -> Stream {
+  proved require weight <= cream.exact_weight()
+  claim result.exact_weight() == weight and result.fat == min(cream.fat, weight)
+  claim result.protein <= cream.protein
+
+  fat = min(cream.fat, weight)
+  Stream { ..Stream { ..cream, fat: 0 }.resized(weight - fat), fat }
 }
 
 // If the line hasn't that much, the rest is water.
