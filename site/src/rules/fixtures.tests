@@ -5,6 +5,7 @@ import ./links { Id, Outlet }
 import ./make { Make }
 import ./plan { Plan }
 import ./process { Curdling, Process, Skimming, Supply }
+import ./recipes { Recipe }
 import ./search
 import ./sheet { Sheet, Spot, Station }
 import ./units { Kilograms, Ratio }
@@ -67,5 +68,24 @@ pub fn vats_in_a_row(targets: [Ratio]) -> Sheet {
   }
 
   put(edit sheet, vat_for(targets.last()), from: left)
+  sheet
+}
+
+// A day of January 2027, or of a later month once those run out.
+pub fn day(number: Int) -> time.Date {
+  time.Date.of(2026, 12, 31)?.plus_days(number) else panic("that's off the calendar")
+}
+
+// The one box that has this name.
+pub fn named(sheet: Sheet, name: Str) -> Id {
+  [id] = sheet.stations.keys().filter(id => sheet.stations[id].name == name)
+    else panic("there isn't just one {name}")
+  id
+}
+
+// A tomme sheet on which these boxes' first lines were weighed.
+pub fn tomme_on(number: Int, weights: [(Str, Kilograms)] = []) -> Sheet {
+  var sheet = Recipe.tomme.sheet(day(number))
+  for (name, weight) in weights { sheet.weigh(first(named(sheet, name)), weight) }
   sheet
 }
