@@ -7,7 +7,7 @@ import ./sheet { Sheet, Station }
 import ./stream { Stream }
 import ./units { Kilograms }
 
-const most_listed = 30
+pub const most_listed = 30
 
 // The saved sheets. Their keys sort in the order that they were started.
 pub type Book = Map<Text, Sheet>

@@ -3,15 +3,19 @@ import icons { Icon }
 import ../rules/links { Id }
 import ../rules/make { Make }
 import ../rules/process { Process }
+import ../rules/rate
 import ../state/book
 import ../state/pencil
 import ./milk_fields { MilkFields }
+import ./past_dialog { PastDialog }
 import ./rate_fields { CurdlingFields, PercentField, SkimmingFields }
 import ./split_fields { SplitFields }
 import ./target_fields { TargetFields }
 import ./words
 
 pub view Inspector(make: Make, id: Id) {
+  var shows_past = false
+
   station = make.sheet.stations.get(id) else return
   input = make.plan.flow.input_of(id)
 
@@ -35,10 +39,21 @@ pub view Inspector(make: Make, id: Id) {
         <b>"In: {words.kg(input.weight())}"</b>" · {words.makeup(input)}"
       </p>
     }
+    if rate.of(station.process) is not none {
+      <button
+        type="button"
+        class="small"
+        aria-label="Past makes of {station.name}"
+        on.click={@shows_past = true}
+      >
+        <Icon name={icons.chart_line}/>"Past makes"
+      </button>
+    }
     <button type="button" class="small ghost short" on.click={pencil.remove_selected()}>
       <Icon name={icons.eraser}/>"Remove this box"
     </button>
   </section>
+  if @shows_past { <PastDialog from_box={id} on.close={@shows_past = false}/> }
 }
 
 view Settings(make: Make, id: Id, process: Process) {

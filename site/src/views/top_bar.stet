@@ -4,10 +4,11 @@ import ../state/book
 import ../state/paper { Measure }
 import ./book_dialog { BookDialog }
 import ./help_dialog { HelpDialog }
+import ./past_dialog { PastDialog }
 import ./pictures { Picture }
 import ./recipe_dialog { RecipeDialog }
 
-type Showing = recipes | book | help
+type Showing = recipes | book | past | help
 
 pub view TopBar() {
   var showing: Showing? = none
@@ -29,12 +30,14 @@ pub view TopBar() {
     />
     <Tool icon={icons.file_plus} caption="New sheet" class="worded" on.click={@showing = :recipes}/>
     <Tool icon={icons.book_open} caption="Make book" class="worded" on.click={@showing = :book}/>
+    <Tool icon={icons.chart_line} caption="Past makes" class="worded" on.click={@showing = :past}/>
     <Tool icon={icons.printer} caption="Print" on.click={Window.print()}/>
     <Tool icon={icons.circle_question_mark} caption="Help" on.click={@showing = :help}/>
   </header>
   match @showing {
     some(:recipes) => <RecipeDialog on.close={@showing = none}/>
     some(:book) => <BookDialog on.close={@showing = none}/>
+    some(:past) => <PastDialog on.close={@showing = none}/>
     some(:help) => <HelpDialog on.close={@showing = none}/>
     none => {}
   }

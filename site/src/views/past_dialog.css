@@ -1,0 +1,2 @@
+/* The tabs wrap, so that a phone shows them all. */
+.boxes { flex-wrap: wrap; height: auto }
