@@ -26,6 +26,17 @@ fn choose(tab: BrowserTab, name: Str) { tab.click(css("[role=tab]", showing: nam
 fn counts(tab: BrowserTab) -> List<Text> { tab.texts(role(:tab)) }
 fn rows(tab: BrowserTab) -> List<Text> { tab.texts(css(".past-makes tbody tr:has(button)")) }
 
+fn own_rates(tab: BrowserTab) -> List<Text> {
+  tab.texts(css(".past-makes tr:has(button) > :last-child"))
+}
+
+fn offer(tab: BrowserTab) -> Text { tab.texts(css(".offer > *")).join(" ") }
+
+fn turn_to(tab: BrowserTab, day: Str) {
+  tab.click("Make book")
+  tab.click("Open Tomme, butter and ricotta, {day}, 2027")
+}
+
 const three_rows: List<Text> = [
   "Mar 3, 2027 586.29 64.10 10.93 44.03%",
   "Mar 2, 2027 586.29 63.60 10.85 43.59%",
@@ -48,6 +59,7 @@ test "a day opens its sheet, which lists only the days before it" {
   expect tab.value(curd) == "64.10" and tab.count(css("dialog")) == 0
   tab.click("Past makes")
   expect rows(tab) == three_rows[1..]
+  expect offer(tab) == "It needs 1 more make with an own rate before one is offered."
 }
 
 test "a box's card opens its own makes, which go by its other rates as they are now" {
@@ -59,7 +71,7 @@ test "a box's card opens its own makes, which go by its other rates as they are 
   tab.click(box("Tomme vat"))
   enter(tab, "Fat recovered", "88")
   tab.click("Past makes of Tomme vat")
-  expect rows(tab).map(row => row.cut_last(' ').1 else "") == ["45.03%", "44.60%", "45.46%"]
+  expect own_rates(tab) == ["45.03%", "44.60%", "45.46%"] and tab.is_visible("Use 45.03%")
   tab.click("Close")
   tab.click(box("Milk to skim"))
   expect not tab.has_text(css(".inspector"), "Past makes")
@@ -74,8 +86,10 @@ test "each box is judged by what really reached it that day" {
   tab.click("Past makes")
   expect counts(tab) == ["Separator 0", "Tomme vat 1", "Cave 1", "Churn 0", "Whey kettle 0"]
   expect rows(tab) == ["Mar 1, 2027 547.20 60.00 10.96 44.19%"]
+  expect offer(tab).starts_with("It needs 2 more makes")
   choose(tab, "Cave")
   expect rows(tab) == ["Mar 1, 2027 60.00 54.00 90.00 10.00%"]
+  expect offer(tab).starts_with("It needs 2 more makes")
 }
 
 test "the churn doesn't learn the separator's difference again" {
@@ -110,4 +124,107 @@ test "looking at past makes changes nothing, whatever keys are pressed there" {
   expect tag(tab, "Curd from Tomme vat").starts_with("65.25 kg")
   tab.click("Undo")
   expect tag(tab, "Curd from Tomme vat").starts_with("66.44 kg") and tab.is_disabled("Undo")
+}
+
+test "using the offer sets that rate on the open sheet alone, until one Undo" {
+  tab = three_days()
+  tab.click("Past makes")
+  expect offer(tab) == "The median of the 3 marked makes is 44.03%. Use 44.03%"
+  tab.click("Use 44.03%")
+  expect rows(tab) == three_rows
+  expect offer(tab) == "Tomme vat already has 44.03%, the median of the 3 marked makes."
+  tab.click("Close")
+  expect tag(tab, "Curd from Tomme vat").starts_with("64.10 kg")
+  expect tab.texts(css(".kind-product"))[0] == "Tomme 58.97 kg"
+  expect tab.texts(css(".answer")) == ["Skim 130.31 kg of the 600.00 kg of milk."]
+  tab.click("Undo")
+  expect tag(tab, "Curd from Tomme vat").starts_with("66.44 kg") and tab.is_disabled("Undo")
+  tab.click("Redo")
+  next_morning(tab)
+  expect tag(tab, "Curd from Tomme vat").starts_with("64.10 kg")
+  for (day, weight) in [("Mar 1", "64.60"), ("Mar 2", "63.60"), ("Mar 3", "64.10")] {
+    turn_to(tab, day)
+    expect tag(tab, "Curd from Tomme vat").starts_with("66.44 kg") and tab.value(curd) == weight
+  }
+}
+
+test "using the offer from a box's card fills its field, and keeps the focus in the dialog" {
+  tab = three_days()
+  tab.click(box("Tomme vat"))
+  tab.click("Past makes of Tomme vat")
+  tab.press_in("Use 44.03%", "enter")
+  expect tab.is_focused(css("#offer"))
+  tab.press("backspace")
+  tab.click("Close")
+  expect tab.value("Moisture in the curd") == "44.03" and tab.value("Fat recovered") == "91.00"
+}
+
+test "a weight that doesn't fit is left out of the offer, until it's corrected" {
+  tab = three_days()
+  weigh_daily(tab, curd, ["6.45", "645"])
+  tab.click("Spring")
+  enter(tab, "Weight of Morning milk", "500")
+  weigh_daily(tab, curd, ["48.00"])
+  tab.click("Past makes")
+  expect rows(tab)[..3] == [
+    "Mar 6, 2027 493.28 48.00 9.73 40.14%",
+    "Mar 5, 2027 586.29 645.00 110.01 Weight doesn’t fit",
+    "Mar 4, 2027 586.29 6.45 1.10 Weight doesn’t fit",
+  ]
+  expect rows(tab)[3..] == three_rows and tab.count(css(".past-makes .marked")) == 4
+  expect tab.is_visible("Use 43.81%")
+  tab.click("Open Mar 4, 2027")
+  enter(tab, curd, "64.60")
+  turn_to(tab, "Mar 7")
+  tab.click("Past makes")
+  expect tab.is_visible("Use 44.03%")
+}
+
+test "a separator's new rate has the targets worked out again, and leaves today's weight" {
+  tab = open_tab("/")
+  tab.click("New sheet")
+  tab.click("Brie and a lean wheel")
+  weigh_daily(tab, cream, ["17.95", "17.50", "18.40"])
+  enter(tab, cream, "19.00")
+  tab.click("Past makes")
+  expect own_rates(tab) == ["43.91%", "46.17%", "45.01%"]
+  tab.click("Use 45.01%")
+  tab.click("Close")
+  expect tab.texts(css(".answer"))
+    == ["Skim 193.90 kg of the 650.00 kg of milk.", "Draw off 11.01 kg of the 17.79 kg of cream."]
+  expect tab.count(css(".lacking")) == 0 and tab.value(cream) == "19.00"
+
+  tab.click("New sheet")
+  tab.click("Tomme, butter and ricotta")
+  enter(tab, "Date", "2027-03-09")
+  tab.click("Past makes")
+  expect counts(tab)[0] == "Separator 0"
+}
+
+test "the latest ten are marked, and a renamed box starts afresh" {
+  set_time_limit(120s)
+  tab = open_tab("/")
+  for day in 1..=12 {
+    weigh_daily(tab, curd, [if day <= 7 { "66.44" } else { "64.10" }])
+  }
+
+  tab.click("Past makes")
+  expect own_rates(tab) == List<Text>.filled(5, "44.03%") + List<Text>.filled(7, "46.00%")
+  expect tab.texts(css(".past-makes tr:has(.marked) button"))
+    == List.filled_by(10, at => "Mar {12 - at}, 2027")
+  expect tab.is_visible("Use 45.02%")
+  tab.click("Close")
+
+  tab.click(box("Tomme vat"))
+  enter(tab, "Name", "Big vat")
+  tab.click("Past makes of Big vat")
+  expect counts(tab)[1] == "Big vat 0" and rows(tab).is_empty()
+  tab.click("Close")
+  tab.click("Undo")
+  tab.click("Past makes")
+  expect rows(tab).size == 12
+  tab.click("Open Mar 8, 2027")
+  tab.click("Past makes")
+  expect rows(tab).size == 7
+  expect offer(tab) == "Tomme vat already has 46.00%, the median of the 7 marked makes."
 }

@@ -5,8 +5,9 @@ import time
 import ./kinds { Kind }
 import ./links { Id, Links, Outlet, Refusal }
 import ./process { Process }
+import ./rate
 import ./stream { Part, Stream }
-import ./units { Kilograms }
+import ./units { Kilograms, Percent }
 
 pub const paper_limit = 50_000
 
@@ -117,6 +118,20 @@ pub fn Sheet.adjust(edit self, id: Id, process: Process) {
   if edit @stations.get(id) is some(station) and Kind.of(station.process) == Kind.of(process) {
     station.process = process
   }
+}
+
+// Sets the one rate that a box's weights can settle, if its field would accept that.
+pub fn Sheet.use_rate(edit self, id: Id, percent: Percent) {
+  claim identical(@weighed, old @weighed)
+  claim identical(@links, old @links) and @keeps_other_boxes(old self, id)
+  claim @title == old @title and @day == old @day and @notes == old @notes
+  claim if (old @stations).get(id) is some(before) {
+    @stations.get(id)
+      == Station { ..before, process: rate.set(before.process, percent) else before.process }
+  }
+
+  process = @stations.get(id)?.process else return
+  @adjust(id, rate.set(process, percent) else return)
 }
 
 pub fn Sheet.has_outlet(self, outlet: Outlet) -> Bool {

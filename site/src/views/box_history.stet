@@ -1,9 +1,10 @@
-// One box's past makes.
-import ../rules/history
+// One box's past makes, and the rate that they point to.
+import ../rules/history { Offer }
 import ../rules/kinds { Kind }
 import ../rules/past { PastMake }
 import ../rules/search
 import ../rules/sheet { Station }
+import ../rules/units { Percent }
 import ./past_table { PastTable }
 
 // What's weighed, and the caption of the field for the rate that it settles.
@@ -15,7 +16,7 @@ table terms(kind: Kind) -> (Str, Str) {
   else       => ("cheese", "Weight lost by drying")
 }
 
-pub view BoxHistory(station: Station, makes: List<PastMake>, on.open: Text) {
+pub view BoxHistory(station: Station, makes: List<PastMake>, on.open: Text, on.use: Percent) {
   live reached = makes.map(make => make.reached(search.propose(make.sheet)))
   live rows = history.rows(station.process, makes, @reached)
 
@@ -23,6 +24,7 @@ pub view BoxHistory(station: Station, makes: List<PastMake>, on.open: Text) {
 
   <div class="stack history">
     <h3>{caption}</h3>
+    <Advice station={station} rates={history.marked_rates(@rows)} on.use={on.use(value)}/>
     if @rows.is_empty() {
       <p class="hint">
         "{station.name} has no past makes. They’re the earlier days’ sheets with this title, on "
@@ -32,9 +34,33 @@ pub view BoxHistory(station: Station, makes: List<PastMake>, on.open: Text) {
       <PastTable name={station.name} rows={@rows} on.open={on.open(value)}/>
       <p class="hint">
         "A make’s own rate is the one at which this box, with its other rates as they are now, "
-        "would have made that much {made}. A scale can’t tell lost fat from lost water, so the "
+        "would have made that much {made}. A dot marks the latest {history.most_marked} that have one. "
+        "A scale can’t tell lost fat from lost water, so the "
         "recoveries stay yours to set."
       </p>
+    }
+  </div>
+}
+
+view Advice(station: Station, rates: List<Percent>, on.use: Percent) {
+  // The button goes once it's pressed, so the focus moves to what's said in its place.
+  fn use(offered: Percent) {
+    on.use(offered)
+    Window.focus("offer")
+  }
+
+  offer = Offer.of(station.process, rates)
+
+  <div class="offer row">
+    <p id="offer" role="status" tabindex="-1">
+      match offer {
+        :needs(more) => "It needs {more.with_noun("more make", "more makes")} with an own rate before one is offered."
+        :already_has(median) => "{station.name} already has {median}%, the median of the {rates.size} marked makes."
+        :use(median) => "The median of the {rates.size} marked makes is {median}%."
+      }
+    </p>
+    if offer is :use(median) {
+      <button type="button" class="primary" on.click={use(median)}>"Use {median}%"</button>
     }
   </div>
 }

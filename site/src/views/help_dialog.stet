@@ -25,8 +25,8 @@ pub view HelpDialog(on.close) {
     <p>
       <b>"Curd and ricotta "</b>
       "follow Van Slyke’s formula: the fat and protein that are recovered, 9% more for salt and "
-      "other solids, and then the moisture. The rates are only a start, so adjust them to your own "
-      "weights."
+      "other solids, and then the moisture. The rates are only a start. Once you’ve weighed on "
+      "three days, Past makes offers the moisture, fat or drying that your own weights point to."
     </p>
     <shortcuts.Sheet commands={commands.all}/>
   </TitledDialog>

@@ -37,7 +37,7 @@ pub view PastDialog(from_box: Id? = none, on.close) {
         }
       </tabs.Tabs>
       <tabs.Panel id="past">
-        <BoxHistory key={id} station={book.sheet.stations[id]} makes={@makes[id]} on.open={open(value)}/>
+        <BoxHistory key={id} station={book.sheet.stations[id]} makes={@makes[id]} on.open={open(value)} on.use={book.change(it => it.use_rate(id, value))}/>
       </tabs.Panel>
     } else {
       <p class="hint">"This sheet has no separator, vat, kettle, churn or cave."</p>

@@ -65,6 +65,7 @@ view Cell(row: PastRow, field: Str, on.open) {
     "weighed" => <b class="handwritten">{figure(row.weighed)}</b>
     "per_hundred" => "{figure_or_dash(row.per_hundred)}"
     else => if row.own_rate is some(own_rate) {
+      if row.is_marked { <span class="marked" role="img" aria-label="Marked"></span> }
       "{own_rate}%"
     } else {
       <span class="short">"Weight doesn’t fit"</span>
