@@ -228,3 +228,24 @@ test "the latest ten are marked, and a renamed box starts afresh" {
   expect rows(tab).size == 7
   expect offer(tab) == "Tomme vat already has 46.00%, the median of the 7 marked makes."
 }
+
+fn plotted(tab: BrowserTab, place: Int) -> Text {
+  dot = css(".chart circle:nth-of-type({place})")
+  ["cx", "cy"].map(name => tab.attribute(dot, name) else "").join(" ")
+}
+
+test "the chart has each own rate at its day, and a line at the open sheet's rate" {
+  tab = three_days()
+  weigh_daily(tab, curd, ["6.45", "64.10"])
+  tab.click("Past makes")
+
+  // The scale runs from 46% at the top to 43%.
+  expect tab.texts(css(".chart text")) == ["46%", "43%"] and tab.count(css(".chart circle")) == 4
+  expect [1, 2, 3, 4].map(at => plotted(tab, at))
+    == ["100.0% 65.7%", "50.0% 65.7%", "25.0% 80.3%", "0.0% 51.3%"]
+  expect tab.attribute(css(".chart .current"), "y1") == "0.0%"
+  tab.click("Use 44.03%")
+  expect tab.texts(css(".chart text")) == ["45%", "43%"]
+  expect tab.attribute(css(".chart .current"), "y1") == "48.5%"
+  expect tab.texts(css(".chart figcaption")) == ["This sheet has 44.03%"]
+}

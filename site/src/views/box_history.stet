@@ -2,10 +2,12 @@
 import ../rules/history { Offer }
 import ../rules/kinds { Kind }
 import ../rules/past { PastMake }
+import ../rules/rate
 import ../rules/search
 import ../rules/sheet { Station }
 import ../rules/units { Percent }
 import ./past_table { PastTable }
+import ./rate_chart { RateChart }
 
 // What's weighed, and the caption of the field for the rate that it settles.
 table terms(kind: Kind) -> (Str, Str) {
@@ -20,6 +22,7 @@ pub view BoxHistory(station: Station, makes: List<PastMake>, on.open: Text, on.u
   live reached = makes.map(make => make.reached(search.propose(make.sheet)))
   live rows = history.rows(station.process, makes, @reached)
 
+  current = rate.of(station.process) else return
   (made, caption) = terms(station.kind())
 
   <div class="stack history">
@@ -31,6 +34,7 @@ pub view BoxHistory(station: Station, makes: List<PastMake>, on.open: Text, on.u
         "which its {made} was weighed."
       </p>
     } else {
+      <RateChart rows={@rows} current={current}/>
       <PastTable name={station.name} rows={@rows} on.open={on.open(value)}/>
       <p class="hint">
         "A make’s own rate is the one at which this box, with its other rates as they are now, "
