@@ -1,4 +1,4 @@
-import test_tabs { BrowserTab, css, open_tab, role }
+import test_tabs { BrowserTab, css, open_blank_tab, open_tab, role }
 import ./reading { box, enter, tag }
 
 with test_tabs
@@ -248,4 +248,33 @@ test "the chart has each own rate at its day, and a line at the open sheet's rat
   expect tab.texts(css(".chart text")) == ["45%", "43%"]
   expect tab.attribute(css(".chart .current"), "y1") == "48.5%"
   expect tab.texts(css(".chart figcaption")) == ["This sheet has 44.03%"]
+}
+
+fn expect_all_in_view(tab: BrowserTab, width: Int) {
+  tab.resize(width, 800)
+  for part in ["[role=tab]", ".offer > *", ".chart", ".chart :is(circle, text)", ".past-makes td"] {
+    expect tab.bounding_boxes(css(part)).all(it => it.x >= 0.0 and it.x + it.width <= F64(width))
+  }
+
+  for part in ["dialog", "[role=tablist]", ".past-makes", ".past-makes :is(td, th)"] {
+    expect not tab.overflows_horizontally(css(part))
+  }
+}
+
+test "on a phone, the rows' figures, the chart and the offer are all in view" {
+  set_time_limit(120s)
+  tab = open_blank_tab()
+  tab.add_touch_screen()
+  tab.resize(390, 800)
+  tab.visit("/")
+  weigh_daily(tab, curd, ["64.60", "63.60", "64.10", "645"])
+  tab.click("Past makes")
+  expect rows(tab)[1..] == three_rows and tab.is_visible("Use 44.03%")
+  for width in [320, 360, 600, 769, 390] { expect_all_in_view(tab, width) }
+
+  tab.click("Close")
+  enter(tab, "Weight of Morning milk", "100000")
+  weigh_daily(tab, curd, ["10700", "100000"])
+  tab.click("Past makes")
+  expect_all_in_view(tab, 390)
 }

@@ -146,3 +146,12 @@ test "clicking and typing at random breaks nothing" {
   set_time_limit(120s)
   open_tab("/").run_random_steps(80)
 }
+
+test "the top bar's buttons stay in one row at any width" {
+  tab = open_tab("/")
+  for width in [1280, 1200, 1100, 860, 390, 360, 320] {
+    tab.resize(width, 800)
+    tools = tab.bounding_boxes(css("header > .tool"))
+    expect tools.all(tool => tool.y == tools[0].y and tool.x + tool.width <= F64(width))
+  }
+}

@@ -24,7 +24,7 @@ button { flex: none; color: var(--ink) }
 .tool:not(.worded) .caption { display: none }
 .lenses { display: flex; align-items: center; gap: 8px; margin-right: 24px; white-space: nowrap }
 
-@media (width < 1100px) {
+@media (width < 1200px) {
   .caption { display: none }
 }
 
@@ -34,4 +34,8 @@ button { flex: none; color: var(--ink) }
   h1 i { display: block }
   .tool { min-width: 0; padding-inline: 6px }
   .lenses { order: 1; justify-content: center; width: 100%; margin: 0 }
+}
+
+@media (width < 360px) {
+  .tool { padding-inline: 3px }
 }
