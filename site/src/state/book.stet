@@ -56,8 +56,11 @@ task follow_the_calendar {
 
 pub fn today() -> time.Date { locale.local_date(Clock.now()) else time.date(Clock.now()) }
 
-// Keys sort in the order that their sheets were started.
-fn new_key() -> Text { "{Clock.now().ms()}-{page.uuid()}" }
+// Keys sort in the order that their sheets were started. A backup's sheets all come at once, so they
+// go by their `place` in it.
+fn new_key(place: Int = 0) -> Text { "{Clock.now().ms()}-{place.zero_pad(9)}-{page.uuid()}" }
+
+pub fn in_order_started() -> List<Sheet> { @saved.keys().sorted().map(key => @saved[key]) }
 
 // Changes that belong to one `gesture`, such as a slider's, are undone together.
 pub fn change(make_change: fn(edit Sheet), gesture: Str? = none) {
@@ -117,7 +120,7 @@ fn start(take fresh: Sheet) {
 pub fn take_in(incoming: [Sheet]) -> Int {
   fresh = incoming.filter(offered => not @saved.any((_, kept) => kept == offered))
   @bookmark.set(@open_key)
-  for offered in fresh { @sheets.set(new_key(), copy offered) }
+  for place, offered in fresh { @sheets.set(new_key(place), copy offered) }
   fresh.size
 }
 

@@ -10,7 +10,7 @@ pub view Backup() {
   var report = ""
 
   fn download() {
-    Files.download(File([json.encode(book.saved.values())], "make-book-{book.today()}.json"))
+    Files.download(File([json.encode(book.in_order_started())], "make-book-{book.today()}.json"))
   }
 
   action read_file(file: File) {
