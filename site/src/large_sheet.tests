@@ -2,7 +2,7 @@
 import json
 import test_tabs { BrowserTab, css, open_tab }
 import ./reading { enter }
-import ./rules/fixtures { vats_in_a_row }
+import ./rules/fixtures { first, vats_in_a_row }
 
 with test_tabs
 
@@ -34,4 +34,18 @@ test "no change that leaves the predictions alone has to wait for them" {
 
   for weight in 995..=1000 { enter(tab, "Actual kg of Milk from Day 6", "{weight}") }
   expect tab.texts(css(".mark")) == ["✓"]
+}
+
+test "past makes with the same milk and settings are worked backward just once" {
+  set_time_limit(90s)
+  var sheet = vats_in_a_row([1.5, 1.5, 1.5, 1.5, 1.5])
+  sheet.weigh(first(fixtures.named(sheet, "Separator")), 80)
+  tab = open_tab("/")
+  for number in 1..=31 {
+    sheet.day = fixtures.day(number)
+    tab.store_file("sheets/{number}", json.encode(sheet).bytes)
+  }
+
+  tab.click("Past makes")
+  expect tab.count(css(".past-makes tbody button")) == 30 and tab.is_visible("Use 50.00%")
 }

@@ -3,6 +3,7 @@ import json
 import test_tabs { BrowserTab, css, open_tab }
 import ./reading { enter, tag }
 import ./rules/fixtures { tomme_on }
+import ./rules/process { Supply }
 import ./rules/sheet { Sheet }
 import ./rules/units { Hundredths }
 
@@ -81,4 +82,23 @@ test "it follows another tab's changes while it's open, and saves nothing itself
 
   other.click("Remove this box")
   expect tab.count(css("[role=tab]")) == 4 and weights(tab).is_empty()
+}
+
+// No two days have the same milk, so each has to be worked backward for itself.
+test "a year of sheets lists the latest 30" {
+  set_time_limit(120s)
+  year = List.filled_by(365, day => {
+    var sheet = tomme_on(day - 364, [(vat, 64.1)])
+    sheet.adjust(0, :tank(Supply { weight: Hundredths(236 + day), fat: 4.2, protein: 3.35 }))
+    sheet
+  })
+
+  tab = open_tab("/")
+  restore(tab, json.encode(year).bytes)
+  tab.click("Next morning")
+  tab.click("Past makes")
+  rows = tab.texts(css(".past-makes tbody tr:has(button)"))
+  expect rows.size == 30 and tab.count(css(".chart circle")) == 30
+  expect rows[0] == "Dec 31, 2026 586.29 64.10 10.93 44.03%"
+  expect rows[29] == "Dec 2, 2026 557.95 64.10 11.49 46.73%"
 }

@@ -40,6 +40,11 @@ fn is_namesake(one: Station, other: Station) -> Bool {
   one.name == other.name and one.kind() == other.kind()
 }
 
+pub fn PastMake.proposal_among(self, known: [Proposal]) -> Proposal? {
+  workings = @sheet.workings()
+  known.first_where(proposal => proposal.workings == workings)
+}
+
 // Light cream is thicker here, or the churn would learn the separator's difference again.
 pub fn PastMake.reached(self, proposal: Proposal) -> Stream {
   require proposal.workings == @sheet.workings()

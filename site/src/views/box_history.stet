@@ -3,8 +3,8 @@ import ../rules/history { Offer }
 import ../rules/kinds { Kind }
 import ../rules/past { PastMake }
 import ../rules/rate
-import ../rules/search
 import ../rules/sheet { Station }
+import ../rules/stream { Stream }
 import ../rules/units { Percent }
 import ./past_table { PastTable }
 import ./rate_chart { RateChart }
@@ -18,9 +18,8 @@ table terms(kind: Kind) -> (Str, Str) {
   else       => ("cheese", "Weight lost by drying")
 }
 
-pub view BoxHistory(station: Station, makes: List<PastMake>, on.open: Text, on.use: Percent) {
-  live reached = makes.map(make => make.reached(search.propose(make.sheet)))
-  live rows = history.rows(station.process, makes, @reached)
+pub view BoxHistory(station: Station, makes: List<PastMake>, reached: List<Stream>, on.open: Text, on.use: Percent) {
+  live rows = history.rows(station.process, makes, reached)
 
   current = rate.of(station.process) else return
   (made, caption) = terms(station.kind())
