@@ -56,8 +56,8 @@ task follow_the_calendar {
 
 pub fn today() -> time.Date { locale.local_date(Clock.now()) else time.date(Clock.now()) }
 
-// Keys sort in the order that their sheets were started. A backup's sheets all come at once, so they
-// go by their `place` in it.
+// Keys sort in the order that their sheets were started. A backup's sheets all come at once, so
+// they go by their `place` in it.
 fn new_key(place: Int = 0) -> Text { "{Clock.now().ms()}-{place.zero_pad(9)}-{page.uuid()}" }
 
 pub fn in_order_started() -> List<Sheet> { @saved.keys().sorted().map(key => @saved[key]) }

@@ -18,7 +18,13 @@ table terms(kind: Kind) -> (Str, Str) {
   else       => ("cheese", "Weight lost by drying")
 }
 
-pub view BoxHistory(station: Station, makes: List<PastMake>, reached: List<Stream>, on.open: Text, on.use: Percent) {
+pub view BoxHistory(
+  station: Station,
+  makes: List<PastMake>,
+  reached: List<Stream>,
+  on.open: Text,
+  on.use: Percent,
+) {
   live rows = history.rows(station.process, makes, reached)
 
   current = rate.of(station.process) else return
@@ -57,8 +63,12 @@ view Advice(station: Station, rates: List<Percent>, on.use: Percent) {
   <div class="offer row">
     <p id="offer" role="status" tabindex="-1">
       match offer {
-        :needs(more) => "It needs {more.with_noun("more make", "more makes")} with an own rate before one is offered."
-        :already_has(median) => "{station.name} already has {median}%, the median of the {rates.size} marked makes."
+        :needs(
+          more
+        ) => "It needs {more.with_noun("more make", "more makes")} with an own rate before one is offered."
+        :already_has(
+          median
+        ) => "{station.name} already has {median}%, the median of the {rates.size} marked makes."
         :use(median) => "The median of the {rates.size} marked makes is {median}%."
       }
     </p>

@@ -53,7 +53,9 @@ pub view Inspector(make: Make, id: Id) {
       <Icon name={icons.eraser}/>"Remove this box"
     </button>
   </section>
-  if @shows_past { <PastDialog from_box={id} on.close={@shows_past = false}/> }
+  if @shows_past {
+    <PastDialog from_box={id} on.close={@shows_past = false}/>
+  }
 }
 
 view Settings(make: Make, id: Id, process: Process) {

@@ -15,7 +15,8 @@ pub view PastDialog(from_box: Id? = none, on.close) {
   var proposals = List<Proposal>()
 
   live boxes = past.covered(book.sheet)
-  live makes = Map.of(@boxes, id => (id, past.makes(book.saved, book.sheet, book.sheet.stations[id])))
+  live makes =
+    Map.of(@boxes, id => (id, past.makes(book.saved, book.sheet, book.sheet.stations[id])))
   live shown = @boxes.first_where(id => id == @chosen)
     else @boxes.first_where(id => not @makes[id].is_empty())
     else @boxes.first()

@@ -42,15 +42,14 @@ const columns = [
 ]
 
 pub view PastTable(name: Str, rows: List<Row>, on.open: Text) {
-  live table = data_table.table(
-    rows.map(PastRow.of),
-    row => row.id,
-    columns,
-    query: Query { page_size: past.most_listed },
-  )
+  live table = data_table.table(rows.map(PastRow.of), row => row.id, columns, query: Query {
+    page_size: past.most_listed,
+  })
 
   <data_table.Table table={@table} label="{name} by day" class="past-makes" cards={false}>
-    view cell(row, field) { <Cell row={row} field={field} on.open={on.open(row.id)}/> }
+    view cell(row, field) {
+      <Cell row={row} field={field} on.open={on.open(row.id)}/>
+    }
   </data_table.Table>
 }
 
