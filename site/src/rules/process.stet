@@ -139,6 +139,8 @@ fn Draw.from(self, input: Stream, opening: Opening) -> Stream {
 }
 
 fn up_to(input: Stream, wanted: Milligrams) -> Stream {
+  claim input.holds(result) and result.exact_weight() <= wanted
+
   if wanted >= input.weight() { input } else { input.portion(wanted, input.weight()) }
 }
 

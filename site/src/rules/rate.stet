@@ -62,10 +62,15 @@ fn made_at(process: Process, rate: Percent, reached: Stream) -> Milligrams {
 // The rate at which the box would have made this weight from what reached it. There's none if no
 // rate would, or if they all would, as when nothing reached it.
 pub fn own(process: Process, reached: Stream, weighed: Kilograms) -> Percent? {
+  claim if result is some(rate) { set(process, rate) is not none }
+
   (leanest, fullest) = try extremes(Kind.of(process))
   (least, most) = (made_at(process, leanest, reached), made_at(process, fullest, reached))
   if not (kilograms(least) <= weighed <= kilograms(most)) { return none }
   if kilograms(least) == kilograms(most) { return none }
+
+  prove if process is :separator(_) | :churn(_) { most <= 100 * least }
+  prove if process is :vat(_, _) | :kettle(_) { most <= 20 * least }
 
   // A blank is to the nearest 10 grams, so a weight that fits may be up to 5 past either end.
   weight = units.milligrams(weighed).clamp(least, most)
