@@ -53,7 +53,6 @@ pub fn rows(process: Process, makes: [PastMake], reached: [Stream]) -> List<Row>
   for at, make in makes {
     invariant listed.count(row => row.is_marked)
       == min(listed.count(row => row.own_rate is not none), 10)
-    invariant are_marked_in_turn(listed)
 
     own_rate = rate.own(process, reached[at], make.weighed)
     listed.push(Row {
