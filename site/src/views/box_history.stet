@@ -43,9 +43,8 @@ pub view BoxHistory(
       <PastTable name={station.name} rows={@rows} on.open={on.open(value)}/>
       <p class="hint">
         "A make’s own rate is the one at which this box, with its other rates as they are now, "
-        "would have made that much {made}. A dot marks the latest {history.most_marked} that have one. "
-        "A scale can’t tell lost fat from lost water, so the "
-        "recoveries stay yours to set."
+        "would have made that much {made}. A dot marks the latest {history.most_marked} that have "
+        "one. A scale can’t tell lost fat from lost water, so the recoveries stay yours to set."
       </p>
     }
   </div>
@@ -61,19 +60,20 @@ view Advice(station: Station, rates: List<Percent>, on.use: Percent) {
   offer = Offer.of(station.process, rates)
 
   <div class="offer row">
-    <p id="offer" role="status" tabindex="-1">
-      match offer {
-        :needs(
-          more
-        ) => "It needs {more.with_noun("more make", "more makes")} with an own rate before one is offered."
-        :already_has(
-          median
-        ) => "{station.name} already has {median}%, the median of the {rates.size} marked makes."
-        :use(median) => "The median of the {rates.size} marked makes is {median}%."
-      }
-    </p>
+    <p id="offer" role="status" tabindex="-1">{sentence(offer, station.name, rates.size)}</p>
     if offer is :use(median) {
       <button type="button" class="primary" on.click={use(median)}>"Use {median}%"</button>
     }
   </div>
+}
+
+fn sentence(offer: Offer, name: Str, marked: Int) -> Text {
+  match offer {
+    :needs(more) => {
+      lacking = more.with_noun("more make", "more makes")
+      "It needs {lacking} with an own rate before one is offered."
+    }
+    :already_has(median) => "{name} already has {median}%, the median of the {marked} marked makes."
+    :use(median) => "The median of the {marked} marked makes is {median}%."
+  }
 }
