@@ -1,5 +1,5 @@
-// One day's make sheet. It holds only what the cheesemaker wrote or drew. Predictions are worked
-// out from it and never stored in it, so they have no way to replace a weight that she measured.
+// One day's make sheet. It holds only what the cheesemaker wrote, drew or had filled in.
+// Predictions are worked out from it, and have no way to replace a weight that she measured.
 import json { Json }
 import time
 import ./kinds { Kind }
@@ -21,6 +21,8 @@ pub data Station { name: Text, process: Process, spot: Spot }
 
 pub fn Station.kind(self) -> Kind { Kind.of(@process) }
 
+// A blank has a weight that she `weighed`, a figure that was `filled` in for her, or nothing. The
+// figures are kept apart, so that no slip or rate is ever worked out from one.
 pub type Sheet {
   pub title: Text,
   pub day: time.Date,
@@ -28,12 +30,14 @@ pub type Sheet {
   pub readonly stations: Map<Id, Station> = Map(),
   pub readonly links: Links = Links(),
   pub readonly weighed: Map<Outlet, Kilograms> = Map(),
+  pub readonly filled: Map<Outlet, Kilograms> = Map(),
   next_id: u32 = 0,
 }
   // allow(slow-guard): a sheet has a few dozen boxes.
   claim every id, _ in @stations { @links.order.has(id) and id < @next_id }
   claim every id in @links.order { @stations.has(id) }
   claim every outlet, _ in @weighed { @stations.has(outlet.station) }
+  claim every outlet, _ in @filled { @stations.has(outlet.station) and not @weighed.has(outlet) }
 
 pub Sheet is Json
 
@@ -70,7 +74,7 @@ pub fn Sheet.add(edit self, take station: Station) -> ignorable Id {
   id
 }
 
-// Only the box's own lines, and the weights of its own outlets, go with it.
+// Only the box's own lines, and the blanks of its own outlets, go with it.
 pub fn Sheet.remove(edit self, id: Id) {
   claim every outlet, weight in old @weighed {
     outlet.station == id or @weighed.get(outlet) == weight
@@ -85,6 +89,7 @@ pub fn Sheet.remove(edit self, id: Id) {
   @stations.retain((other, _) => other != id)
   @links.remove(id)
   @weighed.retain((outlet, _) => outlet.station != id)
+  @filled.retain((outlet, _) => outlet.station != id)
 }
 
 pub fn Sheet.rename(edit self, id: Id, name: Str) {
@@ -157,7 +162,12 @@ pub fn Sheet.unlink(edit self, outlet: Outlet) {
   @links.unlink(outlet)
 }
 
-// Fills in one blank, or rubs it out.
+// What a blank shows.
+pub fn Sheet.written(self, outlet: Outlet) -> Kilograms? {
+  @weighed.get(outlet) else @filled.get(outlet)
+}
+
+// Writes a weight in one blank, or rubs it out. Any figure that was there goes.
 pub fn Sheet.weigh(edit self, outlet: Outlet, weight: Kilograms?) {
   claim identical(@stations, old @stations) and identical(@links, old @links)
   claim if @has_outlet(outlet) { @weighed.get(outlet) == weight }
@@ -166,6 +176,7 @@ pub fn Sheet.weigh(edit self, outlet: Outlet, weight: Kilograms?) {
   }
 
   if not @has_outlet(outlet) { return }
+  _ = @filled.swap_remove(outlet)
   if weight is some(measured) {
     @weighed[outlet] = measured
   } else {
@@ -173,12 +184,17 @@ pub fn Sheet.weigh(edit self, outlet: Outlet, weight: Kilograms?) {
   }
 }
 
+// Puts a figure in one blank, if it's empty.
+pub fn Sheet.fill(edit self, outlet: Outlet, figure: Kilograms) {
+  if @has_outlet(outlet) and @written(outlet) is none { @filled[outlet] = figure }
+}
+
 // The same make on a fresh sheet, with its blanks empty.
 pub fn Sheet.copy_for(self, day: time.Date) -> Sheet {
   claim identical(result.stations, @stations) and identical(result.links, @links)
   claim result.weighed.is_empty()
 
-  Sheet { ..self, day, notes: "", weighed: Map() }
+  Sheet { ..self, day, notes: "", weighed: Map(), filled: Map() }
 }
 
 // Only what the predictions depend on, which is the boxes' settings and the lines between them.
@@ -193,5 +209,5 @@ pub fn Sheet.workings(self) -> Sheet {
     station = Station { name: "", process: station.process, spot: Spot { x: 0, y: 0 } }
   }
 
-  Sheet { title: "", day: time.date(Moment.epoch()), stations, links: @links, next_id: @next_id }
+  Sheet { ..@copy_for(time.date(Moment.epoch())), title: "", stations }
 }
