@@ -123,7 +123,7 @@ spec fn could_be_made(sheet: Sheet, step: Step, line: Line) -> Bool {
   }
 }
 
-fn lines_from(sheet: Sheet, step: Step, light_cream: LightCream) -> List<Line> {
+pub fn lines_from(sheet: Sheet, step: Step, light_cream: LightCream) -> List<Line> {
   proved require step.suits_its_kind(sheet)
   claim every outlet: Outlet {
     result.count(line => line.outlet == outlet)
@@ -192,7 +192,7 @@ pub spec fn real_shortfall(sheet: Sheet, step: Step) -> Int {
     - real_weight(sheet, step, :second)
 }
 
-fn weight_on(sheet: Sheet, step: Step, side: Side) -> Milligrams {
+pub fn weight_on(sheet: Sheet, step: Step, side: Side) -> Milligrams {
   claim result == real_weight(sheet, step, side)
 
   if not sheet.has_outlet(step.outlet(side)) { return 0 }
