@@ -4,6 +4,7 @@ import page
 import storage
 import time
 import extra/undo
+import ../rules/filling
 import ../rules/links { Id }
 import ../rules/make { Make }
 import ../rules/process { Process }
@@ -42,6 +43,7 @@ live workings = @sheet.workings()
 live proposal = search.propose(@workings)
 pub live worked = Make.of(@sheet, @proposal)
 
+pub live can_fill = filling.can_fill(@sheet, @proposal.openings)
 pub live can_undo = @history.can_undo()
 pub live can_redo = @history.can_redo()
 pub live is_from_earlier_day = @sheet.day < @current_day
@@ -75,6 +77,13 @@ pub fn change(make_change: fn(edit Sheet), gesture: Str? = none) {
 pub fn end_gesture() { @open_gesture = none }
 
 pub fn adjust(id: Id, process: Process) { change(it => it.adjust(id, process)) }
+
+// Returns how many blanks it filled.
+pub fn fill_rest() -> Int {
+  var count = 0
+  change(it => count = filling.fill_rest(edit it, @proposal.openings))
+  count
+}
 
 pub fn undo_step() {
   var restored = copy @sheet

@@ -30,7 +30,7 @@ pub view LineTag(make: Make, line: Line) {
       aria-label="Actual kg of {make.line_name(line.outlet)}"
       data-tip={make.review.reading(line.outlet).map(reading => advice.finding(make, reading))}
       data-tip-side="top"
-      value={make.sheet.weighed.get(line.outlet)}
+      value={make.sheet.written(line.outlet)}
       on.mount={refusals.explain(element, :kilograms)}
       on.change={book.change(it => it.weigh(line.outlet, value))}
     />

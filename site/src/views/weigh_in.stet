@@ -1,9 +1,11 @@
 // The table of measured weights, with how much of each difference arose at its own box.
 import fields
 import extra/data_table { column }
+import widgets/toasts
 import ../rules/make { Make }
 import ../rules/review { Reading, Verdict }
 import ../rules/units { Hundredths }
+import ../state/book
 import ./words { figure, signed }
 
 pub data Weighing {
@@ -43,7 +45,12 @@ pub view WeighIn(make: Make) {
   live table = data_table.table(@weighings, weighing => weighing.id, columns, is_paged: false)
 
   <section class="record weigh-in">
-    <h2>"Where the yield slipped"</h2>
+    <h2 id="weigh-in" tabindex="-1">"Where the yield slipped"</h2>
+    <div class="row screen-only">
+      <button type="button" disabled={not book.can_fill} on.click={fill_rest()}>
+        "Fill in the rest"
+      </button>
+    </div>
     if @weighings.is_empty() {
       <p class="hint">
         "Nothing has been weighed yet. Each blank that you fill in is listed here."
@@ -66,6 +73,12 @@ pub view WeighIn(make: Make) {
       </p>
     }
   </section>
+}
+
+// The button is disabled once it's pressed, so the focus moves to its heading.
+fn fill_rest() {
+  toasts.show("Filled {book.fill_rest().with_noun("blank", "blanks")}.")
+  Window.focus("weigh-in")
 }
 
 view Cell(weighing: Weighing, field: Text) {

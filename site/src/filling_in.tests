@@ -1,0 +1,163 @@
+import test_tabs { BrowserTab, css, open_tab }
+import ./reading { enter, tag }
+
+with test_tabs
+
+const button = "Fill in the rest"
+const milk = "Actual kg of Milk from Morning milk"
+const left = "Actual kg of Milk left from Milk to skim"
+const curd = "Actual kg of Curd from Tomme vat"
+const whey = "Actual kg of Whey from Tomme vat"
+
+const lines: List<Text> = [
+  "Milk from Morning milk",
+  "Milk drawn off from Milk to skim",
+  "Milk left from Milk to skim",
+  "Cream from Separator",
+  "Skim milk from Separator",
+  "Butter from Churn",
+  "Buttermilk from Churn",
+  "Curd from Tomme vat",
+  "Whey from Tomme vat",
+  "Cheese from Cave",
+  "Ricotta from Whey kettle",
+  "Spent whey from Whey kettle",
+]
+
+const above_the_vat = "600.00 130.31 469.69 13.45 116.60 6.43 6.89"
+const as_predicted = "{above_the_vat} 66.44 516.92 61.13 16.89 489.69"
+const with_light_curd = "{above_the_vat} 64.10 519.26 58.97 16.96 491.91"
+
+// What's in the twelve blanks, with a dash for an empty one.
+fn blanks(tab: BrowserTab) -> Text {
+  values = lines.map(line => tab.value("Actual kg of {line}"))
+  values.map(value => if value.is_empty() { "-" } else { value }).join(" ")
+}
+
+fn filled_after(blank: Str, weight: Str) -> BrowserTab {
+  tab = open_tab("/")
+  enter(tab, blank, weight)
+  tab.click(button)
+  tab
+}
+
+test "an empty sheet gets twelve figures, and no prediction changes" {
+  tab = open_tab("/")
+  predictions = tab.texts(css(".predicted, .makeup, .accounts td"))
+  tab.click(button)
+  expect tab.is_visible("Filled 12 blanks.") and blanks(tab) == as_predicted
+  expect tab.count(css(".short, .unaccounted")) == 0 and tab.is_disabled(button)
+  expect tab.texts(css(".answer")) == ["Skim 130.31 kg of the 600.00 kg of milk."]
+  expect tab.texts(css(".predicted, .makeup, .accounts td")) == predictions
+}
+
+test "light curd is still the slip, and one Undo takes back the other eleven" {
+  tab = filled_after(curd, "64.10")
+  expect tab.is_visible("Filled 11 blanks.") and blanks(tab) == with_light_curd
+  expect tab.texts(css(".slip")) == [
+    "The yield slipped most at Tomme vat. Curd is 2.34 kg (3.52%) under the 66.44 kg predicted.",
+  ]
+
+  if each(false, true) { tab.click("Undo") } else { tab.press("ctrl+z") }
+  expect blanks(tab) == "- - - - - - - 64.10 - - - -" and tab.is_enabled(button)
+  tab.click("Redo")
+  expect blanks(tab) == with_light_curd
+}
+
+test "the figures follow the tank's weight, and the predictions don't" {
+  tab = filled_after(milk, "560")
+  expect blanks(tab) == "560 121.62 438.38 12.55 108.82 6.00 6.43 62.01 482.46 57.05 15.76 457.05"
+  expect tag(tab, "Curd from Tomme vat").starts_with("66.44 kg")
+}
+
+test "what wasn't left was drawn off" {
+  tab = filled_after(left, "480")
+  expect blanks(tab).starts_with("600.00 120.00 480 12.39 107.37 ")
+  expect tab.value(curd) == "67.26"
+}
+
+test "light whey leaves the curd as it should be, and heavy curd leaves no whey" {
+  tab = filled_after(whey, "500")
+  expect blanks(tab) == "{above_the_vat} 66.44 500 61.12 16.33 473.67"
+  tab.click("Next morning")
+  enter(tab, curd, "645")
+  tab.click(button)
+  expect blanks(tab) == "{above_the_vat} 645 0.00 593.40 0.00 0.00"
+}
+
+test "the figures stay put, and one that's cleared is filled again" {
+  tab = open_tab("/")
+  tab.click(button)
+  enter(tab, curd, "64.10")
+  expect blanks(tab) == "{above_the_vat} 64.10 516.92 61.13 16.89 489.69"
+  enter(tab, whey, "")
+  tab.click(button)
+  refilled = "{above_the_vat} 64.10 519.26 61.13 16.89 489.69"
+  expect tab.is_visible("Filled 1 blank.") and blanks(tab) == refilled
+  enter(tab, "Weight of Morning milk", "650")
+  tab.click(css(".kind-vat"))
+  enter(tab, "Moisture in the curd", "40")
+  expect blanks(tab) == refilled
+}
+
+test "the figures are saved and backed up, and the next morning has none" {
+  tab = filled_after(curd, "64.10")
+  tab.reload()
+  expect blanks(tab) == with_light_curd
+  tab.click("Make book")
+  tab.click("Save a backup")
+
+  phone = open_tab("/", browser: "phone")
+  phone.click("Make book")
+  phone.add_file("book.json", "application/json", tab.downloads()[0].body)
+  phone.type(css("input[type=file]"), "book.json")
+  phone.click("Close")
+  expect blanks(phone) == with_light_curd and phone.count(css(".mark")) == 1
+  phone.click("Next morning")
+  expect blanks(phone) == "- - - - - - - - - - - -"
+}
+
+test "only the open sheet is filled, and a weight from another tab is kept" {
+  office = open_tab("/")
+  office.click("Next morning")
+  dairy = open_tab("/")
+  office.focus(button)
+  enter(dairy, curd, "64.10")
+  office.press("enter")
+  expect blanks(office) == with_light_curd and blanks(dairy) == with_light_curd
+  expect dairy.is_disabled(button)
+  office.click("Make book")
+  office.click("Open Tomme, butter and ricotta, Mar 1, 2027")
+  expect blanks(office) == "- - - - - - - - - - - -"
+}
+
+test "an entry counts without Enter, even one that empties the only blank to fill" {
+  tab = open_tab("/")
+  tab.type(curd, "64.10")
+  tab.click(button)
+  expect blanks(tab) == with_light_curd
+  tab.type(whey, "")
+  tab.point_at(css(".weigh-in .row"), 20.0, 10.0)  // The button is still disabled.
+  tab.pointer_down()
+  tab.pointer_up()
+  expect blanks(tab) == with_light_curd
+}
+
+test "a blank sheet has nothing to fill" {
+  tab = open_tab("/")
+  tab.click("New sheet")
+  tab.click("Blank sheet")
+  expect tab.is_disabled(button)
+}
+
+test "on a phone the button is in view, and the printed sheet has the figures without it" {
+  tab = open_tab("/")
+  tab.resize(390, 800)
+  area = tab.bounding_box(button)
+  expect 0.0 <= area.x and area.x + area.width <= 390.0
+  tab.click(button)
+  expect tab.is_visible("Filled 12 blanks.") and not tab.overflows_horizontally(css("html"))
+  tab.set_printing(true)
+  expect lines.all(line => tab.is_visible("Actual kg of {line}")) and blanks(tab) == as_predicted
+  expect not tab.is_visible(button) and not tab.is_visible("Filled 12 blanks.")
+}
