@@ -95,6 +95,9 @@ body {
 
 .handwritten { color: var(--pen); font: italic 700 15px var(--font-heading) }
 
+/* A figure that was filled in is upright, so that it's told from a weight without color too. */
+.handwritten.penciled { color: var(--faint-ink); font-style: normal; font-weight: 400 }
+
 @media print {
   body { background: none }
   .screen-only { display: none !important }

@@ -161,3 +161,50 @@ test "on a phone the button is in view, and the printed sheet has the figures wi
   expect lines.all(line => tab.is_visible("Actual kg of {line}")) and blanks(tab) == as_predicted
   expect not tab.is_visible(button) and not tab.is_visible("Filled 12 blanks.")
 }
+
+fn listed(tab: BrowserTab) -> List<Text> { tab.texts(css(".weigh-in tbody tr:has(b)")) }
+
+test "a figure is penciled in and listed, but only a weight is judged" {
+  tab = filled_after(curd, "64.10")
+  expect tab.count(css(".blank.penciled")) == 11 and tab.texts(css(".mark")) == ["−2.34"]
+  expect listed(tab).size == 12 and tab.count(css(".weigh-in .penciled")) == 11
+  expect listed(tab).has("Curd from Tomme vat 66.44 64.10 0.00 −2.34")
+  expect listed(tab).has("Cheese from Cave 61.13 58.97 – filled in")
+  enter(tab, "Actual kg of Cheese from Cave", "59")
+  expect tab.count(css(".blank.penciled")) == 10
+  expect listed(tab).has("Cheese from Cave 61.13 59.00 −2.16 +0.03")
+}
+
+test "figures that are out of date are never blamed, and don't move the blame" {
+  tab = open_tab("/")
+  tab.click(button)
+  enter(tab, "Weight of Morning milk", "650")
+  expect tab.count(css(".mark, .short")) == 0
+  enter(tab, curd, "70")
+  expect tab.texts(css(".mark, .unaccounted")) == ["−1.98"]
+  expect tab.texts(css(".slip strong")) == ["The yield slipped most at Tomme vat."]
+}
+
+test "Past makes learns from her weights alone" {
+  tab = open_tab("/")
+  for weight in ["64.60", "63.60", "64.10"] {
+    // Once the milk is put right, the figures above the vat are out of date.
+    enter(tab, "Weight of Morning milk", "500")
+    tab.click(button)
+    enter(tab, "Weight of Morning milk", "600")
+    enter(tab, curd, weight)
+    tab.click("Next morning")
+    tab.click(button)
+    tab.click("Next morning")
+  }
+
+  tab.click("Past makes")
+  expect tab.texts(test_tabs.role(:tab))
+    == ["Separator 0", "Tomme vat 3", "Cave 0", "Churn 0", "Whey kettle 0"]
+  expect tab.texts(css(".past-makes tbody tr:has(button)")) == [
+    "Mar 5, 2027 586.29 64.10 10.93 44.03%",
+    "Mar 3, 2027 586.29 63.60 10.85 43.59%",
+    "Mar 1, 2027 586.29 64.60 11.02 44.46%",
+  ]
+  expect tab.is_visible("Use 44.03%")
+}

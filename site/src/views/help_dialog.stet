@@ -17,6 +17,11 @@ pub view HelpDialog(on.close) {
       "what that box gained in cream, curd, ricotta or butter."
     </p>
     <p>
+      <b>"Fill in the rest "</b>
+      "pencils a figure into each empty blank, from the weights above it. A figure stays until you "
+      "type over it or clear it. It isn’t a weight, so no slip or past make goes by it."
+    </p>
+    <p>
       <b>"To redraw, "</b>
       "drag the knob under a tag to another box, or to bare paper for a new one. Click the knob to "
       "split or unlink its line. Click a box for its rates, and move it by dragging or with the "

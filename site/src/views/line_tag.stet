@@ -24,6 +24,7 @@ pub view LineTag(make: Make, line: Line) {
     <b class="predicted">{words.kg(line.stream.weight())}</b>
     <input
       class="blank handwritten"
+      class.penciled={make.sheet.filled.has(line.outlet)}
       inputmode="decimal"
       placeholder="actual"
       autocomplete="off"

@@ -1,9 +1,11 @@
-// The table of measured weights, with how much of each difference arose at its own box.
+// The table of measured weights, with how much of each difference arose at its own box. The
+// figures that were filled in are listed too, but aren't judged.
 import fields
 import extra/data_table { column }
 import widgets/toasts
+import ../rules/flow { Line }
 import ../rules/make { Make }
-import ../rules/review { Reading, Verdict }
+import ../rules/review { Verdict }
 import ../rules/units { Hundredths }
 import ../state/book
 import ./words { figure, signed }
@@ -13,22 +15,24 @@ pub data Weighing {
   line: Text,
   planned: Hundredths,
   weighed: Hundredths,
-  inherited: Hundredths,
-  slip: Hundredths,
-  verdict: Verdict,
+  inherited: Hundredths?,
+  slip: Hundredths?,
+  verdict: Verdict?,
 }
 
 pub Weighing is fields.Fields
 
-fn Weighing.of(make: Make, reading: Reading) -> Weighing {
+fn Weighing.of(make: Make, line: Line) -> Weighing? {
+  weighed = try make.sheet.written(line.outlet)
+  reading = make.review.reading(line.outlet)
   Weighing {
-    id: "{reading.outlet.station}-{reading.outlet.side.name}",
-    line: make.line_name(reading.outlet),
-    planned: reading.planned,
-    weighed: reading.weighed,
-    inherited: reading.inherited(),
-    slip: reading.slip(),
-    verdict: reading.verdict(),
+    id: "{line.outlet.station}-{line.outlet.side.name}",
+    line: make.line_name(line.outlet),
+    planned: units.kilograms(line.stream.weight()),
+    weighed,
+    inherited: reading?.inherited(),
+    slip: reading?.slip(),
+    verdict: reading?.verdict(),
   }
 }
 
@@ -41,7 +45,7 @@ const columns = [
 ]
 
 pub view WeighIn(make: Make) {
-  live weighings = make.review.readings.map(reading => Weighing.of(make, reading))
+  live weighings = make.plan.flow.lines.filter_map(line => Weighing.of(make, line))
   live table = data_table.table(@weighings, weighing => weighing.id, columns, is_paged: false)
 
   <section class="record weigh-in">
@@ -59,6 +63,9 @@ pub view WeighIn(make: Make) {
       <p class="hint">
         "Each box is judged by what really reached it, so light cream isn’t blamed on the churn. "
         "The more lines you weigh, the closer a slip is pinned down."
+        if not make.sheet.filled.is_empty() {
+          " A figure that was filled in isn’t a weight, so it isn’t judged here or in Past makes."
+        }
       </p>
       <data_table.Table table={@table} label="Measured weights" cell={Cell}/>
     }
@@ -85,8 +92,13 @@ view Cell(weighing: Weighing, field: Text) {
   match field {
     "line" => "{weighing.line}"
     "planned" => "{figure(weighing.planned)}"
-    "weighed" => <b class="handwritten">{figure(weighing.weighed)}</b>
-    "inherited" => "{signed(weighing.inherited)}"
-    else => <b class.short={weighing.verdict == :under}>{signed(weighing.slip)}</b>
+    "weighed" =>
+      <b class="handwritten" class.penciled={weighing.verdict is none}>{figure(weighing.weighed)}</b>
+    "inherited" => "{weighing.inherited.map(signed) else "–"}"
+    else => if weighing.slip is some(slip) {
+      <b class.short={weighing.verdict is some(:under)}>{signed(slip)}</b>
+    } else {
+      <span class="hint">"filled in"</span>
+    }
   }
 }
