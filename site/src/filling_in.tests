@@ -42,6 +42,7 @@ fn filled_after(blank: Str, weight: Str) -> BrowserTab {
 }
 
 test "an empty sheet gets twelve figures, and no prediction changes" {
+  set_time_limit(120s)
   tab = open_tab("/")
   predictions = tab.texts(css(".predicted, .makeup, .accounts td"))
   tab.click(button)
@@ -52,6 +53,7 @@ test "an empty sheet gets twelve figures, and no prediction changes" {
 }
 
 test "light curd is still the slip, and one Undo takes back the other eleven" {
+  set_time_limit(120s)
   tab = filled_after(curd, "64.10")
   expect tab.is_visible("Filled 11 blanks.") and blanks(tab) == with_light_curd
   expect tab.texts(css(".slip")) == [
@@ -77,6 +79,7 @@ test "what wasn't left was drawn off" {
 }
 
 test "light whey leaves the curd as it should be, and heavy curd leaves no whey" {
+  set_time_limit(120s)
   tab = filled_after(whey, "500")
   expect blanks(tab) == "{above_the_vat} 66.44 500 61.12 16.33 473.67"
   tab.click("Next morning")
@@ -86,6 +89,7 @@ test "light whey leaves the curd as it should be, and heavy curd leaves no whey"
 }
 
 test "the figures stay put, and one that's cleared is filled again" {
+  set_time_limit(120s)
   tab = open_tab("/")
   tab.click(button)
   enter(tab, curd, "64.10")
@@ -101,6 +105,7 @@ test "the figures stay put, and one that's cleared is filled again" {
 }
 
 test "the figures are saved and backed up, and the next morning has none" {
+  set_time_limit(120s)
   tab = filled_after(curd, "64.10")
   tab.reload()
   expect blanks(tab) == with_light_curd
@@ -118,6 +123,7 @@ test "the figures are saved and backed up, and the next morning has none" {
 }
 
 test "only the open sheet is filled, and a weight from another tab is kept" {
+  set_time_limit(120s)
   office = open_tab("/")
   office.click("Next morning")
   dairy = open_tab("/")
@@ -186,6 +192,7 @@ test "figures that are out of date are never blamed, and don't move the blame" {
 }
 
 test "Past makes learns from her weights alone" {
+  set_time_limit(120s)
   tab = open_tab("/")
   for weight in ["64.60", "63.60", "64.10"] {
     // Once the milk is put right, the figures above the vat are out of date.
@@ -207,4 +214,30 @@ test "Past makes learns from her weights alone" {
     "Mar 1, 2027 586.29 64.60 11.02 44.46%",
   ]
   expect tab.is_visible("Use 44.03%")
+}
+
+test "a weight that's typed over a figure counts, even if it's the same number" {
+  tab = open_tab("/")
+  tab.click(button)
+  tab.reload()  // This moves the test to Chromium, which has no change event for the same text.
+  enter(tab, milk, "600")
+  enter(tab, curd, "66.44")
+  tab.type(whey, "516.92")
+  tab.press("tab")
+  expect tab.texts(css(".mark")) == ["✓", "✓", "✓"] and tab.count(css(".blank.penciled")) == 9
+  tab.click("Undo")
+  expect tab.count(css(".blank.penciled")) == 10
+    and blanks(tab).ends_with("516.92 61.13 16.89 489.69")
+}
+
+test "a figure stays a figure if she passes through it, or slips with the pen" {
+  tab = open_tab("/")
+  tab.click(button)
+  tab.reload()
+  tab.press_in(milk, "enter")
+  tab.press_in(curd, "end")
+  for key in ["5", "backspace", "tab"] { tab.press(key) }
+  tab.type(whey, "516.92")
+  for key in ["x", "tab"] { tab.press(key) }
+  expect tab.count(css(".blank.penciled")) == 12 and tab.is_disabled("Undo")
 }

@@ -10,6 +10,27 @@ import ./refusals
 import ./words
 
 pub view LineTag(make: Make, line: Line) {
+  // A weight that's typed over the very same figure is no change to the browser.
+  var is_retyped = false
+
+  // With an `on.input` attribute, Stet would put the saved number back after each key.
+  fn listen(field: HTMLInputElement) {
+    refusals.explain(field, :kilograms)
+    field.on_input(event => {
+      figure = book.sheet.filled.get(line.outlet) else return
+      is_deletion = event.as<InputEvent>() is some(input) and input.data is none
+      @is_retyped = field.value == "{figure}" and not is_deletion
+    })
+  }
+
+  fn keep_retyped() {
+    if @is_retyped and book.sheet.filled.get(line.outlet) is some(same) {
+      book.change(it => it.weigh(line.outlet, same))
+    }
+
+    @is_retyped = false
+  }
+
   <div
     class="tag"
     role="group"
@@ -32,8 +53,10 @@ pub view LineTag(make: Make, line: Line) {
       data-tip={make.review.reading(line.outlet).map(reading => advice.finding(make, reading))}
       data-tip-side="top"
       value={make.sheet.written(line.outlet)}
-      on.mount={refusals.explain(element, :kilograms)}
+      on.mount={listen(element)}
       on.change={book.change(it => it.weigh(line.outlet, value))}
+      on.keydown.enter={keep_retyped()}
+      on.blur={keep_retyped()}
     />
     if make.review.reading(line.outlet) is some(reading) {
       <span class="mark {reading.verdict().name}" data-tip={advice.finding(make, reading)}>
