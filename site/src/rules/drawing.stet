@@ -14,7 +14,7 @@ const usual_paper_width = 920
 
 // Adds a box with the middle of its top edge as near to `point` as there's room for.
 pub fn add_near(edit sheet: Sheet, process: Process, name: Str, point: Point) -> Id {
-  claim identical(sheet.weighed, old sheet.weighed)
+  claim identical(sheet.weighed, old sheet.weighed) and identical(sheet.filled, old sheet.filled)
   claim identical(sheet.links.targets, old sheet.links.targets)
   claim not (old sheet.stations).has(result) and sheet.keeps_other_boxes(old sheet, result)
   claim sheet.stations.get(result)?.process == process
@@ -27,7 +27,7 @@ pub fn add_near(edit sheet: Sheet, process: Process, name: Str, point: Point) ->
 
 // Adds a box for an outlet to pour into. Without a `point`, it goes under that outlet.
 pub fn add_after(edit sheet: Sheet, outlet: Outlet, kind: Kind, name: Str, point: Point?) -> Id {
-  claim identical(sheet.weighed, old sheet.weighed)
+  claim identical(sheet.weighed, old sheet.weighed) and identical(sheet.filled, old sheet.filled)
   claim sheet.links.targets.get(outlet) == result
     and sheet.links.keeps_other_lines(old sheet.links, outlet)
   claim not (old sheet.stations).has(result) and sheet.keeps_other_boxes(old sheet, result)
@@ -40,7 +40,7 @@ pub fn add_after(edit sheet: Sheet, outlet: Outlet, kind: Kind, name: Str, point
 
 // Puts a split into a line. What it doesn't draw off goes on to wherever the line went.
 pub fn split_line(edit sheet: Sheet, outlet: Outlet) -> Id {
-  claim identical(sheet.weighed, old sheet.weighed)
+  claim identical(sheet.weighed, old sheet.weighed) and identical(sheet.filled, old sheet.filled)
   claim every from: Outlet {
     sheet.links.targets.get(from)
       == if from == outlet {

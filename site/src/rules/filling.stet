@@ -1,16 +1,34 @@
 // Works out a figure for each empty blank, from the weights and figures that are already written.
 import ./actual
 import ./flow { Line, Openings, Step }
+import ./links { Outlet }
 import ./process { Side }
 import ./sheet { Sheet }
 import ./units { Kilograms }
 
 // Goes from the tanks down, and returns how many blanks it filled.
 pub fn fill_rest(edit sheet: Sheet, openings: Openings) -> Int {
+  // No figure passes for a weight, so none is ever a slip or a past make.
+  claim identical(sheet.weighed, old sheet.weighed)
+
+  // The predictions, and how much to skim, are worked out from the boxes and lines alone.
+  claim identical(sheet.stations, old sheet.stations) and identical(sheet.links, old sheet.links)
+  claim sheet.title == old sheet.title and sheet.day == old sheet.day
+  claim sheet.notes == old sheet.notes
+
+  claim only_fills_empty_blanks(old sheet, sheet)
+  claim result == sheet.filled.size - old sheet.filled.size
+
   var page = as_if_weighed(sheet), lines = List<Line>(), count = 0
   for id in copy sheet.links.order {
+    invariant only_fills_empty_blanks(old sheet, sheet) and shows_the_same(page, sheet)
+    invariant count == sheet.filled.size - old sheet.filled.size
+
     step = flow.visit(page, id, flow.arriving(lines, id), openings)
     for side in Side.all {
+      invariant only_fills_empty_blanks(old sheet, sheet) and shows_the_same(page, sheet)
+      invariant count == sheet.filled.size - old sheet.filled.size
+
       figure = figure_for(page, step, side) else continue
       sheet.fill(step.outlet(side), figure)
       page.weigh(step.outlet(side), figure)
@@ -23,6 +41,13 @@ pub fn fill_rest(edit sheet: Sheet, openings: Openings) -> Int {
   count
 }
 
+spec fn only_fills_empty_blanks(before: Sheet, after: Sheet) -> Bool {
+  every outlet: Outlet {
+    after.written(outlet) == before.written(outlet)
+      or (before.has_outlet(outlet) and before.written(outlet) is none)
+  }
+}
+
 // An empty blank isn't enough, since its line may be too heavy to write.
 pub fn can_fill(sheet: Sheet, openings: Openings) -> Bool {
   var trial = copy sheet
@@ -31,13 +56,50 @@ pub fn can_fill(sheet: Sheet, openings: Openings) -> Bool {
 
 // A figure follows from every number above it, so here alone the earlier figures count as weights.
 fn as_if_weighed(sheet: Sheet) -> Sheet {
+  claim shows_the_same(result, sheet)
+
   var page = copy sheet
-  for outlet, figure in sheet.filled { page.weigh(outlet, figure) }
+  for outlet, figure in sheet.filled {
+    invariant identical(page.stations, sheet.stations)
+    invariant every blank: Outlet {
+      if sheet.has_outlet(blank) {
+        page.weighed.get(blank) == if _rest.has(blank) { none } else { sheet.written(blank) }
+      }
+    }
+
+    page.weigh(outlet, figure)
+  }
+
   page
+}
+
+spec fn shows_the_same(page: Sheet, sheet: Sheet) -> Bool {
+  identical(page.stations, sheet.stations) and every outlet: Outlet {
+    if sheet.has_outlet(outlet) { page.weighed.get(outlet) == sheet.written(outlet) }
+  }
+}
+
+// The milligrams that belong in an empty blank. A number beside it that's just as expected stands
+// for exactly that, so its rounding isn't passed on.
+spec fn due(page: Sheet, step: Step, side: Side) -> Int {
+  (own, other) = (step.weight_from(side), step.weight_from(side.other()))
+  beside = step.outlet(side.other())
+  if page.has_outlet(beside)
+      and page.weighed.get(beside) is some(number)
+      and not units.is_rounded(number, other)
+      and (side == :second or page.stations.get(step.id)?.process is some(:split(_))) {
+    return max(0, own + other - number.units * 10_000)
+  }
+
+  own
 }
 
 // What a box makes doesn't go by its other line, so light whey is no reason for more curd.
 fn figure_for(page: Sheet, step: Step, side: Side) -> Kilograms? {
+  spec is_empty = page.has_outlet(step.outlet(side)) and not page.weighed.has(step.outlet(side))
+  claim (result is not none) == (is_empty and due(page, step, side) < 100_000_005_000)
+  claim if result is some(figure) { units.is_rounded(figure, due(page, step, side)) }
+
   if not page.has_outlet(step.outlet(side)) or page.weighed.has(step.outlet(side)) { return none }
 
   takes_what_is_left = side == :second or page.stations[step.id].kind() == :split

@@ -63,7 +63,7 @@ pub spec fn Sheet.keeps_other_boxes(self, before: Sheet, id: Id) -> Bool {
 }
 
 pub fn Sheet.add(edit self, take station: Station) -> ignorable Id {
-  claim identical(@weighed, old @weighed)
+  claim identical(@weighed, old @weighed) and identical(@filled, old @filled)
   claim identical(@links.targets, old @links.targets) and @keeps_other_boxes(old self, result)
   claim not (old @stations).has(result) and @stations.get(result) == old station
 
@@ -80,6 +80,10 @@ pub fn Sheet.remove(edit self, id: Id) {
     outlet.station == id or @weighed.get(outlet) == weight
   }
 
+  claim every outlet, figure in old @filled {
+    outlet.station == id or @filled.get(outlet) == figure
+  }
+
   claim every outlet: Outlet {
     @links.targets.get(outlet) == (old @links).target_without(outlet, id)
   }
@@ -93,7 +97,7 @@ pub fn Sheet.remove(edit self, id: Id) {
 }
 
 pub fn Sheet.rename(edit self, id: Id, name: Str) {
-  claim identical(@weighed, old @weighed)
+  claim identical(@weighed, old @weighed) and identical(@filled, old @filled)
   claim identical(@links, old @links) and @keeps_other_boxes(old self, id)
   claim @stations.get(id)?.process == (old @stations).get(id)?.process
 
@@ -102,7 +106,7 @@ pub fn Sheet.rename(edit self, id: Id, name: Str) {
 }
 
 pub fn Sheet.move(edit self, id: Id, spot: Spot) {
-  claim identical(@weighed, old @weighed)
+  claim identical(@weighed, old @weighed) and identical(@filled, old @filled)
   claim identical(@links, old @links) and @keeps_other_boxes(old self, id)
   claim if (old @stations).get(id) is some(before) {
     @stations.get(id) == Station { ..before, spot }
@@ -113,7 +117,7 @@ pub fn Sheet.move(edit self, id: Id, spot: Spot) {
 
 // Changes a box's settings. It stays the same kind of box, so that it keeps its outlets.
 pub fn Sheet.adjust(edit self, id: Id, process: Process) {
-  claim identical(@weighed, old @weighed)
+  claim identical(@weighed, old @weighed) and identical(@filled, old @filled)
   claim identical(@links, old @links) and @keeps_other_boxes(old self, id)
   claim if (old @stations).get(id) is some(before) {
     @stations.get(id)
@@ -127,7 +131,7 @@ pub fn Sheet.adjust(edit self, id: Id, process: Process) {
 
 // Sets the one rate that a box's weights can settle, if its field would accept that.
 pub fn Sheet.use_rate(edit self, id: Id, percent: Percent) {
-  claim identical(@weighed, old @weighed)
+  claim identical(@weighed, old @weighed) and identical(@filled, old @filled)
   claim identical(@links, old @links) and @keeps_other_boxes(old self, id)
   claim @title == old @title and @day == old @day and @notes == old @notes
   claim if (old @stations).get(id) is some(before) {
@@ -144,7 +148,7 @@ pub fn Sheet.has_outlet(self, outlet: Outlet) -> Bool {
 }
 
 pub fn Sheet.link(edit self, outlet: Outlet, to: Id) -> Refusal? {
-  claim identical(@weighed, old @weighed)
+  claim identical(@weighed, old @weighed) and identical(@filled, old @filled)
   claim if result is none { @links.targets.get(outlet) == to } else { identical(self, old self) }
   claim identical(@stations, old @stations) and @links.keeps_other_lines(old @links, outlet)
   claim (result is some(:missing)) == not (@has_outlet(outlet) and @stations.has(to))
@@ -155,7 +159,7 @@ pub fn Sheet.link(edit self, outlet: Outlet, to: Id) -> Refusal? {
 }
 
 pub fn Sheet.unlink(edit self, outlet: Outlet) {
-  claim identical(@weighed, old @weighed)
+  claim identical(@weighed, old @weighed) and identical(@filled, old @filled)
   claim identical(@stations, old @stations) and @links.keeps_other_lines(old @links, outlet)
   claim not @links.targets.has(outlet)
 
@@ -170,9 +174,13 @@ pub fn Sheet.written(self, outlet: Outlet) -> Kilograms? {
 // Writes a weight in one blank, or rubs it out. Any figure that was there goes.
 pub fn Sheet.weigh(edit self, outlet: Outlet, weight: Kilograms?) {
   claim identical(@stations, old @stations) and identical(@links, old @links)
-  claim if @has_outlet(outlet) { @weighed.get(outlet) == weight }
+  claim if @has_outlet(outlet) { @weighed.get(outlet) == weight and not @filled.has(outlet) }
   claim every other: Outlet {
     other == outlet or @weighed.get(other) == (old @weighed).get(other)
+  }
+
+  claim every other: Outlet {
+    other == outlet or @filled.get(other) == (old @filled).get(other)
   }
 
   if not @has_outlet(outlet) { return }
@@ -192,7 +200,7 @@ pub fn Sheet.fill(edit self, outlet: Outlet, figure: Kilograms) {
 // The same make on a fresh sheet, with its blanks empty.
 pub fn Sheet.copy_for(self, day: time.Date) -> Sheet {
   claim identical(result.stations, @stations) and identical(result.links, @links)
-  claim result.weighed.is_empty()
+  claim result.weighed.is_empty() and result.filled.is_empty()
 
   Sheet { ..self, day, notes: "", weighed: Map(), filled: Map() }
 }

@@ -92,8 +92,9 @@ view Cell(weighing: Weighing, field: Text) {
   match field {
     "line" => "{weighing.line}"
     "planned" => "{figure(weighing.planned)}"
-    "weighed" =>
-      <b class="handwritten" class.penciled={weighing.verdict is none}>{figure(weighing.weighed)}</b>
+    "weighed" => <b class="handwritten" class.penciled={weighing.verdict is none}>
+      {figure(weighing.weighed)}
+    </b>
     "inherited" => "{weighing.inherited.map(signed) else "–"}"
     else => if weighing.slip is some(slip) {
       <b class.short={weighing.verdict is some(:under)}>{signed(slip)}</b>
