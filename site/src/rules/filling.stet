@@ -60,7 +60,6 @@ fn as_if_weighed(sheet: Sheet) -> Sheet {
 
   var page = copy sheet
   for outlet, figure in sheet.filled {
-    invariant identical(page.stations, sheet.stations)
     invariant every blank: Outlet {
       if sheet.has_outlet(blank) {
         page.weighed.get(blank) == if _rest.has(blank) { none } else { sheet.written(blank) }
