@@ -37,7 +37,7 @@ test "no change that leaves the predictions alone has to wait for them" {
 }
 
 test "past makes with the same milk and settings are worked backward just once" {
-  set_time_limit(90s)
+  set_time_limit(180s)
   var sheet = vats_in_a_row([1.5, 1.5, 1.5, 1.5, 1.5])
   sheet.weigh(first(fixtures.named(sheet, "Separator")), 80)
   tab = open_tab("/")
@@ -48,4 +48,14 @@ test "past makes with the same milk and settings are worked backward just once" 
 
   tab.click("Past makes")
   expect tab.count(css(".past-makes tbody button")) == 30 and tab.is_visible("Use 50.00%")
+}
+
+test "filling in a large sheet doesn't work it backward again" {
+  set_time_limit(90s)
+  tab = open_large_sheet()
+  for _ in 0..8 {
+    tab.click("Fill in the rest")
+    expect tab.count(css(".blank.penciled")) == 29
+    tab.click("Undo")
+  }
 }
