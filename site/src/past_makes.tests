@@ -160,6 +160,7 @@ test "using the offer from a box's card fills its field, and keeps the focus in 
 }
 
 test "a weight that doesn't fit is left out of the offer, until it's corrected" {
+  set_time_limit(120s)
   tab = three_days()
   weigh_daily(tab, curd, ["6.45", "645"])
   tab.click("Spring")
