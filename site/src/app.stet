@@ -7,6 +7,7 @@ import ./state/book
 import ./state/commands
 import ./state/leaving
 import ./state/pencil
+import ./state/typing
 import ./views/accounts { Accounts }
 import ./views/diagram { Diagram }
 import ./views/heading { Heading, Notes }
@@ -20,8 +21,13 @@ import ./views/yields { Yields }
 // A sheet's weights can't be brought back once it's deleted, so nothing deletes one without a yes.
 claim before book.tear_out(_) { dialog.confirm returned true }
 
+fn listen() {
+  typing.listen()
+  leaving.listen()
+}
+
 view Page() {
-  <div class="desk light" on.mount={leaving.listen()} on.keydown={commands.press(event)}>
+  <div class="desk light" on.mount={listen()} on.keydown={commands.press(event)}>
     <TopBar/>
     if not book.is_loading { <OpenSheet key={book.open_key} make={book.worked}/> }
     <dialog.ConfirmDialog/>

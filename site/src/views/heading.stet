@@ -4,6 +4,7 @@ import locale
 import widgets/toasts
 import ../rules/sheet { Sheet }
 import ../state/book
+import ../state/typing
 
 pub view Heading(sheet: Sheet) {
   fn start_next_morning() {
@@ -16,6 +17,7 @@ pub view Heading(sheet: Sheet) {
 
   <div class="heading">
     <input
+      key={typing.fresh_starts}
       class="title"
       aria-label="Title"
       maxlength="60"
@@ -23,6 +25,7 @@ pub view Heading(sheet: Sheet) {
       on.change={if not value.is_blank() { book.change(it => it.title = value.trim()) }}
     />
     <input
+      key={typing.fresh_starts}
       type="date"
       class="handwritten"
       aria-label="Date"

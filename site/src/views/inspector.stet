@@ -6,6 +6,7 @@ import ../rules/process { Process }
 import ../rules/rate
 import ../state/book
 import ../state/pencil
+import ../state/typing
 import ./milk_fields { MilkFields }
 import ./past_dialog { PastDialog }
 import ./rate_fields { CurdlingFields, PercentField, SkimmingFields }
@@ -28,6 +29,7 @@ pub view Inspector(make: Make, id: Id) {
     </h2>
     <p class="hint">{station.kind().purpose}</p>
     <input
+      key={typing.fresh_starts}
       aria-label="Name"
       maxlength="40"
       value={station.name}

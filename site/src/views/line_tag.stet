@@ -5,6 +5,7 @@ import ../rules/flow { Line }
 import ../rules/layout
 import ../rules/make { Make }
 import ../state/book
+import ../state/typing
 import ./advice
 import ./refusals
 import ./words
@@ -15,6 +16,7 @@ pub view LineTag(make: Make, line: Line) {
 
   // With an `on.input` attribute, Stet would put the saved number back after each key.
   fn listen(field: HTMLInputElement) {
+    @is_retyped = false
     refusals.explain(field, :kilograms)
     field.on_input(event => {
       figure = book.sheet.filled.get(line.outlet) else return
@@ -44,6 +46,7 @@ pub view LineTag(make: Make, line: Line) {
     <span class="what">{make.line_label(line.outlet)}</span>
     <b class="predicted">{words.kg(line.stream.weight())}</b>
     <input
+      key={typing.fresh_starts}
       class="blank handwritten"
       class.penciled={make.sheet.filled.has(line.outlet)}
       inputmode="decimal"

@@ -5,6 +5,7 @@ import ../rules/make { Make }
 import ../rules/process { Curdling }
 import ../rules/units { Hundredths, Ratio }
 import ../state/book
+import ../state/typing
 import ./advice
 import ./refusals
 
@@ -45,6 +46,7 @@ pub view TargetFields(make: Make, id: Id, rates: Curdling, target: Ratio?) {
       on.change={book.end_gesture()}
     />
     <input
+      key={typing.fresh_starts}
       class="ratio"
       inputmode="decimal"
       aria-label="Target for {name}"
