@@ -52,6 +52,19 @@ test "three days of curd are listed for the vat, and for no other box" {
   expect rows(tab).is_empty() and tab.has_text(css(".history"), "Churn has no past makes.")
 }
 
+test "light whey doesn't teach the cave that it dries more" {
+  tab = open_tab("/")
+  for _ in 0..3 {
+    enter(tab, "Actual kg of Whey from Tomme vat", "500")
+    weigh_daily(tab, "Actual kg of Cheese from Cave", ["61.13"])
+  }
+
+  tab.click("Past makes")
+  choose(tab, "Cave")
+  expect rows(tab) == [3, 2, 1].map(day => "Mar {day}, 2027 66.44 61.13 92.00 7.99%")
+  expect tab.is_visible("Use 7.99%")
+}
+
 test "a day opens its sheet, which lists only the days before it" {
   tab = three_days()
   tab.click("Past makes")

@@ -7,6 +7,7 @@ const cream = "Actual kg of Cream from Separator"
 const butter = "Actual kg of Butter from Churn"
 const curd = "Actual kg of Curd from Tomme vat"
 const whey = "Actual kg of Whey from Tomme vat"
+const cheese = "Actual kg of Cheese from Cave"
 
 test "the yields list each product with its share of the 25.2 kg of fat" {
   expect open_tab("/").texts(css(".yield")) == [
@@ -157,6 +158,42 @@ test "thin cream isn't blamed on the churn" {
   enter(tab, butter, "6.43")
   expect tab.texts(css(".slip")) == ["Nothing that you’ve weighed has slipped."]
   expect tab.texts(css(".mark")) == ["✓", "+2.55", "✓"]
+}
+
+test "light whey is put down to the vat, and not to the cave" {
+  tab = open_tab("/")
+  enter(tab, whey, "500")
+  enter(tab, cheese, "61.13")
+  for is_filled in [false, true] {
+    if is_filled { tab.click("Fill in the rest") }
+    expect tab.texts(css(".slip")) == [
+      "The yield slipped most at Tomme vat. Whey is 16.92 kg (3.27%) under the 516.92 kg predicted.",
+    ]
+    expect tab.texts(css(".mark, .unaccounted"))
+      == ["−16.92", "✓", "Unaccounted loss at Tomme vat: 16.92 kg."]
+  }
+
+  expect tab.value(curd) == "66.44"
+  enter(tab, whey, "515")
+  expect tab.texts(css(".slip")) == ["Nothing that you’ve weighed has slipped."]
+}
+
+test "heavy whey doesn't hide a slip at the cave" {
+  tab = open_tab("/")
+  enter(tab, whey, "521")
+  enter(tab, cheese, "57.50")
+  expect tab.texts(css(".slip"))
+    == ["The yield slipped most at Cave. Cheese is 3.63 kg (5.94%) under the 61.13 kg predicted."]
+}
+
+test "heavy skim milk doesn't hide a slip at the churn" {
+  tab = open_tab("/")
+  enter(tab, "Actual kg of Skim milk from Separator", "117.50")
+  enter(tab, butter, "6.00")
+  expect tab.texts(css(".slip"))
+    == ["The yield slipped most at Churn. Butter is 0.43 kg (6.69%) under the 6.43 kg predicted."]
+  expect tab.texts(css(".unaccounted"))
+    == ["Unaccounted gain at Separator: 0.90 kg. Check the scale, or the box’s settings."]
 }
 
 test "a weight that's written without Enter is kept when the tablet is put down" {
