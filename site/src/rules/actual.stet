@@ -1,7 +1,7 @@
 // Follows the milk a second time, with each measured weight in place of its prediction.
 import ./balance { carried_to }
 import ./flow { Flow, Line, Openings, Step }
-import ./links { Outlet }
+import ./links { Id, Outlet }
 import ./process { Side }
 import ./sheet { Sheet }
 import ./stream { Part, Stream }
@@ -10,6 +10,11 @@ import ./units { Milligrams }
 // Cream that comes light from a separator is either less of the same stuff, or has its fat in less
 // liquid.
 pub type LightCream = less | thicker
+
+// Whether a box's first line is cream, curd, ricotta or butter.
+pub spec fn has_yield(sheet: Sheet, id: Id) -> Bool {
+  sheet.stations.get(id)?.kind() is some(:separator | :vat | :kettle | :churn)
+}
 
 // Whether all of a box's weights are just what's expected of it, as far as a blank can say.
 spec fn went_as_expected(sheet: Sheet, step: Step) -> Bool {
@@ -54,6 +59,7 @@ pub fn follow(sheet: Sheet, openings: Openings, light_cream: LightCream = :less)
   claim every line in result.lines { line.to == sheet.links.targets.get(line.outlet) }
   claim have_real_weights(sheet, result.steps, result.lines)
   claim invent_nothing(sheet, result.steps, result.lines)
+  claim keep_unweighed_yields(sheet, result.steps, result.lines)
 
   var steps = List<Step>(), lines = List<Line>()
   for at, id in sheet.links.order {
@@ -77,6 +83,7 @@ pub fn follow(sheet: Sheet, openings: Openings, light_cream: LightCream = :less)
 
     invariant have_real_weights(sheet, steps, lines)
     invariant invent_nothing(sheet, steps, lines)
+    invariant keep_unweighed_yields(sheet, steps, lines)
 
     step = flow.visit(sheet, id, flow.arriving(lines, id), openings)
     leaving = lines_from(sheet, step, light_cream)
@@ -113,6 +120,20 @@ spec fn invent_nothing(sheet: Sheet, steps: [Step], lines: [Line]) -> Bool {
   }
 }
 
+// A yield that wasn't weighed is just what its box made, in fat and protein too. So no weight
+// beside it can put the blame on a box further down, or take it off one.
+spec fn keep_unweighed_yields(sheet: Sheet, steps: [Step], lines: [Line]) -> Bool {
+  every line in lines {
+    every step in steps {
+      if line.outlet == step.outlet(:first)
+          and has_yield(sheet, step.id)
+          and not sheet.weighed.has(line.outlet) {
+        line.stream == step.outcome.from(:first)
+      }
+    }
+  }
+}
+
 // However heavy it is, what a box makes has no more fat or protein than it had for both its lines.
 // A heavy line from a tank or a split only means that there was more milk.
 spec fn could_be_made(sheet: Sheet, step: Step, line: Line) -> Bool {
@@ -137,6 +158,7 @@ pub fn lines_from(sheet: Sheet, step: Step, light_cream: LightCream) -> List<Lin
   }
 
   claim every line in result { could_be_made(sheet, step, line) }
+  claim keep_unweighed_yields(sheet, [step], result)
 
   flow.lines_from(sheet, step)
     .map(line => Line { ..line, stream: stream_on(sheet, step, line.outlet.side, light_cream) })

@@ -2,7 +2,7 @@
 //
 // Butter that's light because the cream was light isn't the churn's fault. So each box is judged
 // by what really reached it, which actual.stet works out.
-import ./actual
+import ./actual { has_yield }
 import ./flow { Flow, Line, Step }
 import ./links { Id, Outlet }
 import ./plan { Plan }
@@ -70,10 +70,6 @@ fn is_near(weight: Hundredths, wanted: Hundredths) -> Bool {
 // Once all of a box's outlets are weighed, what entered it and didn't come out is `unaccounted`
 // for. That's negative if more came out than went in.
 pub data Review { actual: Flow, readings: List<Reading>, unaccounted: Map<Id, Hundredths> }
-
-spec fn has_yield(sheet: Sheet, id: Id) -> Bool {
-  sheet.stations.get(id)?.kind() is some(:separator | :vat | :kettle | :churn)
-}
 
 // Cream, curd, ricotta or butter that weighs at least what was expected.
 spec fn is_good_yield(sheet: Sheet, reading: Reading) -> Bool {
