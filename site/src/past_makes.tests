@@ -61,7 +61,7 @@ test "light whey doesn't teach the cave that it dries more" {
 
   tab.click("Past makes")
   choose(tab, "Cave")
-  expect rows(tab) == [3, 2, 1].map(day => "Mar {day}, 2027 66.44 61.13 92.00 7.99%")
+  expect rows(tab) == [3, 2, 1].map(day => "Mar {day}, 2027 66.44 61.13 92.01 7.99%")
   expect tab.is_visible("Use 7.99%")
 }
 

@@ -26,13 +26,15 @@ spec fn went_as_expected(sheet: Sheet, step: Step) -> Bool {
   }
 }
 
-// What a line really carried. If it wasn't weighed, that's whatever the box's other line left for
-// it. If the box went as expected, the rounding of its weights isn't passed on as a loss or a gain.
+// What a line really carried. If it wasn't weighed, a yield is what its box should make, and any
+// other line has what's left. If the box went as expected, the rounding of its weights isn't passed
+// on as a loss or a gain.
 pub spec fn real_weight(sheet: Sheet, step: Step, side: Side) -> Int {
   (own, other) = (step.outlet(side), step.outlet(side.other()))
   if not sheet.has_outlet(own) { return 0 }
   if went_as_expected(sheet, step) { return step.weight_from(side) }
   if sheet.weighed.get(own) is some(weight) { return weight.units * 10_000 }
+  if side == :first and has_yield(sheet, step.id) { return step.weight_from(side) }
   if sheet.has_outlet(other) and sheet.weighed.get(other) is some(taken) {
     return max(0, step.weight_from(:first) + step.weight_from(:second) - taken.units * 10_000)
   }
@@ -222,8 +224,13 @@ pub fn weight_on(sheet: Sheet, step: Step, side: Side) -> Milligrams {
     return step.outcome.from(side).weight()
   }
 
+  if measured(sheet, step.outlet(side)) is some(weight) { return weight }
+  if side == :first and sheet.stations[step.id].kind().has_yield() {
+    return step.outcome.from(side).weight()
+  }
+
   taken = measured(sheet, step.outlet(side.other())) else step.outcome.from(side.other()).weight()
-  measured(sheet, step.outlet(side)) else max(0, both_lines(step) - taken)
+  max(0, both_lines(step) - taken)
 }
 
 fn is_off(sheet: Sheet, step: Step, side: Side) -> Bool {

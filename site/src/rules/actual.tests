@@ -20,8 +20,12 @@ test "thick cream has no more fat than it weighs" {
   expect followed(first(separator), 0, :thicker).input_of(churn).is_empty()
 }
 
-test "cream is thicker too if it's the heavy skim milk that shows it to be light" {
-  expect followed(second(separator), 460, :thicker) == followed(first(separator), 40, :thicker)
+test "cream that wasn't weighed is as it should be, whatever the skim milk weighed" (
+  skim: Kilograms,
+  light_cream: LightCream,
+) {
+  expect followed(second(separator), skim, light_cream).input_of(churn)
+    == Stream { fat: 20_000_000, protein: 937_500, serum: 29_062_500 }
 }
 
 test "no other line is thicker, and nor is cream that isn't light" {

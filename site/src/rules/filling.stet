@@ -93,20 +93,11 @@ spec fn due(page: Sheet, step: Step, side: Side) -> Int {
   own
 }
 
-// What a box makes doesn't go by its other line, so light whey is no reason for more curd.
 fn figure_for(page: Sheet, step: Step, side: Side) -> Kilograms? {
   spec is_empty = page.has_outlet(step.outlet(side)) and not page.weighed.has(step.outlet(side))
   claim (result is not none) == (is_empty and due(page, step, side) < 100_000_005_000)
   claim if result is some(figure) { units.is_rounded(figure, due(page, step, side)) }
 
   if not page.has_outlet(step.outlet(side)) or page.weighed.has(step.outlet(side)) { return none }
-
-  takes_what_is_left = side == :second or page.stations[step.id].kind() == :split
-  weight = if takes_what_is_left {
-    actual.weight_on(page, step, side)
-  } else {
-    step.outcome.from(side).weight()
-  }
-
-  Kilograms.of(units.kilograms(weight))
+  Kilograms.of(units.kilograms(actual.weight_on(page, step, side)))
 }

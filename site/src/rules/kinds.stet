@@ -29,6 +29,9 @@ pub fn Kind.of(process: Process) -> Kind {
   }
 }
 
+// Whether the box's first line is a yield, which is cream, curd, ricotta or butter.
+pub fn Kind.has_yield(self) -> Bool { self is :separator | :vat | :kettle | :churn }
+
 pub fn Kind.usual_process(self) -> Process {
   claim Kind.of(result) == self
 

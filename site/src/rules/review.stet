@@ -265,7 +265,7 @@ fn readings_at(sheet: Sheet, plan: Plan, step: Step, unaccounted: Hundredths) ->
   kind = sheet.stations[step.id].kind()
   readings = flow.lines_from(sheet, step).filter_map(line => reading_of(sheet, plan, line))
   [made, other] = readings else return readings
-  if kind is not :separator | :vat | :kettle | :churn or made.slip() < 0 { return readings }
+  if not kind.has_yield() or made.slip() < 0 { return readings }
 
   // Each line is rounded apart, so a gain that accounts for everything can look 10 grams short.
   gain = if unaccounted <= 0 { max(made.slip(), -other.slip()) } else { made.slip() }
