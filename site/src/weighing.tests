@@ -7,6 +7,8 @@ const cream = "Actual kg of Cream from Separator"
 const butter = "Actual kg of Butter from Churn"
 const curd = "Actual kg of Curd from Tomme vat"
 const whey = "Actual kg of Whey from Tomme vat"
+const drawn_off = "Actual kg of Milk drawn off from Milk to skim"
+const left = "Actual kg of Milk left from Milk to skim"
 const cheese = "Actual kg of Cheese from Cave"
 
 test "the yields list each product with its share of the 25.2 kg of fat" {
@@ -194,6 +196,37 @@ test "heavy skim milk doesn't hide a slip at the churn" {
     == ["The yield slipped most at Churn. Butter is 0.43 kg (6.69%) under the 6.43 kg predicted."]
   expect tab.texts(css(".unaccounted"))
     == ["Unaccounted gain at Separator: 0.90 kg. Check the scale, or the box’s settings."]
+}
+
+test "a split that lost nothing isn't named ahead of the vat" {
+  tab = open_tab("/")
+  enter(tab, drawn_off, "120")
+  enter(tab, left, each("480", ""))
+  enter(tab, curd, "63")
+  expect tab.texts(css(".slip")) == [
+    "The yield slipped most at Tomme vat. "
+      + "Curd is 4.26 kg (6.33%) under the 67.26 kg expected from the weights upstream.",
+  ]
+  expect tab.texts(css(".mark.under, .weigh-in .short")) == ["−4.26", "−4.26"]
+  expect tab.attribute(css(".mark", text: "−10.31"), "data-tip")
+    == "Milk drawn off is 10.31 kg under the 130.31 kg predicted, "
+      + "which is no slip after what the milk left gained."
+  expect tab.texts(css(".weigh-in tbody tr:has(b)"))[0]
+    == "Milk drawn off from Milk to skim 130.31 120.00 0.00 −10.31"
+}
+
+test "a split has slipped by what's still missing after its other line's gain" {
+  tab = open_tab("/")
+  for (blank, weight) in [(drawn_off, "120"), (left, "470"), (curd, "63")] {
+    enter(tab, blank, weight)
+  }
+
+  expect tab.texts(css(".slip")) == [
+    "The yield slipped most at Milk to skim. Milk drawn off is 10.00 kg (7.67%) under the "
+      + "130.31 kg predicted, beyond what the milk left gained.",
+  ]
+  expect tab.texts(css(".mark.under"))[0] == "−10.31"
+  expect tab.texts(css(".unaccounted")) == ["Unaccounted loss at Milk to skim: 10.00 kg."]
 }
 
 test "a weight that's written without Enter is kept when the tablet is put down" {
