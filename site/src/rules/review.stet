@@ -71,6 +71,8 @@ fn is_near(weight: Hundredths, wanted: Hundredths) -> Bool {
 // for. That's negative if more came out than went in.
 pub data Review { actual: Flow, readings: List<Reading>, unaccounted: Map<Id, Hundredths> }
 
+spec fn is_split(sheet: Sheet, id: Id) -> Bool { sheet.stations.get(id)?.kind() is some(:split) }
+
 // Cream, curd, ricotta or butter that weighs at least what was expected.
 spec fn is_good_yield(sheet: Sheet, reading: Reading) -> Bool {
   has_yield(sheet, reading.outlet.station)
@@ -153,6 +155,14 @@ pub fn Review.of(sheet: Sheet, plan: Plan) -> Review {
   claim every made in result.readings {
     if is_good_yield(sheet, made) and not result.unaccounted.has(made.outlet.station) {
       not has_slipped(result.readings, made.outlet.station)
+    }
+  }
+
+  // Nor has a split that lost nothing, however its milk was divided.
+  claim every reading in result.readings {
+    id = reading.outlet.station
+    if is_split(sheet, id) and (result.unaccounted.get(id) else 0) <= 0 {
+      reading.verdict() != :under
     }
   }
 
