@@ -6,6 +6,7 @@ import ./actual { has_yield }
 import ./flow { Flow, Line, Step }
 import ./links { Id, Outlet }
 import ./plan { Plan }
+import ./process { Side }
 import ./sheet { Sheet }
 import ./units { Hundredths, Kilograms }
 
@@ -13,7 +14,7 @@ import ./units { Hundredths, Kilograms }
 pub const tolerance_percent = 1
 
 // `planned` is the prediction, and `expected` is that corrected by the weights measured upstream.
-// A box's second line has the `gain_beside` it, in cream, curd, ricotta or butter.
+// The `gain_beside` it is in the box's cream, curd, ricotta or butter, or a split's other line.
 pub data Reading {
   outlet: Outlet,
   planned: Hundredths,
@@ -103,22 +104,26 @@ spec fn is_weighed(sheet: Sheet, outlet: Outlet) -> Bool {
   sheet.has_outlet(outlet) and sheet.weighed.has(outlet)
 }
 
-// By how much a box's yield was weighed over what's expected, if it was weighed and isn't light.
-spec fn gain_at(sheet: Sheet, step: Step) -> Int? {
-  weight = sheet.weighed.get(step.outlet(:first)) else return none
-  gain = weight.units - (step.weight_from(:first) + 5000) / 10_000
-  if has_yield(sheet, step.id) and gain >= 0 { gain } else { none }
+// By how much a yield, or a split's line, was weighed over what's expected, if it isn't light.
+spec fn gain_on(sheet: Sheet, step: Step, side: Side) -> Int? {
+  weight = sheet.weighed.get(step.outlet(side)) else return none
+  gain = weight.units - (step.weight_from(side) + 5000) / 10_000
+  counts = is_split(sheet, step.id) or (side == :first and has_yield(sheet, step.id))
+  if counts and gain >= 0 { gain } else { none }
 }
 
 // A line is expected to weigh what its box made. Nothing excuses a light one but a real gain beside
-// it, and 10 grams for that gain's rounding.
+// it, and 10 grams for that gain's rounding. A split's line that wasn't weighed has all the rest.
 spec fn Reading.is_judged_by(self, sheet: Sheet, step: Step) -> Bool {
   units.is_rounded(@expected, step.weight_from(@outlet.side))
-    and if @outlet.side == :second and gain_at(sheet, step) is some(gain) {
+    and if gain_on(sheet, step, @outlet.side.other()) is some(gain) {
       gain <= @gain_beside.units <= gain + 1
-    } else {
-      @gain_beside == 0
-    }
+    } else if is_split(sheet, step.id)
+        and not sheet.weighed.has(step.outlet(@outlet.side.other())) {
+          @gain_beside.units == max(0, @expected.units - @weighed.units)
+        } else {
+          @gain_beside == 0
+        }
 }
 
 pub fn Review.of(sheet: Sheet, plan: Plan) -> Review {
@@ -200,6 +205,13 @@ pub fn Review.of(sheet: Sheet, plan: Plan) -> Review {
       }
     }
 
+    invariant every reading in readings {
+      station = reading.outlet.station
+      if is_split(sheet, station) and (unaccounted.get(station) else 0) <= 0 {
+        reading.weighed.units + reading.gain_beside.units >= reading.expected.units
+      }
+    }
+
     prove step.id == sheet.links.order[at]
     prove not sheet.links.order[..at].has(step.id)
     prove every done in followed.steps[..at] { done.id != step.id }
@@ -247,7 +259,7 @@ fn reading_of(sheet: Sheet, plan: Plan, line: Line) -> Reading? {
   }
 }
 
-// One box's readings. If both lines were weighed, a gain in the first is set against the second.
+// One box's readings. A gain in its yield, or in either line of a split, is set against the other.
 fn readings_at(sheet: Sheet, plan: Plan, step: Step, unaccounted: Hundredths) -> List<Reading> {
   proved require step.suits_its_kind(sheet)
   proved require units.is_rounded(unaccounted, actual.real_shortfall(sheet, step))
@@ -270,14 +282,26 @@ fn readings_at(sheet: Sheet, plan: Plan, step: Step, unaccounted: Hundredths) ->
     if is_good_yield(sheet, made) and unaccounted == 0 { lacks_nothing(result, step.id) }
   }
 
+  claim if is_split(sheet, step.id) and unaccounted <= 0 { lacks_nothing(result, step.id) }
   claim if unaccounted != 0 { has_weight_off(result, step.id) }
 
   kind = sheet.stations[step.id].kind()
   readings = flow.lines_from(sheet, step).filter_map(line => reading_of(sheet, plan, line))
-  [made, other] = readings else return readings
-  if not kind.has_yield() or made.slip() < 0 { return readings }
+  match readings {
+    [only] if kind == :split => [Reading { ..only, gain_beside: max(0, -only.slip()) }]
+    [drawn, left] if kind == :split => [
+      drawn.beside(left, unaccounted),
+      left.beside(drawn, unaccounted),
+    ]
+    [made, other] if kind.has_yield() => [made, other.beside(made, unaccounted)]
+    else => readings
+  }
+}
+
+fn Reading.beside(self, other: Reading, unaccounted: Hundredths) -> Reading {
+  if other.slip() < 0 { return self }
 
   // Each line is rounded apart, so a gain that accounts for everything can look 10 grams short.
-  gain = if unaccounted <= 0 { max(made.slip(), -other.slip()) } else { made.slip() }
-  [made, Reading { ..other, gain_beside: gain }]
+  gain = if unaccounted <= 0 { max(other.slip(), -@slip()) } else { other.slip() }
+  Reading { ..self, gain_beside: gain }
 }

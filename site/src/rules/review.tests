@@ -109,11 +109,20 @@ test "what's still missing after a gain has slipped if it's over one percent" (g
 }
 
 test "a light line with no gain beside it has slipped by all that it lacks" {
-  // Heavy skim milk is no gain, and nor is a heavy line from a split, or cream that wasn't weighed.
+  // Heavy skim milk is no gain, and nor is a light line from a split, or cream that wasn't weighed.
   expect review_of([(first(separator), 44), (second(separator), 456)]).worst()?.net_slip() == -6
-  expect review_of([(first(split), 520), (second(split), 480)]).worst()?.net_slip() == -20
+  expect review_of([(first(split), 499), (second(split), 480)]).worst()?.net_slip() == -20
   expect review_of([(second(separator), 440)]).worst()?.net_slip() == -10
   expect review_of([(first(separator), 49), (second(separator), 400)]).worst()?.net_slip() == -50
+}
+
+test "either line of a split has slipped by what's missing after the other's gain" (gain: u8) {
+  (light, heavy) = each((first(split), second(split)), (second(split), first(split)))
+  (more, less) = (500 + Hundredths(gain), 500 - Hundredths(gain))
+  expect review_of([(light, less)]).worst() is none
+  expect review_of([(heavy, more), (light, less - 5)]).worst() is none
+  worst = review_of([(heavy, more), (light, less - 5.01)]).worst()
+  expect worst?.outlet == light and worst?.net_slip() == -5.01
 }
 
 test "the worst slip is chosen after the gains are counted" {
@@ -123,7 +132,7 @@ test "the worst slip is chosen after the gains are counted" {
   expect review.worst()?.outlet == first(vat)
 }
 
-test "one light weight, on any line of any recipe, is the slip that's found" {
+test "one light weight, on any line of any recipe but a split's, is the slip that's found" {
   for recipe in Recipe.all {
     blank = recipe.sheet(empty_sheet().day)
     plan = plan_of(blank)
@@ -132,7 +141,11 @@ test "one light weight, on any line of any recipe, is the slip that's found" {
       var sheet = copy blank
       sheet.weigh(line.outlet, Hundredths.units(planned.units * 98 / 100))
       worst = Review.of(sheet, plan).worst()
-      expect worst?.outlet == line.outlet and worst?.expected == planned
+      if sheet.stations[line.outlet.station].kind() == :split {
+        expect worst is none
+      } else {
+        expect worst?.outlet == line.outlet and worst?.expected == planned
+      }
     }
   }
 }

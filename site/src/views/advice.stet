@@ -80,20 +80,24 @@ pub fn remedy(make: Make, vat: Id) -> Text? {
 pub fn finding(make: Make, reading: Reading) -> Text {
   basis = if reading.inherited() == 0 { "predicted" } else { "expected from the weights upstream" }
   expected = "the {figure(reading.expected)} kg {basis}"
-  made = make.line_label(Outlet { ..reading.outlet, side: :first }).lower_ascii()
   size = "{figure(reading.net_slip().abs())} kg"
   share = reading.slip_percent().map(percent => " ({figure(percent)}%)") else ""
   comparison = match reading.verdict() {
     :close | :inherited => "within {review.tolerance_percent}% of {expected}"
     :made_up =>
-      "{figure(-reading.slip())} kg under {expected}, which is no slip after what the {made} gained"
+      "{figure(-reading.slip())} kg under {expected}, which is no slip after {gain(make, reading)}"
     :under if reading.gain_beside > 0 =>
-      "{size}{share} under {expected}, beyond what the {made} gained"
+      "{size}{share} under {expected}, beyond {gain(make, reading)}"
     :under => "{size}{share} under {expected}"
     :over => "{size}{share} over {expected}"
   }
 
   "{make.line_label(reading.outlet)} is {comparison}."
+}
+
+fn gain(make: Make, reading: Reading) -> Text {
+  beside = Outlet { ..reading.outlet, side: reading.outlet.side.other() }
+  "what the {make.line_label(beside).lower_ascii()} gained"
 }
 
 expect small_weight(1_200) == "2 g" and small_weight(100_000) == "0.10 kg"

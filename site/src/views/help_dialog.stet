@@ -14,7 +14,7 @@ pub view HelpDialog(on.close) {
       <b>"As you work, "</b>
       "write your actual weights in the blanks. They never change the predictions, and nothing but "
       "you changes them. A red mark is a weight that’s light for what reached its box, beyond "
-      "what that box gained in cream, curd, ricotta or butter."
+      "what that box gained in cream, curd, ricotta or butter, or a split in its other line."
     </p>
     <p>
       <b>"Fill in the rest "</b>
