@@ -163,3 +163,24 @@ test "whatever the targets, the morning gives the weight at each split that's wo
     }
   }
 }
+
+test "a vat whose free splits get nothing is told so, and not to leave one free" {
+  tab = open_brie_and_wheel()
+  enter(tab, "Weight of Morning milk", "200")
+  expect tab.texts(css(".missed"))[1]
+    == "Short of 3.66 kg of fat. The vat gets 1.25, not 1.80. "
+      + "It would take about 10.05 kg more of 40% cream. "
+      + "Nothing reaches Milk to skim or Cream to pour back."
+}
+
+test "a vat with no free split is told to leave one" {
+  tab = open_tab("/")
+  tab.click("New sheet")
+  tab.click("Kitchen feta")
+  tab.click("Fix the fat to protein in Stock pot")
+  enter(tab, "Target for Stock pot", "1.50")
+  expect tab.texts(css(".missed p"))[0].ends_with(
+    "cream. No split is free to change that. "
+      + "Leave one for the sheet to work out, before a separator or on a cream line."
+  )
+}
