@@ -49,6 +49,13 @@ pub fn Plan.splits_for(self, vat: Id) -> List<Id> {
   @duties.filter(duty => duty.goal.vat == vat).map(duty => duty.split)
 }
 
+// The splits left for the sheet that lead to a vat but are shown to get nothing, from the top down.
+pub fn Plan.dry_splits(self, sheet: Sheet, vat: Id) -> List<Id> {
+  sheet.links.order.filter(id => {
+    search.can_serve(sheet, id, vat) and units.kilograms(@flow.input_of(id).weight()) == 0
+  })
+}
+
 pub fn Plan.vat_served_by(self, split: Id) -> Id? {
   @duties.first_where(duty => duty.split == split)?.goal.vat
 }

@@ -126,22 +126,23 @@ fn goals(sheet: Sheet) -> List<Goal> {
 // One split can hide another's effect. If the cream and the skim milk are both halved, say, it
 // makes no odds how much was skimmed. So each is tried with the others set in many ways.
 fn duties_open_to(sheet: Sheet, goal: Goal) -> List<Duty> {
-  upstream = sheet.links.order.filter(id => can_serve(sheet, id, goal))
+  upstream = sheet.links.order.filter(id => can_serve(sheet, id, goal.vat))
   settings = starting_points(upstream.size, probed_settings).map(it => dialed(Map(), upstream, it))
   upstream
     .filter(split => settings.any(others => has_effect(sheet, others, split, goal)))
     .map(split => Duty { split, goal })
 }
 
-fn can_serve(sheet: Sheet, id: Id, goal: Goal) -> Bool {
-  sheet.stations[id].process is :split(:for_target) and sheet.links.routes_from(id).has(goal.vat)
+// Whether this is a split that's left for the sheet, and leads to that box.
+pub fn can_serve(sheet: Sheet, id: Id, box: Id) -> Bool {
+  sheet.stations[id].process is :split(:for_target) and sheet.links.routes_from(id).has(box)
 }
 
 // The other splits that lead to these vats, each for the first one that it fills.
 fn filling(sheet: Sheet, served: [Goal], for_ratios: [Id]) -> List<Duty> {
   sheet.links.order.filter(id => not for_ratios.has(id)).filter_map(split => Duty {
     split,
-    goal: try served.first_where(goal => can_serve(sheet, split, goal)),
+    goal: try served.first_where(goal => can_serve(sheet, split, goal.vat)),
   })
 }
 

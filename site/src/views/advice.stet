@@ -68,12 +68,18 @@ pub fn remedy(make: Make, vat: Id) -> Text? {
   }
 
   if addition is some(amount) { sentences.push("It would take about {amount}.") }
-  if make.plan.splits_for(vat).is_empty() {
-    sentences.push("No split is free to change that.")
-    sentences.push("Leave one for the sheet to work out, before a separator or on a cream line.")
-  }
-
+  if make.plan.splits_for(vat).is_empty() { sentences.push(why_no_split_helps(make, vat)) }
   sentences.join(" ")
+}
+
+fn why_no_split_helps(make: Make, vat: Id) -> Text {
+  dry = make.plan.dry_splits(make.sheet, vat).map(id => make.name(id))
+  match dry {
+    [] => "No split is free to change that. "
+      + "Leave one for the sheet to work out, before a separator or on a cream line."
+    [only] => "Nothing reaches {only}."
+    [.., last] => "Nothing reaches {dry[..dry.size - 1].join(", ")} or {last}."
+  }
 }
 
 // How a measured weight compares with what reached its box.
