@@ -71,6 +71,20 @@ pub fn vats_in_a_row(targets: [Ratio]) -> Sheet {
   sheet
 }
 
+// All of the tomme's milk is separated. A split named Batch draws a weight for the vat from what two
+// free ones give it of the cream and the skim milk.
+pub fn batch_sheet(weight: Kilograms) -> Sheet {
+  var sheet = empty_sheet()
+  put(edit sheet, :tank(Supply { weight: 600, fat: 4.2, protein: 3.35 }))
+  skimmer = put(edit sheet, Kind.separator.usual_process(), from: [first(tank)])
+  cream = put(edit sheet, :split(:for_target), from: [first(skimmer)])
+  skim = put(edit sheet, :split(:for_target), from: [second(skimmer)])
+  batch = put(edit sheet, :split(:weight(weight)), from: [first(cream), first(skim)])
+  sheet.rename(batch, "Batch")
+  put(edit sheet, vat_for(1), from: [first(batch)])
+  sheet
+}
+
 // A day of January 2027, or of a later month once those run out.
 pub fn day(number: Int) -> time.Date {
   time.Date.of(2026, 12, 31)?.plus_days(number) else panic("that's off the calendar")

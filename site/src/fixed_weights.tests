@@ -1,0 +1,79 @@
+// A split that draws off a weight, on the page.
+import json
+import test_tabs { BrowserTab, css, open_tab }
+import ./reading { enter, tag }
+import ./rules/fixtures { batch_sheet }
+import ./rules/sheet { Sheet }
+import ./rules/units { Hundredths }
+
+with test_tabs
+
+fn open_sheet(sheet: Sheet) -> BrowserTab {
+  tab = open_tab("/")
+  tab.store_file("sheets/drawn", json.encode(sheet).bytes)
+  tab
+}
+
+fn predicted(tab: BrowserTab, line: Str) -> Hundredths {
+  Hundredths.read(tag(tab, line).cut(' ').0) else panic("the tag has no weight")
+}
+
+fn vat(tab: BrowserTab) -> Text { tab.texts(css(".kind-vat .summary")).join(" ") }
+fn shortages(tab: BrowserTab) -> List<Text> { tab.texts(css(".lacking .summary")) }
+
+test "a batch of 500 is drawn from the cream and skim milk that are standing" {
+  tab = open_sheet(batch_sheet(500))
+  expect vat(tab) == "500.00 kg at 1.00 fat : protein" and shortages(tab).is_empty()
+  expect tab.texts(css(".answer strong")) == [
+    "Draw off 41.43 kg of the 61.93 kg of cream.",
+    "Draw off 458.57 kg of the 536.87 kg of skim milk.",
+  ]
+}
+
+test "a batch of 700 gets all that the target allows, and is short by the rest" {
+  tab = open_sheet(batch_sheet(700))
+  batch = predicted(tab, "Milk drawn off from Batch")
+  expect 584 <= batch <= 586 and vat(tab) == "{batch} kg at 1.00 fat : protein"
+  expect shortages(tab) == ["Short of {700 - batch} kg of milk"]
+}
+
+test "a batch of 300 moves nothing" {
+  expect open_sheet(batch_sheet(300)).texts(css(".answer strong")) == [
+    "Draw off 27.20 kg of the 61.93 kg of cream.",
+    "Draw off 301.08 kg of the 536.87 kg of skim milk.",
+  ]
+}
+
+// Splits each of these lines of the tomme, and has the last split draw off a weight.
+fn tomme_selling(lines: [Str], weight: Str) -> BrowserTab {
+  tab = open_tab("/")
+  for line in lines {
+    tab.click("Send {line} from Separator")
+    tab.click("Split this line")
+  }
+
+  tab.click("Draw off a weight")
+  enter(tab, "Weight to draw off", weight)
+  tab.click("Done")
+  tab
+}
+
+test "more is skimmed for 30 kg of cream, and the vat keeps its target" {
+  tab = tomme_selling(["Skim milk", "Cream"], "30")
+  expect predicted(tab, "Cream drawn off from Split 2") == 30 and shortages(tab).is_empty()
+  expect vat(tab).ends_with("at 1.00 fat : protein")
+}
+
+test "the vat keeps its half from 60 kg of cream" {
+  tab = tomme_selling(["Skim milk", "Cream"], "60")
+  cream = predicted(tab, "Cream drawn off from Split 2")
+  expect 42 <= cream <= 44 and shortages(tab) == ["Short of {60 - cream} kg of cream"]
+  expect vat(tab).ends_with("at 1.00 fat : protein")
+  expect Hundredths.read(vat(tab).cut(' ').0) is some(weight) and weight >= 229.96
+}
+
+test "cream that only a leaner vat could spare is short" {
+  tab = tomme_selling(["Cream"], "30")
+  expect shortages(tab) == ["Short of 16.55 kg of cream"]
+  expect tab.texts(css(".answer")) == ["Skim 130.31 kg of the 600.00 kg of milk."]
+}
