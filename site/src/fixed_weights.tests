@@ -2,7 +2,7 @@
 import json
 import test_tabs { BrowserTab, css, open_tab }
 import ./reading { enter, tag }
-import ./rules/fixtures { batch_sheet }
+import ./rules/fixtures { batch_sheet, empty_sheet, first, put, second, tank, tank_of }
 import ./rules/sheet { Sheet }
 import ./rules/units { Hundredths }
 
@@ -62,6 +62,9 @@ test "more is skimmed for 30 kg of cream, and the vat keeps its target" {
   tab = tomme_selling(["Skim milk", "Cream"], "30")
   expect predicted(tab, "Cream drawn off from Split 2") == 30 and shortages(tab).is_empty()
   expect vat(tab).ends_with("at 1.00 fat : protein")
+  [skimming, drawing] = tab.texts(css(".answer strong")) else panic("two splits have moved")
+  expect skimming.starts_with("Skim {predicted(tab, "Milk drawn off from Milk to skim")} kg")
+  expect drawing.starts_with("Draw off {predicted(tab, "Skim milk drawn off from Split")} kg")
 }
 
 test "the vat keeps its half from 60 kg of cream" {
@@ -76,4 +79,29 @@ test "cream that only a leaner vat could spare is short" {
   tab = tomme_selling(["Cream"], "30")
   expect shortages(tab) == ["Short of 16.55 kg of cream"]
   expect tab.texts(css(".answer")) == ["Skim 130.31 kg of the 600.00 kg of milk."]
+}
+
+test "she's told how to set a split that moves just for a weight" {
+  var sheet = empty_sheet()
+  put(edit sheet, tank_of(1000))
+  free = put(edit sheet, :split(:for_target), from: [first(tank)])
+  sheet.rename(put(edit sheet, :split(:weight(700)), from: [second(free)]), "Bottling")
+  tab = open_sheet(sheet)
+  expect tab.texts(css("[aria-label='This morning'] :is(h3, .answer)")) == [
+    "Tank",
+    "Bottling",
+    "Draw off 300.00 kg of the 1,000.00 kg of milk, and use the 700.00 kg that’s left.",
+  ]
+  expect tab.texts(css(".kind-split .summary"))
+    == ["Worked out for Bottling", "Draws off 700.00 kg"]
+
+  tab.press_in(css(".kind-split", showing: "Draws off"), "enter")
+  enter(tab, "Weight to draw off", "1200")
+  expect tab.texts(css(".inspector .answer > *")) == [
+    "Short of 200.00 kg of milk.",
+    "Draw off 0.00 kg of the 1,000.00 kg of milk, and use the 1,000.00 kg that’s left.",
+  ]
+  enter(tab, "Weight to draw off", "400")
+  expect tab.count(css(".answer")) == 0
+  expect tab.texts(css(".kind-split .summary"))[0] == "Half each way, until a target needs it"
 }

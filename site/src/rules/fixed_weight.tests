@@ -2,14 +2,10 @@
 // lose out to one. Both are tried on sheets that are drawn at random.
 import random
 import ./fixtures { batch_sheet, empty_sheet, first, put, second, tank_of, vat_for }
-import ./flow { Openings }
 import ./kinds { Kind }
 import ./least_squares
-import ./links { Id, Outlet }
-import ./process { Process, Side, Supply, fully_open }
-import ./search
-import ./sheet { Sheet }
-import ./stream { Stream }
+import ./links { Outlet }
+import ./process { Process, Side, Supply }
 import ./units { Hundredths, Kilograms, Ratio }
 
 fn any_of(edit loose: List<Outlet>, edit chance: random.Rng) -> Outlet {
@@ -75,7 +71,7 @@ fn first_servings(take sheet: Sheet) -> Map<Id, Int> {
   var servings = Map<Id, Int>()
   for vat in reverse vats_of(sheet) {
     if sheet.stations[vat].process.target() is none { continue }
-    servings[vat] = milk_in(sheet, search.propose(sheet).openings, vat).weight()
+    servings[vat] = milk_in(sheet, search.for_targets(sheet).openings, vat).weight()
     sheet.adjust(vat, vat_for(none))
   }
 
@@ -138,7 +134,7 @@ fn sheet_around_a_setting(edit chance: random.Rng) -> (Sheet, Openings) {
 fn sheet_within_reach(seed: Int) -> Sheet? {
   var chance = random.new(u32(seed))
   (sheet, setting) = sheet_around_a_setting(edit chance)
-  alone = search.propose(sheet).openings
+  alone = search.for_targets(sheet).openings
   if short_splits(sheet, alone).is_empty() { return none }
   servings = first_servings(sheet)
   known = try tuned(sheet, setting, servings.keys(), alone)
@@ -182,7 +178,7 @@ fn expect_targets_first(edit chance: random.Rng) {
     }
   }
 
-  (alone, proposal) = (search.propose(sheet).openings, search.propose(sheet))
+  (alone, proposal) = (search.for_targets(sheet).openings, search.propose(sheet))
   if short_splits(sheet, alone).is_empty() { expect proposal.openings == alone }
   for vat, serving in first_servings(sheet) {
     wanted = sheet.stations[vat].process.target() else panic("it was served for a target")

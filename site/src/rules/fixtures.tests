@@ -71,8 +71,8 @@ pub fn vats_in_a_row(targets: [Ratio]) -> Sheet {
   sheet
 }
 
-// All of the tomme's milk is separated. A split named Batch draws a weight for the vat from what two
-// free ones give it of the cream and the skim milk.
+// All of the tomme's milk is separated. A split named Batch draws a weight for the vat from what
+// two free ones give it of the cream and the skim milk.
 pub fn batch_sheet(weight: Kilograms) -> Sheet {
   var sheet = empty_sheet()
   put(edit sheet, :tank(Supply { weight: 600, fat: 4.2, protein: 3.35 }))

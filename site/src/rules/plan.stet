@@ -45,8 +45,8 @@ pub fn Plan.overdraft(self, sheet: Sheet, id: Id) -> Milligrams? {
   if units.kilograms(lacking) > 0 { lacking } else { none }
 }
 
-pub fn Plan.splits_for(self, vat: Id) -> List<Id> {
-  @duties.filter(duty => duty.goal.vat == vat).map(duty => duty.split)
+pub fn Plan.splits_for(self, box: Id) -> List<Id> {
+  @duties.filter(duty => duty.box == box).map(duty => duty.split)
 }
 
 // The splits left for the sheet that lead to a vat but are shown to get nothing, from the top down.
@@ -56,8 +56,8 @@ pub fn Plan.dry_splits(self, sheet: Sheet, vat: Id) -> List<Id> {
   })
 }
 
-pub fn Plan.vat_served_by(self, split: Id) -> Id? {
-  @duties.first_where(duty => duty.split == split)?.goal.vat
+pub fn Plan.served_by(self, split: Id) -> Id? {
+  @duties.first_where(duty => duty.split == split)?.box
 }
 
 // The milk that a vat or a split is judged by is all that its lines bring it, and nothing else.

@@ -17,7 +17,7 @@ test "a target says how much to skim, and how much butter that leaves" {
   expect weight_of(plan, first(split)) == 262.30
   expect weight_of(plan, first(separator)) == 26.23
   expect weight_of(plan, first(churn)) == 13.11
-  expect plan.splits_for(vat) == [split] and plan.vat_served_by(split) == vat
+  expect plan.splits_for(vat) == [split] and plan.served_by(split) == vat
 }
 
 test "a target that's richer than the milk skims nothing, and says how much fat is short" {

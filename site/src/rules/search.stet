@@ -1,6 +1,8 @@
-// Works backward from the vats' targets to the splits' openings. It only proposes them: whatever it
-// finds, flow.follow balances, and target.shortage says truly whether each target is met.
+// Works backward from the vats' targets to the splits' openings, which fixed_weight.stet then goes
+// on from. It only proposes them: whatever it finds, flow.follow balances, and target.shortage says
+// truly whether each target is met.
 import random
+import ./fixed_weight { Floor }
 import ./flow { Flow, Openings }
 import ./least_squares
 import ./links { Id }
@@ -26,7 +28,7 @@ const least_effect = 0.001
 const rounded_away = 5.0
 
 // Milligrams are whole, so shares of fat that differ by less than this are taken to be the same.
-const same_share = 0.00001
+pub const same_share = 0.00001
 
 // A dial never quite shuts or opens its split, so one that's this near goes the rest of the way.
 const crack = fully_open / 1_000_000
@@ -50,8 +52,8 @@ const pulls = [1.0, 0.1, 0.01, 0.0]
 
 pub data Goal { vat: Id, target: Ratio }
 
-// A split, and the goal that it's chiefly set for.
-pub data Duty { split: Id, goal: Goal }
+// A split, and the vat or the fixed weight that it's chiefly set for.
+pub data Duty { split: Id, box: Id }
 
 // A proposal suits any sheet that has these workings.
 pub type Proposal {
@@ -69,10 +71,23 @@ data Aim {
   first_served: Milligrams = 0,
 }
 
+// What the targets alone lead to, and the half that each vat has to keep.
+pub data ForTargets { duties: List<Duty>, openings: Openings, halves: List<Floor> }
+
+// The targets come first, and then the fixed weights.
+pub fn propose(sheet: Sheet) -> Proposal {
+  var found = for_targets(sheet)
+  for duty in fixed_weight.meet_all(sheet, found.halves, edit found.openings) {
+    if found.duties.all(it => it.split != duty.split) { found.duties.push(duty) }
+  }
+
+  Proposal { workings: sheet.workings(), duties: found.duties, openings: found.openings }
+}
+
 // The vats are served in the order that they were drawn. Each comes as near to its target as it can
 // with no regard to the later ones, and is then held to the ratio that it got, and to at least half
 // of the weight.
-pub fn propose(sheet: Sheet) -> Proposal {
+pub fn for_targets(sheet: Sheet) -> ForTargets {
   var openings = Openings(), aims = List<Aim>(), choices = List<List<Duty>>()
   all_goals = goals(sheet)
   for served, goal in all_goals {
@@ -90,7 +105,12 @@ pub fn propose(sheet: Sheet) -> Proposal {
   duties = hand_out(choices)
   topping_up = filling(sheet, all_goals, duties.map(duty => duty.split))
     .filter(duty => openings.has(duty.split))
-  Proposal { workings: sheet.workings(), duties: duties + topping_up, openings }
+  halves = aims.map(aim => Floor {
+    box: aim.goal.vat,
+    least: max(aim.first_served.ceil_div(2), aim.least_milk),
+  })
+
+  ForTargets { duties: duties + topping_up, openings, halves }
 }
 
 // Ratios alone settle most sheets, so it steers by weights only if they'd drain an earlier vat.
@@ -130,7 +150,7 @@ fn duties_open_to(sheet: Sheet, goal: Goal) -> List<Duty> {
   settings = starting_points(upstream.size, probed_settings).map(it => dialed(Map(), upstream, it))
   upstream
     .filter(split => settings.any(others => has_effect(sheet, others, split, goal)))
-    .map(split => Duty { split, goal })
+    .map(split => Duty { split, box: goal.vat })
 }
 
 // Whether this is a split that's left for the sheet, and leads to that box.
@@ -142,7 +162,7 @@ pub fn can_serve(sheet: Sheet, id: Id, box: Id) -> Bool {
 fn filling(sheet: Sheet, served: [Goal], for_ratios: [Id]) -> List<Duty> {
   sheet.links.order.filter(id => not for_ratios.has(id)).filter_map(split => Duty {
     split,
-    goal: try served.first_where(goal => can_serve(sheet, split, goal.vat)),
+    box: try served.first_where(goal => can_serve(sheet, split, goal.vat))?.vat,
   })
 }
 

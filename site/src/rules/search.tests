@@ -48,12 +48,13 @@ test "a second vat is enriched with the first one's cream, as far as that goes" 
   }
 }
 
-// The milk that each vat but the last gets while the later ones have no targets.
+// The milk that each vat but the last gets while the later ones have no targets, with no regard to
+// the fixed weights.
 fn first_servings(take sheet: Sheet) -> List<Stream> {
   var servings = List<Stream>()
   while goals(sheet) is [.., goal, later] {
     sheet.adjust(later.vat, vat_for(none))
-    servings.insert(0, milk_for(sheet, propose(sheet).openings, goal))
+    servings.insert(0, milk_for(sheet, for_targets(sheet).openings, goal))
   }
 
   servings
@@ -355,7 +356,7 @@ fn expect_vats_served_in_order(seed: u32) {
 
     // She's told of every split that has been moved, once.
     expect openings.all((moved, _) => duties.count(duty => duty.split == moved) == 1)
-    served.push((latest, followed.input_of(id)))
+    served.push((latest, milk_for(sheet, for_targets(sheet).openings, latest)))
     for (goal, before) in served {
       now = followed.input_of(goal.vat)
       expect miss(now, goal) <= miss(before, goal) + unnoticed_miss

@@ -15,7 +15,7 @@ pub fn instruction(make: Make, split: Id) -> Text {
   }
 
   draw_off = "Draw off {weight_on(make, outlets[0])} of {whole}"
-  if make.plan.vat_served_by(split) is some(vat) and not leads_to(make, outlets[0], vat) {
+  if make.plan.served_by(split) is some(box) and not leads_to(make, outlets[0], box) {
     return "{draw_off}, and use the {weight_on(make, outlets[1])} that’s left."
   }
 
@@ -28,8 +28,8 @@ fn goes_to_separator(make: Make, outlet: Outlet) -> Bool {
   make.sheet.links.targets.get(outlet) is some(to) and make.kind(to) == :separator
 }
 
-fn leads_to(make: Make, outlet: Outlet, vat: Id) -> Bool {
-  make.sheet.links.targets.get(outlet) is some(to) and make.sheet.links.routes_from(to).has(vat)
+fn leads_to(make: Make, outlet: Outlet, box: Id) -> Bool {
+  make.sheet.links.targets.get(outlet) is some(to) and make.sheet.links.routes_from(to).has(box)
 }
 
 fn weight_on(make: Make, outlet: Outlet) -> Text { kg(make.plan.flow.stream_from(outlet).weight()) }

@@ -21,7 +21,7 @@ test "however its splits are linked, a vat's instruction has the weight that's m
   make = make_of(sheet)
   expect make.plan.duties.size == 2
   for duty in make.plan.duties {
-    [line] = make.plan.flow.lines_to(duty.goal.vat).filter(it => it.outlet.station == duty.split)
+    [line] = make.plan.flow.lines_to(duty.box).filter(it => it.outlet.station == duty.split)
       else panic("each split has one line to each vat")
     (words, weight) = (instruction(make, duty.split), kg(line.stream.weight()))
     expect words.starts_with("Draw off {weight}") or words.contains("use the {weight}")

@@ -7,8 +7,8 @@ pub view HelpDialog(on.close) {
     <p>
       <b>"Each morning, "</b>
       "write in the milk’s weight, fat and protein, and fix the fat to protein that you want in "
-      "each vat. The sheet sets any split that’s left for it to work out, and follows the rest "
-      "forward."
+      "each vat. The sheet sets any split that’s left for it to work out, for those targets and "
+      "then for any fixed weights, and follows the rest forward."
     </p>
     <p>
       <b>"As you work, "</b>

@@ -1,6 +1,8 @@
 // What changes from one morning to the next: the milk in each tank, and the target in each vat.
+// Any split that's set just for a fixed weight comes last.
 import ../rules/make { Make }
 import ../state/book
+import ./answer { Answer }
 import ./milk_fields { MilkFields }
 import ./target_fields { TargetFields }
 
@@ -24,6 +26,11 @@ pub view Morning(make: Make) {
       :vat(rates, target) = station.process else continue
       <h3>{station.name}</h3>
       <TargetFields make={make} id={id} rates={rates} target={target}/>
+    }
+    for id, station in make.sheet.stations {
+      if station.kind() != :split or make.plan.splits_for(id).is_empty() { continue }
+      <h3>{station.name}</h3>
+      <Answer make={make} box={id}/>
     }
   </section>
 }

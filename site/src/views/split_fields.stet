@@ -6,6 +6,7 @@ import ../rules/process { Draw }
 import ../rules/units { max_kilograms }
 import ../state/book
 import ./advice
+import ./answer { Answer }
 import ./labeled { Labeled }
 import ./rate_fields { PercentField }
 import ./refusals
@@ -46,7 +47,9 @@ pub view SplitFields(make: Make, id: Id, draw: Draw) {
       />
     </Labeled>
   }
-  if advice.shortfall(make, id) is some(shortfall) {
+  if not make.plan.splits_for(id).is_empty() {
+    <Answer make={make} box={id}/>
+  } else if advice.shortfall(make, id) is some(shortfall) {
     <p class="hint" role="status">
       <strong class="short">"{shortfall}."</strong>" All that arrives is drawn off."
     </p>
@@ -60,7 +63,7 @@ view Choice(is_chosen: Bool, on.choose, children: view()) {
 }
 
 fn explanation(make: Make, id: Id) -> Text {
-  vat = make.plan.vat_served_by(id)
+  box = make.plan.served_by(id)
     else return "No vat’s target depends on this split yet, so half goes each way."
-  "For {make.name(vat)}: {advice.instruction(make, id)}"
+  "For {make.name(box)}: {advice.instruction(make, id)}"
 }

@@ -42,8 +42,8 @@ pub view StationBox(make: Make, id: Id, station: Station) {
 fn summary(make: Make, id: Id, station: Station) -> Text {
   input = make.plan.flow.input_of(id)
   match station.process {
-    :split(:for_target) => match make.plan.vat_served_by(id) {
-      some(vat) => "Worked out for {make.name(vat)}"
+    :split(:for_target) => match make.plan.served_by(id) {
+      some(box) => "Worked out for {make.name(box)}"
       none => "Half each way, until a target needs it"
     }
     :split(:share(percent)) => "Draws off {percent}%"

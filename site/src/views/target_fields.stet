@@ -6,7 +6,7 @@ import ../rules/process { Curdling }
 import ../rules/units { Hundredths, Ratio }
 import ../state/book
 import ../state/typing
-import ./advice
+import ./answer { Answer }
 import ./refusals
 
 pub view TargetFields(make: Make, id: Id, rates: Curdling, target: Ratio?) {
@@ -56,20 +56,5 @@ pub view TargetFields(make: Make, id: Id, rates: Curdling, target: Ratio?) {
     />
     <span>": 1"</span>
   </div>
-  <Answer make={make} vat={id}/>
-}
-
-view Answer(make: Make, vat: Id) {
-  shortfall = advice.shortfall(make, vat)
-  splits = make.plan.splits_for(vat)
-
-  <div class="answer" class.missed={shortfall is not none} role="status">
-    if shortfall is some(headline) {
-      <strong>"{headline}."</strong>
-      <p>{advice.remedy(make, vat) else ""}</p>
-    } else if splits.is_empty() {
-      <strong>"The milk is right as it is."</strong>
-    }
-    for split in splits { <strong>{advice.instruction(make, split)}</strong> }
-  </div>
+  <Answer make={make} box={id}/>
 }
