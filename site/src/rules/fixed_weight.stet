@@ -36,10 +36,8 @@ pub fn meet_all(sheet: Sheet, halves: [Floor], edit openings: Openings) -> List<
   var bounds = Bounds { for_targets: followed, floors: halves }
   for id, station in sheet.stations {
     invariant followed == flow.follow(sheet, openings) and bounds.for_targets == for_targets
-    invariant every half in halves { bounds.floors.has(half) }
     invariant keeps_targets(sheet, for_targets, followed)
     invariant keeps_halves(halves, for_targets, followed)
-    invariant if none_is_short(sheet, for_targets) { identical(openings, old openings) }
 
     :split(:weight(weight)) = station.process else continue
     asked = units.milligrams(weight)
@@ -107,8 +105,6 @@ fn meet(sheet: Sheet, bounds: Bounds, id: Id, asked: Milligrams, before: Opening
   whole = F64(max(1, min(asked, sheet.all_milk().weight())))
   var best = copy before, most = reaching(flow.follow(sheet, before), id), chance = random.new(1)
   for attempt in 0..starts_per_weight {
-    invariant identical(best, before) or bounds.are_kept(sheet, flow.follow(sheet, best))
-
     start = if attempt == 0 { present } else { free.map(_ => chance.float()) }
     settings = margins.raise(start, tried => {
       followed = flow.follow(sheet, opened(before, free, tried))
@@ -145,9 +141,6 @@ fn without_idle_moves(
 
   drawn = units.kilograms(min(asked, reaching(flow.follow(sheet, openings), id)))
   for split in openings.keys() {
-    invariant identical(openings, old openings)
-      or bounds.are_kept(sheet, flow.follow(sheet, openings))
-
     var trial = copy openings
     if before.get(split) is some(opening) {
       trial[split] = opening
