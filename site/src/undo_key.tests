@@ -203,3 +203,22 @@ test "with a dialog open, the key leaves the sheet alone" {
   tab.click("Close")
   expect tab.value(curd) == "70.00" and tab.texts(css(".mark")) == ["+3.56"]
 }
+
+test "sliding a target isn't typing, even if it's let go where it began" {
+  slider = "Slide the target for Tomme vat"
+  tab = open_tab("/")
+  tab.point_at(slider, 70.0, 8.0)
+  tab.pointer_down()
+  tab.pointer_up()
+  before = tab.value("Target for Tomme vat")
+  enter(tab, curd, "70.00")
+  tab.point_at(slider, 70.0, 8.0)
+  tab.pointer_down()
+  for x in [120.0, 70.0] { tab.point_at(slider, x, 8.0) }
+  tab.pointer_up()
+  expect tab.value("Target for Tomme vat") == before
+
+  // The slide is one step, and the weight is the step before it.
+  press_all(tab, ["ctrl+z", "ctrl+z"])
+  expect tab.value(curd) == ""
+}

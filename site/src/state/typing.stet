@@ -76,7 +76,11 @@ fn is_under_way() -> Bool {
   @is_unsaved or (focused_field() is some(field) and not field.validity.valid)
 }
 
-fn focused_field() -> HTMLInputElement? { document.active_element?.as<HTMLInputElement>() }
+// A slider is saved as it moves, and reports no change if it's let go where it began.
+fn focused_field() -> HTMLInputElement? {
+  field = try document.active_element?.as<HTMLInputElement>()
+  if field.type == "range" { none } else { field }
+}
 
 fn fields() -> List<HTMLInputElement> {
   document.query_selector_all("input").filter_map(it => it.as<HTMLInputElement>())
