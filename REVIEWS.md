@@ -1,5 +1,8 @@
 # Reviews
 
+The four bugs here, and the split that was named the worst slip, have since been fixed. README.md
+gives the rest under "Limits".
+
 ## 2027-01-08, of commit 0f6745b
 
 I worked the built page in Chromium, with real keys and clicks, and found two bugs. Each input starts
