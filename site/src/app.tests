@@ -41,3 +41,15 @@ test "the balance lists every product and named loss, and its totals agree" {
     "Total out 600.00 25.20 20.10",
   ]
 }
+
+test "the grana's two milkings make cheese, and butter from two creams" {
+  tab = open_tab("/")
+  tab.click("New sheet")
+  tab.click("Grana and whey butter")
+  expect tab.texts(css(".answer")) == ["Skim 322.53 kg of the 520.00 kg of milk."]
+  expect tab.texts(css(".kind-vat .summary")) == ["1,048.44 kg at 0.80 fat : protein"]
+  expect tab.texts(css(".kind-product"))
+    == ["Grana 81.52 kg", "Butter 18.96 kg", "Buttermilk 23.19 kg"]
+  expect tab.texts(css(".accounts tr:has(.total)"))
+    == ["Total in 1,080.00 41.00 36.44", "Total out 1,080.00 41.00 36.44"]
+}

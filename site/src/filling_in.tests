@@ -88,6 +88,16 @@ test "light whey leaves the curd as it should be, and heavy curd leaves no whey"
   expect blanks(tab) == "{above_the_vat} 645 0.00 593.40 0.00 0.00"
 }
 
+test "light spent whey leaves the ricotta as it should be, and is the kettle's slip" {
+  tab = filled_after("Actual kg of Spent whey from Whey kettle", "480")
+  expect tab.value("Actual kg of Ricotta from Whey kettle") == "16.89"
+  expect tab.texts(css(".slip")) == [
+    "The yield slipped most at Whey kettle. "
+      + "Spent whey is 9.69 kg (1.98%) under the 489.69 kg predicted.",
+  ]
+  expect tab.texts(css(".unaccounted")) == ["Unaccounted loss at Whey kettle: 9.69 kg."]
+}
+
 test "the figures stay put, and one that's cleared is filled again" {
   set_time_limit(120s)
   tab = open_tab("/")

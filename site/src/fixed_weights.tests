@@ -67,6 +67,24 @@ test "more is skimmed for 30 kg of cream, and the vat keeps its target" {
   expect drawing.starts_with("Draw off {predicted(tab, "Skim milk drawn off from Split")} kg")
 }
 
+test "the figures and the past makes go by the splits that were set for a weight" {
+  set_time_limit(120s)
+  curd = "Actual kg of Curd from Tomme vat"
+  tab = tomme_selling(["Skim milk", "Cream"], "30")
+  expect tab.texts(css(".answer strong"))[0] == "Skim 290.65 kg of the 600.00 kg of milk."
+  expect vat(tab) == "386.15 kg at 1.00 fat : protein"
+  tab.click("Fill in the rest")
+  expect tab.value("Actual kg of Milk drawn off from Milk to skim") == "290.65"
+  expect tab.value("Actual kg of Cream drawn off from Split 2") == "30.00"
+  expect tab.value("Actual kg of Cream left from Split 2") == "0.00" and tab.value(curd) == "43.76"
+  enter(tab, curd, "42")
+  tab.click("Next morning")
+  tab.click("Past makes")
+  expect tab.texts(css("[role=tab][aria-selected=true]")) == ["Tomme vat 1"]
+  expect tab.texts(css(".past-makes tbody tr:has(button)"))
+    == ["Mar 1, 2027 386.15 42.00 10.88 43.74%"]
+}
+
 test "the vat keeps its half from 60 kg of cream" {
   tab = tomme_selling(["Skim milk", "Cream"], "60")
   cream = predicted(tab, "Cream drawn off from Split 2")

@@ -84,6 +84,19 @@ test "deleting a sheet asks first" {
   expect tab.value("Title") == "Tomme, butter and ricotta"
 }
 
+test "a saved sheet that can't be read is counted, and the other keeps its weight" {
+  curd = "Actual kg of Curd from Tomme vat"
+  tab = open_tab("/")
+  enter(tab, curd, "64.10")
+  tab.store_file("sheets/spoiled", "not a sheet".bytes)
+  if each(false, true) { tab.reload() }
+  tab.click("Make book")
+  expect listed(tab) == ["Tomme, butter and ricotta Showing Mar 1, 2027 600.00 4.20 3.35 1"]
+  expect tab.is_visible("1 saved sheet couldn’t be read.")
+  tab.click("Close")
+  expect tab.value(curd) == "64.10"
+}
+
 fn restore(tab: BrowserTab, name: Str, contents: [u8]) -> List<Text> {
   tab.add_file(name, "application/json", contents)
   tab.type(css("input[type=file]"), name)

@@ -38,6 +38,20 @@ test "a target that's out of reach says what's short, on the vat too" {
   expect tab.texts(css(".yield")).has("Butter 0.00 kg 0%")
 }
 
+test "a small shortage is given in grams, and no cream is suggested for a target as rich as it" {
+  tab = open_tab("/")
+  tab.click("New sheet")
+  tab.click("Kitchen feta")
+  tab.click("Fix the fat to protein in Stock pot")
+  enter(tab, "Target for Stock pot", "1.40")
+  expect tab.texts(css(".missed strong")) == ["Short of 65 g of fat."]
+  expect tab.has_text(css(".missed p"), "It would take about 0.17 kg more of 40% cream.")
+  enter(tab, "Target for Stock pot", "20")
+  expect tab.texts(css(".missed strong")) == ["Short of 6.98 kg of fat."]
+  expect tab.texts(css(".missed p"))[0]
+    .starts_with("The vat gets 1.23, not 20.00. No split is free")
+}
+
 test "an empty tank leaves the vat short of milk" {
   tab = open_tab("/")
   enter(tab, "Weight of Morning milk", "0")

@@ -52,6 +52,22 @@ test "three days of curd are listed for the vat, and for no other box" {
   expect rows(tab).is_empty() and tab.has_text(css(".history"), "Churn has no past makes.")
 }
 
+test "three days of ricotta open at the kettle, and its offer predicts the middle one" {
+  tab = open_tab("/")
+  weigh_daily(tab, "Actual kg of Ricotta from Whey kettle", ["15.50", "16.00", "15.00"])
+  tab.click("Past makes")
+  expect tab.texts(css("[role=tab][aria-selected=true]")) == ["Whey kettle 3"]
+  expect tab.texts(css(".history h3")) == ["Moisture in the ricotta"]
+  expect rows(tab) == [
+    "Mar 3, 2027 516.92 15.00 2.90 71.86%",
+    "Mar 2, 2027 516.92 16.00 3.10 73.62%",
+    "Mar 1, 2027 516.92 15.50 3.00 72.76%",
+  ]
+  tab.click("Use 72.76%")
+  tab.click("Close")
+  expect tag(tab, "Ricotta from Whey kettle").starts_with("15.50 kg")
+}
+
 test "light whey doesn't teach the cave that it dries more" {
   tab = open_tab("/")
   for _ in 0..3 {

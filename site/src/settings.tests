@@ -55,6 +55,21 @@ test "a split that's set by hand can leave the vat short, or be short itself" {
   expect tag(tab, "Milk drawn off from Milk to skim").starts_with("600.00 kg")
 }
 
+test "a split's card says what it's set for, what it's short of, or that nothing needs it" {
+  tab = open_tab("/")
+  tab.click(box("Milk to skim"))
+  card = css(".inspector")
+  expect tab.has_text(card, "For Tomme vat: Skim 130.31 kg of the 600.00 kg of milk.")
+  tab.click("Draw off a weight")
+  enter(tab, "Weight to draw off", "650")
+  expect tab.has_text(card, "Short of 50.00 kg of milk. All that arrives is drawn off.")
+  tab.click("Work it out for a vat’s target")
+  tab.click("Done")
+  tab.click("Fix the fat to protein in Tomme vat")
+  tab.click(box("Milk to skim"))
+  expect tab.has_text(card, "No vat’s target depends on this split yet, so half goes each way.")
+}
+
 test "a name that's left half typed goes to its own box, and not the next one picked" {
   tab = open_tab("/")
   tab.click(box("Cave"))

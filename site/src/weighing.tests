@@ -96,6 +96,23 @@ test "the table parts each difference into what came from upstream and what aros
   expect tab.has_text(css(".unaccounted"), "Unaccounted gain at Separator: 0.95 kg.")
 }
 
+test "butter from two creams is put down to the light one, and in part to the churn" {
+  tab = open_tab("/")
+  tab.click("New sheet")
+  tab.click("Grana and whey butter")
+  enter(tab, "Actual kg of Cream from Whey separator", "10")
+  enter(tab, butter, "17")
+  expect tab.texts(css(".slip")) == [
+    "The yield slipped most at Whey separator. "
+      + "Cream is 1.67 kg (14.31%) under the 11.67 kg predicted.",
+  ]
+  expect tab.texts(css(".weigh-in tbody tr:has(b)")) == [
+    "Cream from Whey separator 11.67 10.00 0.00 −1.67",
+    "Butter from Churn 18.96 17.00 −0.59 −1.37",
+  ]
+  expect tab.count(css(".unaccounted")) == 0
+}
+
 test "whey that's light by what the curd gained hasn't slipped" {
   tab = open_tab("/")
   enter(tab, curd, "74.00")
