@@ -1,8 +1,9 @@
 // The predictions for a sheet: backward from the targets, and then forward from the tanks.
 import ./balance { carried_to }
 import ./flow { Flow, Openings }
+import ./free_splits { Duty, can_serve }
 import ./links { Id }
-import ./search { Duty, Proposal }
+import ./search { Proposal }
 import ./sheet { Sheet }
 import ./stream { Part }
 import ./target { Shortage }
@@ -52,7 +53,7 @@ pub fn Plan.splits_for(self, box: Id) -> List<Id> {
 // The splits left for the sheet that lead to a vat but are shown to get nothing, from the top down.
 pub fn Plan.dry_splits(self, sheet: Sheet, vat: Id) -> List<Id> {
   sheet.links.order.filter(id => {
-    search.can_serve(sheet, id, vat) and units.kilograms(@flow.input_of(id).weight()) == 0
+    can_serve(sheet, id, vat) and units.kilograms(@flow.input_of(id).weight()) == 0
   })
 }
 

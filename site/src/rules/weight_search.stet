@@ -1,10 +1,10 @@
 // Sets the free splits to meet the fixed weights, in whatever room the targets have left them.
 import random
 import ./flow { Flow, Openings }
+import ./free_splits { Duty, Floor, can_serve, same_share }
 import ./links { Id }
 import ./margins { Margin }
 import ./process { fully_open }
-import ./search { Duty }
 import ./sheet { Sheet }
 import ./stream { Stream }
 import ./target
@@ -15,9 +15,6 @@ const starts_per_weight = 8
 // No weight is worth overstepping a bound for, and any is worth moving a split for.
 const cost_of_bound = 100_000.0
 const cost_of_moving = 0.0001
-
-// The least weight that has to go on reaching a box.
-pub data Floor { box: Id, least: Milligrams }
 
 // What the targets alone led to, and the floors of the vats and of the weights already served.
 data Bounds { for_targets: Flow, floors: List<Floor> }
@@ -98,9 +95,9 @@ spec fn none_is_short(sheet: Sheet, followed: Flow) -> Bool {
 fn meet(sheet: Sheet, bounds: Bounds, id: Id, asked: Milligrams, before: Openings) -> Openings {
   claim identical(result, before) or bounds.are_kept(sheet, flow.follow(sheet, result))
 
-  if not sheet.links.order.any(split => search.can_serve(sheet, split, id)) { return before }
+  if not sheet.links.order.any(split => can_serve(sheet, split, id)) { return before }
   boxes = bounds.floors.map(floor => floor.box) + [id]
-  free = sheet.links.order.filter(split => boxes.any(box => search.can_serve(sheet, split, box)))
+  free = sheet.links.order.filter(split => boxes.any(box => can_serve(sheet, split, box)))
   present = free.map(split => F64(before.get(split) else flow.half_open) / F64(fully_open))
   whole = F64(max(1, min(asked, sheet.all_milk().weight())))
   var best = copy before, most = reaching(flow.follow(sheet, before), id), chance = random.new(1)
@@ -225,8 +222,5 @@ fn Balance.margins(self, milk: Stream, doubt: F64) -> List<F64> {
 fn Balance.doubt(self) -> F64 {
   rounding = 10.0 / F64(@milk.fat + @milk.protein) + 20.0 / F64(fully_open)
   half_a_hundredth = 0.005 / F64(@wanted + 1) / F64(@wanted + 1)
-  min(
-    rounding,
-    if @milk.fat_to_protein() == @wanted { half_a_hundredth } else { search.same_share },
-  )
+  min(rounding, if @milk.fat_to_protein() == @wanted { half_a_hundredth } else { same_share })
 }

@@ -6,6 +6,8 @@ import ./kinds { Kind }
 import ./least_squares
 import ./links { Outlet }
 import ./process { Process, Side, Supply }
+import ./search
+import ./target_search
 import ./units { Hundredths, Kilograms, Ratio }
 
 fn any_of(edit loose: List<Outlet>, edit chance: random.Rng) -> Outlet {
@@ -71,7 +73,7 @@ fn first_servings(take sheet: Sheet) -> Map<Id, Int> {
   var servings = Map<Id, Int>()
   for vat in reverse vats_of(sheet) {
     if sheet.stations[vat].process.target() is none { continue }
-    servings[vat] = milk_in(sheet, search.for_targets(sheet).openings, vat).weight()
+    servings[vat] = milk_in(sheet, target_search.for_targets(sheet).openings, vat).weight()
     sheet.adjust(vat, vat_for(none))
   }
 
@@ -134,7 +136,7 @@ fn sheet_around_a_setting(edit chance: random.Rng) -> (Sheet, Openings) {
 fn sheet_within_reach(seed: Int) -> Sheet? {
   var chance = random.new(u32(seed))
   (sheet, setting) = sheet_around_a_setting(edit chance)
-  alone = search.for_targets(sheet).openings
+  alone = target_search.for_targets(sheet).openings
   if short_splits(sheet, alone).is_empty() { return none }
   servings = first_servings(sheet)
   known = try tuned(sheet, setting, servings.keys(), alone)
@@ -178,7 +180,7 @@ fn expect_targets_first(edit chance: random.Rng) {
     }
   }
 
-  (alone, proposal) = (search.for_targets(sheet).openings, search.propose(sheet))
+  (alone, proposal) = (target_search.for_targets(sheet).openings, search.propose(sheet))
   if short_splits(sheet, alone).is_empty() { expect proposal.openings == alone }
   for vat, serving in first_servings(sheet) {
     wanted = sheet.stations[vat].process.target() else panic("it was served for a target")

@@ -8,6 +8,7 @@ import ./fixtures {
 import ./kinds { Kind }
 import ./links { Outlet }
 import ./process { Process, Supply }
+import ./search { propose }
 import ./target { Shortage }
 import ./units { Hundredths }
 
@@ -351,7 +352,8 @@ fn expect_vats_served_in_order(seed: u32) {
   for id in vats_of(sheet) {
     latest = Goal { vat: id, target: drawn_target(edit chance) }
     sheet.adjust(id, vat_for(latest.target))
-    Proposal { openings, duties, .. } = propose(sheet)
+    proposal = propose(sheet)
+    (openings, duties) = (proposal.openings, proposal.duties)
     followed = flow.follow(sheet, openings)
 
     // She's told of every split that has been moved, once.
