@@ -4,6 +4,7 @@ import ./links { Id, Outlet }
 import ./process { Opening, Outcome, Side, fully_open }
 import ./sheet { Sheet }
 import ./stream { Part, Stream }
+import ./units { Milligrams }
 
 // How far each split that the sheet works out is open. One that isn't listed is half open.
 pub type Openings = Map<Id, Opening>
@@ -27,6 +28,12 @@ pub data Flow { steps: List<Step> = [], lines: List<Line> = [] }
 pub fn Flow.step(self, id: Id) -> Step? { @steps.first_where(step => step.id == id) }
 
 pub fn Flow.input_of(self, id: Id) -> Stream { @step(id)?.input() else Stream {} }
+
+// How much more a box asks for than reaches it. There's none if that would be shown as 0.00 kg.
+pub fn Flow.overdraft(self, id: Id, asked: Milligrams) -> Milligrams? {
+  lacking = asked - @input_of(id).weight()
+  if units.kilograms(lacking) > 0 { lacking } else { none }
+}
 
 pub fn Flow.stream_from(self, outlet: Outlet) -> Stream {
   claim if @lines.count(line => line.outlet == outlet) == 1 {

@@ -8,8 +8,8 @@ const narrowing = 0.85
 const fastest_narrowing = 0.25
 const last_reach = 1e-6
 
-// So that a setting moves only if that helps.
-const cost_of_moving = 1e-6
+// A step costs next to nothing, which is enough that it's taken only if it helps some margin.
+const cost_of_step = 1e-6
 
 const negligible = 1e-9
 const max_pivots = 500
@@ -83,7 +83,7 @@ fn best_shares(margins: [Margin], effects: [Vector]) -> Vector {
   })
 
   at_most_whole = List.filled_by(effects.size, at => only(at, -1.0, count) + [1.0])
-  costs = effects.map(_ => cost_of_moving) + margins.map(it => it.cost)
+  costs = effects.map(_ => cost_of_step) + margins.map(it => it.cost)
   cheapest(costs, made_up + at_most_whole)[..effects.size]
 }
 

@@ -42,8 +42,7 @@ pub fn Plan.overdraft(self, sheet: Sheet, id: Id) -> Milligrams? {
   }
 
   some(:split(:weight(asked))) = sheet.stations.get(id)?.process else return none
-  lacking = units.milligrams(asked) - @flow.input_of(id).weight()
-  if units.kilograms(lacking) > 0 { lacking } else { none }
+  @flow.overdraft(id, units.milligrams(asked))
 }
 
 pub fn Plan.splits_for(self, box: Id) -> List<Id> {

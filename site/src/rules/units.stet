@@ -16,7 +16,10 @@ pub type Ratio = Hundredths where 0.01 <= it <= 50, "Write a ratio from 0.01 to 
 pub type Milligrams = Int where it >= 0
 
 pub const hundred_percent = 10_000
-const milligrams_per_hundredth = 10_000
+pub const milligrams_per_hundredth = 10_000
+
+// The most milligrams that are shown as 0.00 kg.
+pub const most_unseen = milligrams_per_hundredth / 2 - 1
 
 pub fn milligrams(weight: Kilograms) -> Milligrams {
   claim result == weight.units * 10_000
@@ -36,6 +39,11 @@ pub fn kilograms(amount: Int) -> Hundredths {
 
   size = (amount.abs() + milligrams_per_hundredth / 2) / milligrams_per_hundredth
   Hundredths.units(if amount < 0 { -size } else { size })
+}
+
+// The milligrams that an amount is shown as.
+pub fn rounded(amount: Milligrams) -> Milligrams {
+  kilograms(amount).units * milligrams_per_hundredth
 }
 
 // Multiplies an amount by a fraction, and rounds down.
@@ -65,6 +73,8 @@ pub fn as_percent(amount: Milligrams, whole: Milligrams) -> Hundredths? {
 expect milligrams(1.25) == 1_250_000
 expect kilograms(1_254_999) == 1.25 and kilograms(1_255_000) == 1.26
 expect kilograms(-1_255_000) == -1.26
+expect kilograms(most_unseen) == 0 and kilograms(most_unseen + 1) == 0.01
+expect rounded(1_254_999) == 1_250_000 and rounded(1_255_000) == 1_260_000
 expect scaled(100_000_000_000, 99_000_000_000, 100_000_000_000) == 99_000_000_000
 expect quotient(2, 3) == 0.67 and quotient(1, 3) == 0.33 and quotient(1, 0) is none
 expect as_percent(1, 8) == 12.5

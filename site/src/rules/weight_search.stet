@@ -12,15 +12,35 @@ import ./units { Milligrams, Ratio }
 
 const starts_per_weight = 8
 
-// No weight is worth overstepping a bound for, and any is worth moving a split for.
-const cost_of_bound = 100_000.0
-const cost_of_moving = 0.0001
+// What a descent weighs against each other. No weight is worth overstepping a bound for, and any is
+// worth taking a split away from its present setting.
+const cost_of_overstepping = 100_000.0
+const cost_of_falling_short = 1.0
+const cost_of_straying = 0.0001
+
+// A floor's leeway is one part in this many, up to a gram.
+const parts_for_leeway = 1000
+const most_leeway = 1000
+
+// A crumb is one part in this many, and 10 grams more.
+const parts_for_crumb = 10_000
+
+// How far rounding may put out a vat's fat or protein, in milligrams, and the splits' openings, in
+// billionths.
+const doubted_milligrams = 10.0
+const doubted_billionths = 20.0
+
+// A ratio is shown to the nearest hundredth.
+const unseen_in_ratio = 0.005
+
+// A split that draws off a fixed weight, and that weight.
+data Request { split: Id, asked: Milligrams }
 
 // What the targets alone led to, and the floors of the vats and of the weights already served.
 data Bounds { for_targets: Flow, floors: List<Floor> }
 
 // A vat's target, and the milk that it got for it.
-data Balance { wanted: Ratio, milk: Stream }
+data HeldRatio { wanted: Ratio, milk: Stream }
 
 // Serves the weights in the order that they were drawn, and returns the splits that moved for each.
 pub fn meet_all(sheet: Sheet, halves: [Floor], edit openings: Openings) -> List<Duty> {
@@ -37,20 +57,16 @@ pub fn meet_all(sheet: Sheet, halves: [Floor], edit openings: Openings) -> List<
     invariant keeps_halves(halves, for_targets, followed)
 
     :split(:weight(weight)) = station.process else continue
-    asked = units.milligrams(weight)
-    if is_short(followed, id, asked) {
-      best = meet(sheet, bounds, id, asked, openings)
-      found = without_idle_moves(sheet, bounds, id, asked, openings, best)
-      duties.extend(found.keys()
-        .filter(it => found.get(it) != openings.get(it))
-        .map(split => Duty { split, box: id }))
+    request = Request { split: id, asked: units.milligrams(weight) }
+    if request.is_short(followed) {
+      best = meet(sheet, bounds, request, openings)
+      found = without_idle_moves(sheet, bounds, request, openings, best)
+      moved = found.keys().filter(split => found.get(split) != openings.get(split))
+      duties.extend(moved.map(split => Duty { split, box: id }))
       (followed, openings) = (flow.follow(sheet, found), found)
     }
 
-    // It may lose its leeway to a later weight, so long as that doesn't show.
-    drawn = min(asked, reaching(followed, id))
-    shown = units.kilograms(drawn).units * 10_000
-    bounds.floors.push(Floor { box: id, least: max(drawn - leeway(drawn), shown - 4999) })
+    bounds.floors.push(request.floor(followed))
   }
 
   duties
@@ -90,53 +106,75 @@ spec fn none_is_short(sheet: Sheet, followed: Flow) -> Bool {
 }
 
 // Brings a split all that it asks for, or else the most that it can, and moves as little as it can.
-// A descent can stall, so if it falls short from the present setting, it's tried from others. Those
-// are the same every time, so that a sheet always gets the same answer.
-fn meet(sheet: Sheet, bounds: Bounds, id: Id, asked: Milligrams, before: Openings) -> Openings {
+fn meet(sheet: Sheet, bounds: Bounds, request: Request, before: Openings) -> Openings {
   claim identical(result, before) or bounds.are_kept(sheet, flow.follow(sheet, result))
 
-  if not sheet.links.order.any(split => can_serve(sheet, split, id)) { return before }
-  boxes = bounds.floors.map(floor => floor.box) + [id]
-  free = sheet.links.order.filter(split => boxes.any(box => can_serve(sheet, split, box)))
-  present = free.map(split => F64(before.get(split) else flow.half_open) / F64(fully_open))
-  whole = F64(max(1, min(asked, sheet.all_milk().weight())))
-  var best = copy before, most = reaching(flow.follow(sheet, before), id), chance = random.new(1)
-  for attempt in 0..starts_per_weight {
-    start = if attempt == 0 { present } else { free.map(_ => chance.float()) }
-    settings = margins.raise(start, tried => {
-      followed = flow.follow(sheet, opened(before, free, tried))
-      moves = List.filled_by(free.size, at => tried[at] - present[at])
-      bounds.margins(sheet, followed).map(size => Margin { size, cost: cost_of_bound })
-        + [Margin { size: F64(reaching(followed, id) - asked) / whole, cost: 1.0 }]
-        + moves.flat_map(move => [move, -move]).map(size => Margin { size, cost: cost_of_moving })
-    })
-
-    trial = opened(before, free, settings)
+  free = movable_splits(sheet, bounds, request)
+  if free.is_empty() { return before }
+  var best = copy before, most = request.drawn(flow.follow(sheet, before))
+  for start in starting_points(settings_of(before, free)) {
+    trial = descend(sheet, bounds, request, before, free, start)
     followed = flow.follow(sheet, trial)
     if not bounds.are_kept(sheet, followed) { continue }
-    if not is_short(followed, id, asked) { return trial }
-
-    // A crumb that comes of rounding isn't worth a move.
-    if reaching(followed, id) > most + most / 10_000 + 10_000 {
-      (best, most) = (trial, reaching(followed, id))
-    }
+    if not request.is_short(followed) { return trial }
+    drawn = request.drawn(followed)
+    if drawn > most + crumb(most) { (best, most) = (trial, drawn) }
   }
 
   best
+}
+
+// The free splits that lead to this weight, and those that could make up for them at a box that has
+// a floor. There are none if no free split leads to the weight itself.
+fn movable_splits(sheet: Sheet, bounds: Bounds, request: Request) -> List<Id> {
+  if not sheet.links.order.any(split => can_serve(sheet, split, request.split)) { return [] }
+  boxes = bounds.floors.map(floor => floor.box) + [request.split]
+  sheet.links.order.filter(split => boxes.any(box => can_serve(sheet, split, box)))
+}
+
+// A descent can stall, so if it falls short from the present setting, it's tried from others. Those
+// are the same every time, so that a sheet always gets the same answer.
+fn starting_points(present: [F64]) -> List<List<F64>> {
+  var chance = random.new(1)
+  var starts: List<List<F64>> = [present]
+  for _ in 1..starts_per_weight { starts.push(present.map(_ => chance.float())) }
+  starts
+}
+
+// Moves the `free` splits from `start` to where the costs are least. That may overstep a bound.
+fn descend(
+  sheet: Sheet,
+  bounds: Bounds,
+  request: Request,
+  before: Openings,
+  free: [Id],
+  start: [F64],
+) -> Openings {
+  present = settings_of(before, free)
+  whole = F64(max(1, min(request.asked, sheet.all_milk().weight())))
+  settings = margins.raise(start, tried => {
+    followed = flow.follow(sheet, opened(before, free, tried))
+    surplus = F64(reaching(followed, request.split) - request.asked) / whole
+    moves = List.filled_by(free.size, at => tried[at] - present[at])
+    bounds.margins(sheet, followed).map(size => Margin { size, cost: cost_of_overstepping })
+      + [Margin { size: surplus, cost: cost_of_falling_short }]
+      + moves.flat_map(move => [move, -move]).map(size => Margin { size, cost: cost_of_straying })
+  })
+
+  opened(before, free, settings)
 }
 
 // Rounding can nudge a split that has no part in it, and she'd be told to set that one too.
 fn without_idle_moves(
   sheet: Sheet,
   bounds: Bounds,
-  id: Id,
-  asked: Milligrams,
+  request: Request,
   before: Openings,
   take openings: Openings,
 ) -> Openings {
   claim identical(result, old openings) or bounds.are_kept(sheet, flow.follow(sheet, result))
 
-  drawn = units.kilograms(min(asked, reaching(flow.follow(sheet, openings), id)))
+  as_much = Request { ..request, asked: units.rounded(request.drawn(flow.follow(sheet, openings))) }
   for split in openings.keys() {
     var trial = copy openings
     if before.get(split) is some(opening) {
@@ -146,12 +184,15 @@ fn without_idle_moves(
     }
 
     followed = flow.follow(sheet, trial)
-    if bounds.are_kept(sheet, followed) and not is_short(followed, id, drawn.units * 10_000) {
-      openings = trial
-    }
+    if bounds.are_kept(sheet, followed) and not as_much.is_short(followed) { openings = trial }
   }
 
   openings
+}
+
+// How far each of these splits is open, from 0 to 1.
+fn settings_of(openings: Openings, free: [Id]) -> List<F64> {
+  free.map(split => F64(openings.get(split) else flow.half_open) / F64(fully_open))
 }
 
 // A split that's still half open isn't listed.
@@ -167,24 +208,35 @@ fn opened(before: Openings, free: [Id], settings: [F64]) -> Openings {
 
 fn reaching(followed: Flow, id: Id) -> Milligrams { followed.input_of(id).weight() }
 
-fn is_short(followed: Flow, id: Id, asked: Milligrams) -> Bool {
-  units.kilograms(asked - reaching(followed, id)) > 0
+fn Request.is_short(self, followed: Flow) -> Bool { followed.overdraft(@split, @asked) is not none }
+
+fn Request.drawn(self, followed: Flow) -> Milligrams { min(@asked, reaching(followed, @split)) }
+
+// A weight keeps what it got. It may lose its leeway to a later one, so long as that doesn't show.
+fn Request.floor(self, followed: Flow) -> Floor {
+  drawn = @drawn(followed)
+  Floor { box: @split, least: max(drawn - leeway(drawn), units.rounded(drawn) - units.most_unseen) }
 }
 
 // A descent aims this far above a floor, so that rounding doesn't take it under.
-fn leeway(weight: Milligrams) -> Milligrams { min(weight / 1000, 1000) }
+fn leeway(weight: Milligrams) -> Milligrams { min(weight / parts_for_leeway, most_leeway) }
+
+// A gain of no more than this may come of rounding, and isn't worth a move.
+fn crumb(weight: Milligrams) -> Milligrams {
+  weight / parts_for_crumb + units.milligrams_per_hundredth
+}
 
 fn Bounds.are_kept(self, sheet: Sheet, followed: Flow) -> Bool {
   claim if result { keeps_targets(sheet, @for_targets, followed) }
 
-  sheet.stations.all((vat, _) => @balance(sheet, vat)?.is_kept_by(followed.input_of(vat)) else true)
+  sheet.stations.all((vat, _) => @held(sheet, vat)?.is_kept_by(followed.input_of(vat)) else true)
     and @floors.all(floor => reaching(followed, floor.box) >= floor.least)
 }
 
 fn Bounds.margins(self, sheet: Sheet, followed: Flow) -> List<F64> {
   sheet.stations.keys().flat_map(vat => {
-    balance = @balance(sheet, vat) else return []
-    balance.margins(followed.input_of(vat), balance.doubt() / 2.0)
+    held = @held(sheet, vat) else return []
+    held.margins(followed.input_of(vat), held.doubt() / 2.0)
   })
     + @floors.map(floor => {
       F64(reaching(followed, floor.box) - floor.least - leeway(floor.least)) / F64(floor.least + 1)
@@ -192,14 +244,14 @@ fn Bounds.margins(self, sheet: Sheet, followed: Flow) -> List<F64> {
 }
 
 // A vat that got no milk is as far from its target as it can be, and has nothing to keep.
-fn Bounds.balance(self, sheet: Sheet, vat: Id) -> Balance? {
+fn Bounds.held(self, sheet: Sheet, vat: Id) -> HeldRatio? {
   wanted = try sheet.stations[vat].process.target()
   milk = @for_targets.input_of(vat)
-  if target.is_too_little(milk) { none } else { Balance { wanted, milk } }
+  if target.is_too_little(milk) { none } else { HeldRatio { wanted, milk } }
 }
 
 // The ratio that's shown is no further from the target, and nor is the true one, but for rounding.
-fn Balance.is_kept_by(self, milk: Stream) -> Bool {
+fn HeldRatio.is_kept_by(self, milk: Stream) -> Bool {
   claim if result { is_no_further(@milk, milk, @wanted) }
 
   if target.is_too_little(milk) or @margins(milk, @doubt()).any(it => it < 0.0) { return false }
@@ -209,7 +261,7 @@ fn Balance.is_kept_by(self, milk: Stream) -> Bool {
 
 // How much fat the milk could lose, and gain, before it's further from the target than the vat was.
 // It goes by fat's share of the fat and protein, which may be out by `doubt`.
-fn Balance.margins(self, milk: Stream, doubt: F64) -> List<F64> {
+fn HeldRatio.margins(self, milk: Stream, doubt: F64) -> List<F64> {
   solids = F64(@milk.fat + @milk.protein)
   share = F64(@wanted) / F64(@wanted + 1)
   allowed = (F64(@milk.fat) / solids - share).abs() + doubt
@@ -219,8 +271,9 @@ fn Balance.margins(self, milk: Stream, doubt: F64) -> List<F64> {
 
 // Milligrams are whole, and so are a split's billionths. But in a small vat that mustn't be enough
 // to show in a ratio that's met, or to add to a shortage.
-fn Balance.doubt(self) -> F64 {
-  rounding = 10.0 / F64(@milk.fat + @milk.protein) + 20.0 / F64(fully_open)
-  half_a_hundredth = 0.005 / F64(@wanted + 1) / F64(@wanted + 1)
-  min(rounding, if @milk.fat_to_protein() == @wanted { half_a_hundredth } else { same_share })
+fn HeldRatio.doubt(self) -> F64 {
+  rounding =
+    doubted_milligrams / F64(@milk.fat + @milk.protein) + doubted_billionths / F64(fully_open)
+  unseen = unseen_in_ratio / F64(@wanted + 1) / F64(@wanted + 1)
+  min(rounding, if @milk.fat_to_protein() == @wanted { unseen } else { same_share })
 }
