@@ -4,15 +4,24 @@ import browser
 
 pub var is_unsaved = false
 
-// Each field that waits for Enter has this in its `key`. So typing is taken back by drawing them
-// afresh from the sheet, and the browser is left with no change to report.
+// Each `Entry` has this as its `key`. So typing is taken back by drawing them afresh from the
+// sheet, and the browser is left with no change to report.
 pub var fresh_starts = 0
 
 // The typing that Undo's key has just taken back.
 var taken_back: Text? = none
 
+// The field's text after her last key, unless that key rubbed something out.
+var written: Text? = none
+
 pub fn listen() {
-  document.on_input(_ => (@is_unsaved, @taken_back) = (focused_field() is not none, none))
+  document.on_focusin(_ => @written = none)
+  document.on_input(event => {
+    is_deletion = event.as<InputEvent>() is some(input) and input.data is none
+    @written = if is_deletion { none } else { focused_field()?.value }
+    (@is_unsaved, @taken_back) = (focused_field() is not none, none)
+  })
+
   document.on_change(_ => @is_unsaved = false)
   document.on_focusout(_ => end())
   document.on_beforeinput(event => {
@@ -31,6 +40,9 @@ pub fn listen() {
 }
 
 fn end() { (@is_unsaved, @taken_back) = (false, none) }
+
+// Gives what she has just written in the field, once.
+pub fn take_written() -> Text? { @written.take() }
 
 pub fn finish() {
   field = focused_field() else return

@@ -1,6 +1,5 @@
 // One box's past makes, and the rate that they point to.
 import ../rules/history { Offer }
-import ../rules/kinds { Kind }
 import ../rules/past { PastMake }
 import ../rules/rate
 import ../rules/sheet { Station }
@@ -8,15 +7,7 @@ import ../rules/stream { Stream }
 import ../rules/units { Percent }
 import ./past_table { PastTable }
 import ./rate_chart { RateChart }
-
-// What's weighed, and the caption of the field for the rate that it settles.
-table terms(kind: Kind) -> (Str, Str) {
-  :separator => ("cream", "Fat in the cream")
-  :churn     => ("butter", "Fat in the butter")
-  :vat       => ("curd", "Moisture in the curd")
-  :kettle    => ("ricotta", "Moisture in the ricotta")
-  else       => ("cheese", "Weight lost by drying")
-}
+import ./terms
 
 pub view BoxHistory(
   station: Station,
@@ -28,10 +19,10 @@ pub view BoxHistory(
   live rows = history.rows(station.process, makes, reached)
 
   current = rate.of(station.process) else return
-  (made, caption) = terms(station.kind())
+  made = terms.made(station.kind())
 
   <div class="stack history">
-    <h3>{caption}</h3>
+    <h3>{terms.rate(station.kind())}</h3>
     <Advice station={station} rates={history.marked_rates(@rows)} on.use={on.use(value)}/>
     if @rows.is_empty() {
       <p class="hint">

@@ -4,7 +4,7 @@ import locale
 import widgets/toasts
 import ../rules/sheet { Sheet }
 import ../state/book
-import ../state/typing
+import ./entry { Entry }
 
 pub view Heading(sheet: Sheet) {
   fn start_next_morning() {
@@ -16,16 +16,14 @@ pub view Heading(sheet: Sheet) {
   }
 
   <div class="heading">
-    <input
-      key={typing.fresh_starts}
+    <Entry
       class="title"
       aria-label="Title"
       maxlength="60"
       value={sheet.title}
       on.change={if not value.is_blank() { book.change(it => it.title = value.trim()) }}
     />
-    <input
-      key={typing.fresh_starts}
+    <Entry
       type="date"
       class="handwritten"
       aria-label="Date"

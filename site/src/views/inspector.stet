@@ -6,12 +6,14 @@ import ../rules/process { Process }
 import ../rules/rate
 import ../state/book
 import ../state/pencil
-import ../state/typing
+import ./entry { Entry }
 import ./milk_fields { MilkFields }
+import ./number_field { NumberField }
 import ./past_dialog { PastDialog }
-import ./rate_fields { CurdlingFields, PercentField, SkimmingFields }
+import ./rate_fields { CurdlingFields, SkimmingFields }
 import ./split_fields { SplitFields }
 import ./target_fields { TargetFields }
+import ./terms
 import ./words
 
 pub view Inspector(make: Make, id: Id) {
@@ -28,8 +30,8 @@ pub view Inspector(make: Make, id: Id) {
       </button>
     </h2>
     <p class="hint">{station.kind().purpose}</p>
-    <input
-      key={typing.fresh_starts}
+    <Entry
+      class="name"
       aria-label="Name"
       maxlength="40"
       value={station.name}
@@ -68,30 +70,20 @@ view Settings(make: Make, id: Id, process: Process) {
     :split(draw) => <SplitFields make={make} id={id} draw={draw}/>
     :separator(rates) => <SkimmingFields
       kind={:separator}
-      made="cream"
       rates={rates}
       on.set={set(:separator(value))}
     />
-    :churn(rates) => <SkimmingFields
-      kind={:churn}
-      made="butter"
-      rates={rates}
-      on.set={set(:churn(value))}
-    />
+    :churn(rates) => <SkimmingFields kind={:churn} rates={rates} on.set={set(:churn(value))}/>
     :vat(rates, target) => {
       <TargetFields make={make} id={id} rates={rates} target={target}/>
-      <CurdlingFields kind={:vat} made="curd" rates={rates} on.set={set(:vat(value, target))}/>
+      <CurdlingFields kind={:vat} rates={rates} on.set={set(:vat(value, target))}/>
     }
-    :kettle(rates) => <CurdlingFields
-      kind={:kettle}
-      made="ricotta"
-      rates={rates}
-      on.set={set(:kettle(value))}
-    />
-    :cave(drying) => <PercentField
-      caption="Weight lost by drying"
-      percent={drying}
-      on.set={set(:cave(value))}
+    :kettle(rates) => <CurdlingFields kind={:kettle} rates={rates} on.set={set(:kettle(value))}/>
+    :cave(drying) => <NumberField
+      caption={terms.rate(:cave)}
+      wanted={:percent}
+      value={drying}
+      on.change={set(:cave(value))}
     />
     :product | :loss => {}
   }

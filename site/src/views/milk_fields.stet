@@ -1,11 +1,9 @@
 // The morning's weight and test results for one tank.
-import browser
 import ../rules/links { Id }
 import ../rules/process { Supply }
 import ../rules/stream { Content }
 import ../state/book
-import ./labeled { Labeled }
-import ./refusals
+import ./number_field { NumberField }
 
 // Typical milk from a grazing herd of cows.
 table Season | label: Str | fat: Content | protein: Content {
@@ -19,33 +17,27 @@ pub view MilkFields(id: Id, name: Str, supply: Supply) {
   fn set(changed: Supply) { book.adjust(id, :tank(changed)) }
 
   <div class="figures">
-    <Labeled caption="Weight" unit="kg">
-      <input
-        inputmode="decimal"
-        aria-label="Weight of {name}"
-        value={supply.weight}
-        on.mount={refusals.explain(element, :kilograms)}
-        on.change={set(Supply { ..supply, weight: value })}
-      />
-    </Labeled>
-    <Labeled caption="Fat" unit="%">
-      <input
-        inputmode="decimal"
-        aria-label="Fat in {name}"
-        value={supply.fat}
-        on.mount={refusals.explain(element, :content)}
-        on.change={set(Supply { ..supply, fat: value })}
-      />
-    </Labeled>
-    <Labeled caption="Protein" unit="%">
-      <input
-        inputmode="decimal"
-        aria-label="Protein in {name}"
-        value={supply.protein}
-        on.mount={refusals.explain(element, :content)}
-        on.change={set(Supply { ..supply, protein: value })}
-      />
-    </Labeled>
+    <NumberField
+      caption="Weight"
+      label="Weight of {name}"
+      wanted={:kilograms}
+      value={supply.weight}
+      on.change={set(Supply { ..supply, weight: value })}
+    />
+    <NumberField
+      caption="Fat"
+      label="Fat in {name}"
+      wanted={:content}
+      value={supply.fat}
+      on.change={set(Supply { ..supply, fat: value })}
+    />
+    <NumberField
+      caption="Protein"
+      label="Protein in {name}"
+      wanted={:content}
+      value={supply.protein}
+      on.change={set(Supply { ..supply, protein: value })}
+    />
   </div>
   <div class="seasons screen-only" role="group" aria-label="Typical cow’s milk for {name}">
     <span>"Try:"</span>

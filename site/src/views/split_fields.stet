@@ -1,5 +1,4 @@
 // How much a split draws off.
-import browser
 import ../rules/links { Id, Outlet }
 import ../rules/make { Make }
 import ../rules/process { Draw }
@@ -7,9 +6,7 @@ import ../rules/units { max_kilograms }
 import ../state/book
 import ./advice
 import ./answer { Answer }
-import ./labeled { Labeled }
-import ./rate_fields { PercentField }
-import ./refusals
+import ./number_field { NumberField }
 
 pub view SplitFields(make: Make, id: Id, draw: Draw) {
   fn set(changed: Draw) { book.adjust(id, :split(changed)) }
@@ -32,20 +29,18 @@ pub view SplitFields(make: Make, id: Id, draw: Draw) {
   </div>
   match draw {
     :for_target => <p class="hint">{explanation(make, id)}</p>
-    :share(percent) => <PercentField
+    :share(percent) => <NumberField
       caption="Share to draw off"
-      percent={percent}
-      on.set={set(:share(value))}
+      wanted={:percent}
+      value={percent}
+      on.change={set(:share(value))}
     />
-    :weight(weight) => <Labeled caption="Weight to draw off" unit="kg">
-      <input
-        inputmode="decimal"
-        aria-label="Weight to draw off"
-        value={weight}
-        on.mount={refusals.explain(element, :kilograms)}
-        on.change={set(:weight(value))}
-      />
-    </Labeled>
+    :weight(weight) => <NumberField
+      caption="Weight to draw off"
+      wanted={:kilograms}
+      value={weight}
+      on.change={set(:weight(value))}
+    />
   }
   if not make.plan.splits_for(id).is_empty() {
     <Answer make={make} box={id}/>

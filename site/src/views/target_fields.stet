@@ -1,13 +1,11 @@
 // The balance of fat to protein that's wanted in a vat, and the sheet's answer to it.
-import browser
 import ../rules/links { Id }
 import ../rules/make { Make }
 import ../rules/process { Curdling }
 import ../rules/units { Hundredths, Ratio }
 import ../state/book
-import ../state/typing
 import ./answer { Answer }
-import ./refusals
+import ./number_field { NumberEntry, Wanted }
 
 pub view TargetFields(make: Make, id: Id, rates: Curdling, target: Ratio?) {
   // A new target starts at what the vat already gets, so that ticking the box upsets nothing.
@@ -45,16 +43,14 @@ pub view TargetFields(make: Make, id: Id, rates: Curdling, target: Ratio?) {
       on.input={slide_to(value)}
       on.change={book.end_gesture()}
     />
-    <input
-      key={typing.fresh_starts}
+    <NumberEntry
+      wanted={:ratio}
       class="ratio"
-      inputmode="decimal"
       aria-label="Target for {name}"
       value={wanted}
-      on.mount={refusals.explain(element, :ratio)}
       on.change={book.adjust(id, :vat(rates, value))}
     />
-    <span>": 1"</span>
+    <span>{Wanted.ratio.unit}</span>
   </div>
   <Answer make={make} box={id}/>
 }
