@@ -3,7 +3,7 @@
 // Butter that's light because the cream was light isn't the churn's fault. So each box is judged
 // by what really reached it, which actual.stet works out.
 import ./actual { has_yield }
-import ./flow { Flow, Line, Step }
+import ./flow { Flow, Step }
 import ./links { Id, Outlet }
 import ./plan { Plan }
 import ./process { Side }
@@ -14,13 +14,14 @@ import ./units { Hundredths, Kilograms }
 pub const tolerance_percent = 1
 
 // `planned` is the prediction, and `expected` is that corrected by the weights measured upstream.
-// The `gain_beside` it is in the box's cream, curd, ricotta or butter, or a split's other line.
+// `gain_beside` is how much it may be light by without having slipped, by the rule in
+// `excusing_gain`.
 pub data Reading {
   outlet: Outlet,
   planned: Hundredths,
   expected: Hundredths,
   weighed: Kilograms,
-  gain_beside: Hundredths = 0,
+  gain_beside: Hundredths,
 }
 
 // With `inherited`, a weight is off the plan, but right for what reached its box. With `made_up`,
@@ -68,8 +69,9 @@ fn is_near(weight: Hundredths, wanted: Hundredths) -> Bool {
   (weight - wanted).abs() * 100 <= wanted * tolerance_percent
 }
 
-// Once all of a box's outlets are weighed, what entered it and didn't come out is `unaccounted`
-// for. That's negative if more came out than went in.
+// What a box's lines should have carried, less what they're taken to have, is `unaccounted` for.
+// One weight is enough for that, as when light whey is weighed and its curd isn't. It's negative if
+// more came out than went in.
 pub data Review { actual: Flow, readings: List<Reading>, unaccounted: Map<Id, Hundredths> }
 
 spec fn is_split(sheet: Sheet, id: Id) -> Bool { sheet.stations.get(id)?.kind() is some(:split) }
@@ -250,16 +252,7 @@ pub fn Review.worst(self) -> Reading? {
     .max_by(reading => reading.slip_percent() else 0)
 }
 
-fn reading_of(sheet: Sheet, plan: Plan, line: Line) -> Reading? {
-  Reading {
-    outlet: line.outlet,
-    planned: units.kilograms(plan.flow.stream_from(line.outlet).weight()),
-    expected: units.kilograms(line.stream.weight()),
-    weighed: try sheet.weighed.get(line.outlet),
-  }
-}
-
-// One box's readings. A gain in its yield, or in either line of a split, is set against the other.
+// One box's readings.
 fn readings_at(sheet: Sheet, plan: Plan, step: Step, unaccounted: Hundredths) -> List<Reading> {
   proved require step.suits_its_kind(sheet)
   proved require units.is_rounded(unaccounted, actual.real_shortfall(sheet, step))
@@ -285,23 +278,30 @@ fn readings_at(sheet: Sheet, plan: Plan, step: Step, unaccounted: Hundredths) ->
   claim if is_split(sheet, step.id) and unaccounted <= 0 { lacks_nothing(result, step.id) }
   claim if unaccounted != 0 { has_weight_off(result, step.id) }
 
-  kind = sheet.stations[step.id].kind()
-  readings = flow.lines_from(sheet, step).filter_map(line => reading_of(sheet, plan, line))
-  match readings {
-    [only] if kind == :split => [Reading { ..only, gain_beside: max(0, -only.slip()) }]
-    [drawn, left] if kind == :split => [
-      drawn.beside(left, unaccounted),
-      left.beside(drawn, unaccounted),
-    ]
-    [made, other] if kind.has_yield() => [made, other.beside(made, unaccounted)]
-    else => readings
-  }
+  flow.lines_from(sheet, step).filter_map(line => Reading {
+    outlet: line.outlet,
+    planned: units.kilograms(plan.flow.stream_from(line.outlet).weight()),
+    expected: units.kilograms(line.stream.weight()),
+    weighed: try sheet.weighed.get(line.outlet),
+    gain_beside: excusing_gain(sheet, step, line.outlet.side, unaccounted),
+  })
 }
 
-fn Reading.beside(self, other: Reading, unaccounted: Hundredths) -> Reading {
-  if other.slip() < 0 { return self }
+// A light line is excused by what its box's other line gained, if that's cream, curd, ricotta or
+// butter, or either line of a split.
+fn excusing_gain(sheet: Sheet, step: Step, side: Side, unaccounted: Hundredths) -> Hundredths {
+  kind = sheet.stations[step.id].kind()
+  can_be_excused = kind == :split or (kind.has_yield() and side == :second)
+  gain = weighed_over(sheet, step, side.other())
+  if not can_be_excused or gain < 0 { return 0 }
 
-  // Each line is rounded apart, so a gain that accounts for everything can look 10 grams short.
-  gain = if unaccounted <= 0 { max(other.slip(), -@slip()) } else { other.slip() }
-  Reading { ..self, gain_beside: gain }
+  // If the box lost nothing, the other line has all that this one lacks. The scale may not show
+  // that, since a split's other line needn't be weighed, and each line is rounded apart.
+  if unaccounted <= 0 { max(gain, -weighed_over(sheet, step, side)) } else { gain }
+}
+
+// By how much a line was weighed over what's expected of it. That's 0 if it wasn't weighed.
+fn weighed_over(sheet: Sheet, step: Step, side: Side) -> Hundredths {
+  weighed = sheet.weighed.get(step.outlet(side)) else return 0
+  weighed - units.kilograms(step.outcome.from(side).weight())
 }
