@@ -83,7 +83,7 @@ body {
 .record th:first-child { width: 36% }
 .record tr:has(.total) { --row-background: var(--highlight); font-weight: 700 }
 
-/* The balance's names wrap, so that its figures are always in view. */
+/* The balance's names wrap, so that its numbers are always in view. */
 .accounts table { width: 100%; min-width: 0; table-layout: auto }
 .accounts td:first-child { min-width: 0; overflow-wrap: anywhere }
 

@@ -1,4 +1,4 @@
-// The figures in the page tests were worked out apart from this program, in floating point.
+// The numbers in the page tests were worked out apart from this program, in floating point.
 import test_tabs { css, open_tab }
 import ./reading { tag }
 

@@ -291,7 +291,7 @@ fn expect_all_in_view(tab: BrowserTab, width: Int) {
   }
 }
 
-test "on a phone, the rows' figures, the chart and the offer are all in view" {
+test "on a phone, the rows' numbers, the chart and the offer are all in view" {
   set_time_limit(120s)
   tab = open_blank_tab()
   tab.add_touch_screen()

@@ -93,15 +93,15 @@ test "once she has moved about the diagram, a change of screen leaves it where i
 fn under_headings(tab: BrowserTab, row: Str) -> List<Text> {
   (headings, cells) = (css(".accounts thead th"), css(".accounts tbody {row} > *"))
   (titles, columns) = (tab.texts(headings), tab.bounding_boxes(headings))
-  (figures, areas) = (tab.texts(cells), tab.bounding_boxes(cells))
-  List.filled_by(figures.size, at => {
+  (texts, areas) = (tab.texts(cells), tab.bounding_boxes(cells))
+  List.filled_by(texts.size, at => {
     middle = areas[at].x + areas[at].width / 2.0
     over = columns.find_where(column => column.x <= middle < column.x + column.width)
-    "{over.map(it => titles[it]) else "Nothing"}: {figures[at]}"
+    "{over.map(it => titles[it]) else "Nothing"}: {texts[at]}"
   })
 }
 
-test "on a phone, the balance's figures are in view under their own headings" {
+test "on a phone, the balance's numbers are in view under their own headings" {
   tab = open_tab("/")
   tab.resize(390, 800)
   expect under_headings(tab, "tr:has(.total)")[..4]

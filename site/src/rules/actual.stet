@@ -203,13 +203,13 @@ fn taken_from(line: Stream, weight: Milligrams) -> Stream {
 }
 
 // What should have come down a box's lines and didn't. It's negative if more did.
-pub fn missing_from(sheet: Sheet, step: Step) -> Int {
-  claim result == real_shortfall(sheet, step)
+pub fn unaccounted_at(sheet: Sheet, step: Step) -> Int {
+  claim result == real_unaccounted(sheet, step)
 
   both_lines(step) - weight_on(sheet, step, :first) - weight_on(sheet, step, :second)
 }
 
-pub spec fn real_shortfall(sheet: Sheet, step: Step) -> Int {
+pub spec fn real_unaccounted(sheet: Sheet, step: Step) -> Int {
   step.weight_from(:first)
     + step.weight_from(:second)
     - real_weight(sheet, step, :first)

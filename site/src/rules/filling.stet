@@ -19,23 +19,23 @@ pub fn fill_rest(edit sheet: Sheet, openings: Openings) -> Int {
   claim only_fills_empty_blanks(old sheet, sheet)
   claim result == sheet.filled.size - old sheet.filled.size
 
-  var page = as_if_weighed(sheet), lines = List<Line>(), count = 0
+  var as_weighed = with_figures_as_weights(sheet), lines = List<Line>(), count = 0
   for id in copy sheet.links.order {
-    invariant only_fills_empty_blanks(old sheet, sheet) and shows_the_same(page, sheet)
+    invariant only_fills_empty_blanks(old sheet, sheet) and shows_the_same(as_weighed, sheet)
     invariant count == sheet.filled.size - old sheet.filled.size
 
-    step = flow.visit(page, id, flow.arriving(lines, id), openings)
+    step = flow.visit(as_weighed, id, flow.arriving(lines, id), openings)
     for side in Side.all {
-      invariant only_fills_empty_blanks(old sheet, sheet) and shows_the_same(page, sheet)
+      invariant only_fills_empty_blanks(old sheet, sheet) and shows_the_same(as_weighed, sheet)
       invariant count == sheet.filled.size - old sheet.filled.size
 
-      figure = figure_for(page, step, side) else continue
+      figure = figure_for(as_weighed, step, side) else continue
       sheet.fill(step.outlet(side), figure)
-      page.weigh(step.outlet(side), figure)
+      as_weighed.weigh(step.outlet(side), figure)
       count += 1
     }
 
-    lines.extend(actual.lines_from(page, step, :less))
+    lines.extend(actual.lines_from(as_weighed, step, :less))
   }
 
   count
@@ -55,49 +55,53 @@ pub fn can_fill(sheet: Sheet, openings: Openings) -> Bool {
 }
 
 // A figure follows from every number above it, so here alone the earlier figures count as weights.
-fn as_if_weighed(sheet: Sheet) -> Sheet {
+fn with_figures_as_weights(sheet: Sheet) -> Sheet {
   claim shows_the_same(result, sheet)
 
-  var page = copy sheet
+  var as_weighed = copy sheet
   for outlet, figure in sheet.filled {
     invariant every blank: Outlet {
       if sheet.has_outlet(blank) {
-        page.weighed.get(blank) == if _rest.has(blank) { none } else { sheet.written(blank) }
+        as_weighed.weighed.get(blank) == if _rest.has(blank) { none } else { sheet.written(blank) }
       }
     }
 
-    page.weigh(outlet, figure)
+    as_weighed.weigh(outlet, figure)
   }
 
-  page
+  as_weighed
 }
 
-spec fn shows_the_same(page: Sheet, sheet: Sheet) -> Bool {
-  identical(page.stations, sheet.stations) and every outlet: Outlet {
-    if sheet.has_outlet(outlet) { page.weighed.get(outlet) == sheet.written(outlet) }
+spec fn shows_the_same(as_weighed: Sheet, sheet: Sheet) -> Bool {
+  identical(as_weighed.stations, sheet.stations) and every outlet: Outlet {
+    if sheet.has_outlet(outlet) { as_weighed.weighed.get(outlet) == sheet.written(outlet) }
   }
 }
 
 // The milligrams that belong in an empty blank. A number beside it that's just as expected stands
 // for exactly that, so its rounding isn't passed on.
-spec fn due(page: Sheet, step: Step, side: Side) -> Int {
+spec fn due(as_weighed: Sheet, step: Step, side: Side) -> Int {
   (own, other) = (step.weight_from(side), step.weight_from(side.other()))
   beside = step.outlet(side.other())
-  if page.has_outlet(beside)
-      and page.weighed.get(beside) is some(number)
+  if as_weighed.has_outlet(beside)
+      and as_weighed.weighed.get(beside) is some(number)
       and not units.is_rounded(number, other)
-      and (side == :second or page.stations.get(step.id)?.process is some(:split(_))) {
+      and (side == :second or as_weighed.stations.get(step.id)?.process is some(:split(_))) {
     return max(0, own + other - number.units * 10_000)
   }
 
   own
 }
 
-fn figure_for(page: Sheet, step: Step, side: Side) -> Kilograms? {
-  spec is_empty = page.has_outlet(step.outlet(side)) and not page.weighed.has(step.outlet(side))
-  claim (result is not none) == (is_empty and due(page, step, side) < 100_000_005_000)
-  claim if result is some(figure) { units.is_rounded(figure, due(page, step, side)) }
+fn figure_for(as_weighed: Sheet, step: Step, side: Side) -> Kilograms? {
+  spec is_empty =
+    as_weighed.has_outlet(step.outlet(side)) and not as_weighed.weighed.has(step.outlet(side))
+  claim (result is not none) == (is_empty and due(as_weighed, step, side) < 100_000_005_000)
+  claim if result is some(figure) { units.is_rounded(figure, due(as_weighed, step, side)) }
 
-  if not page.has_outlet(step.outlet(side)) or page.weighed.has(step.outlet(side)) { return none }
-  Kilograms.of(units.kilograms(actual.weight_on(page, step, side)))
+  if not as_weighed.has_outlet(step.outlet(side)) or as_weighed.weighed.has(step.outlet(side)) {
+    return none
+  }
+
+  Kilograms.of(units.kilograms(actual.weight_on(as_weighed, step, side)))
 }

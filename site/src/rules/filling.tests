@@ -91,7 +91,7 @@ test "a sheet with no lines has nothing to fill, and a box that nothing reaches 
   expect press(edit sheet) == 2 and blanks_of(sheet, ["Vat"]) == "0.00 0.00"
 }
 
-// The ticket's rules, a blank at a time. It follows the whole sheet afresh for each.
+// A slow model of the rules in README.md. It follows the whole sheet afresh for each blank.
 fn slowly_filled(take sheet: Sheet, openings: Openings) -> Map<Outlet, Kilograms> {
   before = copy sheet.weighed
   for line in flow.follow(sheet, openings).lines {
@@ -136,11 +136,11 @@ test "it agrees with filling one blank at a time, and one press is enough" (
   milk: Kilograms,
   starts: [Start; 20],
 ) {
-  var sheet = started(recipe, milk, starts), page = copy sheet
-  for outlet, figure in sheet.filled { page.weigh(outlet, figure) }
+  var sheet = started(recipe, milk, starts), as_weighed = copy sheet
+  for outlet, figure in sheet.filled { as_weighed.weigh(outlet, figure) }
   openings = plan_of(sheet).openings
-  expected = slowly_filled(copy page, openings)
-  expect fill_rest(edit sheet, openings) == expected.size - page.weighed.size
+  expected = slowly_filled(copy as_weighed, openings)
+  expect fill_rest(edit sheet, openings) == expected.size - as_weighed.weighed.size
   expect expected.all((outlet, number) => sheet.written(outlet) == number)
   expect not can_fill(sheet, openings)
 }

@@ -14,7 +14,7 @@ pub table Role | label: Str {
 
 pub data Entry { role: Role, name: Text, substance: Substance, stream: Stream }
 
-// One half of the table, with the figure that's written under it.
+// One half of the table, with the total that's written under it.
 pub data Section { entries: List<Entry>, total: Stream }
 
 pub data Ledger { incoming: Section, outgoing: Section }

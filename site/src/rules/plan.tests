@@ -33,7 +33,7 @@ test "a split that's set by hand isn't moved for a target" {
   expect plan_of(sheet).shortage(sheet, vat) == Shortage.protein(10_000_000)
 }
 
-test "a split that only fills the vat isn't shut to reach a target" {
+test "a split that only tops up the vat isn't shut to reach a target" {
   var sheet = empty_sheet()
   put(edit sheet, tank_of(1000))
   put(edit sheet, :split(:for_target), from: [first(tank)])

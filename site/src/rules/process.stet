@@ -14,7 +14,8 @@ pub type Moisture = Hundredths where 0 <= it <= 95, "Write a percentage from 0 t
 
 pub data Supply { weight: Kilograms, fat: Content, protein: Content }
 
-// How much a split draws off. With `for_target` the sheet decides, to suit a vat further on.
+// How much a split draws off. With `for_target` it's free, and the sheet sets it for the vats'
+// targets and the fixed weights. Saved sheets have that name in them, so it stays.
 pub type Draw = for_target | share(Percent) | weight(Kilograms)
 
 // A separator and a churn both gather the fat, until it's `richness` percent of what they make.
@@ -91,7 +92,7 @@ pub fn Process.run(self, input: Stream, opening: Opening) -> Outcome {
   claim (result.first is not none) == @has_outlet(:first)
   claim (result.second is not none) == @has_outlet(:second)
 
-  // The balance alone would let milk vanish into a figure that the page doesn't show for that box.
+  // The balance alone would let milk vanish into an amount that the page doesn't show for that box.
   claim result.kept == if self is :product { input } else { Stream {} }
   claim if self is :tank(_) | :split(_) | :product { result.lost == Stream {} }
   claim if self is :kettle(_) | :cave(_) { result.lost.fat == 0 and result.lost.protein == 0 }

@@ -14,8 +14,7 @@ import ./units { Hundredths, Kilograms }
 pub const tolerance_percent = 1
 
 // `planned` is the prediction, and `expected` is that corrected by the weights measured upstream.
-// `gain_beside` is how much it may be light by without having slipped, by the rule in
-// `excusing_gain`.
+// The `gain_beside` it is what excuses a light weight, by the rule in `excusing_gain`.
 pub data Reading {
   outlet: Outlet,
   planned: Hundredths,
@@ -131,7 +130,7 @@ spec fn Reading.is_judged_by(self, sheet: Sheet, step: Step) -> Bool {
 pub fn Review.of(sheet: Sheet, plan: Plan) -> Review {
   claim result.actual == actual.follow(sheet, plan.openings)
 
-  // Each blank that she filled in has just one reading, with her weight and the plan's.
+  // Each line that she weighed has just one reading, with her weight and the plan's.
   claim every outlet: Outlet {
     result.readings.count(reading => reading.outlet == outlet)
       == if is_weighed(sheet, outlet) { 1 } else { 0 }
@@ -144,10 +143,10 @@ pub fn Review.of(sheet: Sheet, plan: Plan) -> Review {
   claim every reading in result.readings { sheet.weighed.get(reading.outlet) == reading.weighed }
 
   claim every step in result.actual.steps {
-    units.is_rounded(result.unaccounted.get(step.id) else 0, actual.real_shortfall(sheet, step))
+    units.is_rounded(result.unaccounted.get(step.id) else 0, actual.real_unaccounted(sheet, step))
   }
 
-  claim every id, missing in result.unaccounted { sheet.stations.has(id) and missing != 0 }
+  claim every id, amount in result.unaccounted { sheet.stations.has(id) and amount != 0 }
 
   claim every reading in result.readings {
     every step in result.actual.steps {
@@ -189,10 +188,10 @@ pub fn Review.of(sheet: Sheet, plan: Plan) -> Review {
         }
     }
 
-    invariant every id, missing in unaccounted { sheet.links.order[..at].has(id) and missing != 0 }
+    invariant every id, amount in unaccounted { sheet.links.order[..at].has(id) and amount != 0 }
     invariant every id, _ in unaccounted { has_weight_off(readings, id) }
     invariant every done in followed.steps[..at] {
-      units.is_rounded(unaccounted.get(done.id) else 0, actual.real_shortfall(sheet, done))
+      units.is_rounded(unaccounted.get(done.id) else 0, actual.real_unaccounted(sheet, done))
     }
 
     invariant every reading in readings {
@@ -217,9 +216,9 @@ pub fn Review.of(sheet: Sheet, plan: Plan) -> Review {
     prove step.id == sheet.links.order[at]
     prove not sheet.links.order[..at].has(step.id)
     prove every done in followed.steps[..at] { done.id != step.id }
-    missing = units.kilograms(actual.missing_from(sheet, step))
-    readings.append(readings_at(sheet, plan, step, missing))
-    if missing != 0 { unaccounted[step.id] = missing }
+    here = units.kilograms(actual.unaccounted_at(sheet, step))
+    readings.append(readings_at(sheet, plan, step, here))
+    if here != 0 { unaccounted[step.id] = here }
   }
 
   Review { actual: followed, readings, unaccounted }
@@ -255,7 +254,7 @@ pub fn Review.worst(self) -> Reading? {
 // One box's readings.
 fn readings_at(sheet: Sheet, plan: Plan, step: Step, unaccounted: Hundredths) -> List<Reading> {
   proved require step.suits_its_kind(sheet)
-  proved require units.is_rounded(unaccounted, actual.real_shortfall(sheet, step))
+  proved require units.is_rounded(unaccounted, actual.real_unaccounted(sheet, step))
   claim every outlet: Outlet {
     result.count(reading => reading.outlet == outlet)
       == if is_weighed(sheet, outlet) and outlet.station == step.id { 1 } else { 0 }

@@ -83,7 +83,7 @@ test "a box that made enough, with nothing unaccounted for, hasn't slipped" (mil
     expect review.worst() is none
 
     // A total that ends in exactly 5 grams is weighed 5 over, which rounds to a gain of 10.
-    expect review.unaccounted.all((_, missing) => missing == -0.01)
+    expect review.unaccounted.all((_, amount) => amount == -0.01)
   }
 }
 
@@ -162,7 +162,7 @@ test "a short tank makes every weight light, and is blamed for all of them" {
   expect readings.size == 12 and readings[1..].all(reading => reading.verdict() == :inherited)
 }
 
-test "whichever blanks are filled with their predictions, every one is right" (
+test "whichever lines weigh just their predictions, every one is right" (
   recipe: Recipe,
   milk: u16,
   is_left_blank: [Bool; 20],

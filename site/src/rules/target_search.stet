@@ -19,7 +19,7 @@ const starts_per_goal = 6
 const probed_percents = [0, 1, 50, 99, 100]
 const probed_settings = 12
 
-// A split that moves a vat's ratio by less than this only changes how full the vat is.
+// A split that moves a vat's ratio by less than this only tops the vat up.
 const least_effect = 0.001
 
 // How many milligrams of fat or protein may be lost or gained by rounding on the way to a vat.
@@ -78,14 +78,14 @@ pub fn for_targets(sheet: Sheet) -> ForTargets {
   }
 
   duties = hand_out(choices)
-  topping_up = filling(sheet, all_goals, duties.map(duty => duty.split))
+  for_halves = topping_up(sheet, all_goals, duties.map(duty => duty.split))
     .filter(duty => openings.has(duty.split))
   halves = aims.map(aim => Floor {
     box: aim.goal.vat,
     least: max(aim.first_served.ceil_div(2), aim.least_milk),
   })
 
-  ForTargets { duties: duties + topping_up, openings, halves }
+  ForTargets { duties: duties + for_halves, openings, halves }
 }
 
 // Ratios alone settle most sheets, so it steers by weights only if they'd drain an earlier vat.
@@ -106,9 +106,9 @@ fn serve(
   drained = earlier.filter(it => not it.has_half(followed)).map(it => it.goal)
   if drained.is_empty() { return by_ratio }
 
-  // A split that only fills a vat stays half open, unless the target can't be met that way.
+  // A split that only tops up a vat stays half open, unless the target can't be met that way.
   nearest = pull_toward(sheet, earlier, aim, splits, pinned, by_ratio, openings)
-  others = filling(sheet, drained, splits).map(duty => duty.split)
+  others = topping_up(sheet, drained, splits).map(duty => duty.split)
   if others.is_empty() or aim.is_met(flow.follow(sheet, nearest)) { return nearest }
   pull_toward(sheet, earlier, aim, splits + others, pinned, by_ratio, nearest)
 }
@@ -128,8 +128,8 @@ fn duties_open_to(sheet: Sheet, goal: Goal) -> List<Duty> {
     .map(split => Duty { split, box: goal.vat })
 }
 
-// The other splits that lead to these vats, each for the first one that it fills.
-fn filling(sheet: Sheet, served: [Goal], for_ratios: [Id]) -> List<Duty> {
+// The other splits that lead to these vats, each for the first one that it tops up.
+fn topping_up(sheet: Sheet, served: [Goal], for_ratios: [Id]) -> List<Duty> {
   sheet.links.order.filter(id => not for_ratios.has(id)).filter_map(split => Duty {
     split,
     box: try served.first_where(goal => can_serve(sheet, split, goal.vat))?.vat,
@@ -150,7 +150,7 @@ fn hand_out(choices: [List<Duty>]) -> List<Duty> {
   duties
 }
 
-// Whether the split moves the vat's ratio by more than rounding could, or fills one that's empty.
+// Whether the split moves the vat's ratio by more than rounding could, or feeds one that's empty.
 fn has_effect(sheet: Sheet, others: Openings, split: Id, goal: Goal) -> Bool {
   ranges = probed_percents.filter_map(percent => {
     milk = milk_for(sheet, with_opening(others, split, fully_open / 100 * percent), goal)
@@ -159,8 +159,8 @@ fn has_effect(sheet: Sheet, others: Openings, split: Id, goal: Goal) -> Bool {
     (middle - doubt, middle + doubt)
   })
 
-  can_fill = 0 < ranges.size < probed_percents.size
-  if can_fill and target.is_too_little(milk_for(sheet, Map(), goal)) { return true }
+  is_sometimes_empty = 0 < ranges.size < probed_percents.size
+  if is_sometimes_empty and target.is_too_little(milk_for(sheet, Map(), goal)) { return true }
   ranges.any(((low, _)) => ranges.any(((_, high)) => low - high > least_effect))
 }
 

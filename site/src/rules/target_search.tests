@@ -237,7 +237,7 @@ test "a later target may take less than half" {
   expect batches(sheet) == [330, 670] and shortages(sheet) == [none, none]
 }
 
-test "a split that only fills the vats is opened for a later target, but only if that's needed" {
+test "a split that only tops up the vats is opened for a later target, but only if that's needed" {
   // With half of the milk, the first vat starts at 280.21 kg. At 1.45 it gets 26% of what's used.
   cases: List<(Ratio, Bool)> = [(1.47, false), (1.45, true)]
   (later, is_needed) = cases[each(0..2)]
@@ -257,7 +257,7 @@ test "the smallest pot that she can write down is still skimmed to its target" {
   expect shortages(sheet) == [none]
 }
 
-test "a vat that's empty with the splits half open isn't short of milk if one could fill it" {
+test "a vat that's empty with the splits half open isn't short of milk if one could feed it" {
   // The first 60 kg of cream is sold, and skimming half of the milk gives only 50.
   var sheet = skimming_sheet(none)
   sold = put(edit sheet, :split(:weight(60)), from: [first(separator)])
@@ -407,7 +407,7 @@ fn sheet_within_reach(seed: u32) -> Sheet? {
   sheet
 }
 
-// The seeds are fixed, since the search still misses a few in 100,000 (README.md).
+// The seeds are fixed, since the search still misses about 1 in 10,000 (README.md).
 test "a target that some setting meets isn't called short" {
   set_time_limit(120s)
   var missed = List<Int>()

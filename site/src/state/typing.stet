@@ -4,7 +4,7 @@ import browser
 
 pub var is_unsaved = false
 
-// Each `Entry` has this as its `key`. So typing is taken back by drawing them afresh from the
+// Each `Field` has this as its `key`. So typing is taken back by drawing them afresh from the
 // sheet, and the browser is left with no change to report.
 pub var fresh_starts = 0
 
@@ -12,13 +12,13 @@ pub var fresh_starts = 0
 var taken_back: Text? = none
 
 // The field's text after her last key, unless that key rubbed something out.
-var written: Text? = none
+var last_typed: Text? = none
 
 pub fn listen() {
-  document.on_focusin(_ => @written = none)
+  document.on_focusin(_ => @last_typed = none)
   document.on_input(event => {
     is_deletion = event.as<InputEvent>() is some(input) and input.data is none
-    @written = if is_deletion { none } else { focused_field()?.value }
+    @last_typed = if is_deletion { none } else { focused_field()?.value }
     (@is_unsaved, @taken_back) = (focused_field() is not none, none)
   })
 
@@ -41,8 +41,8 @@ pub fn listen() {
 
 fn end() { (@is_unsaved, @taken_back) = (false, none) }
 
-// Gives what she has just written in the field, once.
-pub fn take_written() -> Text? { @written.take() }
+// Gives what she has just typed in the field, once.
+pub fn take_last_typed() -> Text? { @last_typed.take() }
 
 pub fn finish() {
   field = focused_field() else return

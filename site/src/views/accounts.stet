@@ -5,7 +5,7 @@ import ../rules/ledger { Ledger, Section }
 import ../rules/make { Make }
 import ../rules/stream { Stream }
 import ../rules/units { Hundredths, kilograms }
-import ./words { figure }
+import ./words { number }
 
 pub data Account {
   name: Text,
@@ -67,8 +67,8 @@ view Cell(account: Account, field: Text) {
   match field {
     "name" => <span class.total={account.role.is_empty()}>{account.name}</span>
     "role" => "{account.role}"
-    "weight" => "{figure(account.weight)}"
-    "fat" => "{figure(account.fat)}"
-    else => "{figure(account.protein)}"
+    "weight" => "{number(account.weight)}"
+    "fat" => "{number(account.fat)}"
+    else => "{number(account.protein)}"
   }
 }

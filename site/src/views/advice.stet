@@ -4,7 +4,7 @@ import ../rules/make { Make }
 import ../rules/process { Side }
 import ../rules/review { Reading }
 import ../rules/target
-import ./words { figure, kg }
+import ./words { number, kg }
 
 // What to do at a split that the sheet has worked out.
 pub fn instruction(make: Make, split: Id) -> Text {
@@ -35,7 +35,7 @@ fn leads_to(make: Make, outlet: Outlet, box: Id) -> Bool {
 fn weight_on(make: Make, outlet: Outlet) -> Text { kg(make.plan.flow.stream_from(outlet).weight()) }
 
 // What a vat or a split is short of, in few enough words to fit in its box.
-pub fn shortfall(make: Make, id: Id) -> Text? {
+pub fn what_is_short(make: Make, id: Id) -> Text? {
   if make.plan.overdraft(make.sheet, id) is some(lacking) {
     return "Short of {kg(lacking)} of {contents(make, id)}"
   }
@@ -64,7 +64,7 @@ pub fn remedy(make: Make, vat: Id) -> Text? {
 
   var sentences = List<Text>()
   if make.plan.flow.input_of(vat).fat_to_protein() is some(reached) {
-    sentences.push("The vat gets {figure(reached)}, not {wanted}.")
+    sentences.push("The vat gets {number(reached)}, not {wanted}.")
   }
 
   if addition is some(amount) { sentences.push("It would take about {amount}.") }
@@ -85,13 +85,13 @@ fn why_no_split_helps(make: Make, vat: Id) -> Text {
 // How a measured weight compares with what reached its box.
 pub fn finding(make: Make, reading: Reading) -> Text {
   basis = if reading.inherited() == 0 { "predicted" } else { "expected from the weights upstream" }
-  expected = "the {figure(reading.expected)} kg {basis}"
-  size = "{figure(reading.net_slip().abs())} kg"
-  share = reading.slip_percent().map(percent => " ({figure(percent)}%)") else ""
+  expected = "the {number(reading.expected)} kg {basis}"
+  size = "{number(reading.net_slip().abs())} kg"
+  share = reading.slip_percent().map(percent => " ({number(percent)}%)") else ""
   comparison = match reading.verdict() {
     :close | :inherited => "within {review.tolerance_percent}% of {expected}"
     :made_up =>
-      "{figure(-reading.slip())} kg under {expected}, which is no slip after {gain(make, reading)}"
+      "{number(-reading.slip())} kg under {expected}, which is no slip after {gain(make, reading)}"
     :under if reading.gain_beside > 0 =>
       "{size}{share} under {expected}, beyond {gain(make, reading)}"
     :under => "{size}{share} under {expected}"

@@ -4,11 +4,11 @@ import ../rules/make { Make }
 import ./advice
 
 pub view Answer(make: Make, box: Id) {
-  shortfall = advice.shortfall(make, box)
+  short_of = advice.what_is_short(make, box)
   splits = make.plan.splits_for(box)
 
-  <div class="answer" class.missed={shortfall is not none} role="status">
-    if shortfall is some(headline) {
+  <div class="answer" class.missed={short_of is not none} role="status">
+    if short_of is some(headline) {
       <strong>"{headline}."</strong>
       if advice.remedy(make, box) is some(remedy) { <p>{remedy}</p> }
     } else if splits.is_empty() {

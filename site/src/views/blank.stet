@@ -3,18 +3,18 @@ import ../rules/links { Outlet }
 import ../rules/make { Make }
 import ../state/book
 import ../state/typing
-import ./number_field { NumberEntry }
+import ./number_field { NumberField }
 
-pub view Blank(make: Make, outlet: Outlet, ...NumberEntry) {
+pub view Blank(make: Make, outlet: Outlet, ...NumberField) {
   // A weight that's typed over the very same figure is no change to the browser.
   fn keep_retyped() {
-    written = typing.take_written()
-    if book.sheet.filled.get(outlet) is some(figure) and written == "{figure}" {
+    typed = typing.take_last_typed()
+    if book.sheet.filled.get(outlet) is some(figure) and typed == "{figure}" {
       book.change(it => it.weigh(outlet, figure))
     }
   }
 
-  <NumberEntry
+  <NumberField
     wanted={:kilograms}
     class="handwritten"
     class.penciled={make.sheet.filled.has(outlet)}

@@ -10,7 +10,7 @@ import ../rules/units { Hundredths }
 import ../state/book
 import ./backup { Backup }
 import ./titled_dialog { TitledDialog }
-import ./words { figure, figure_or_dash }
+import ./words { number, number_or_dash }
 
 pub data Listing {
   id: Text,
@@ -87,9 +87,9 @@ view Cell(listing: Listing, field: Str, on.open) {
       if listing.id == book.open_key { " " <span class="badge">"Showing"</span> }
     }
     "day" => "{locale.date(listing.day)}"
-    "milk" => "{figure(listing.milk)}"
-    "fat" => "{figure_or_dash(listing.fat)}"
-    "protein" => "{figure_or_dash(listing.protein)}"
+    "milk" => "{number(listing.milk)}"
+    "fat" => "{number_or_dash(listing.fat)}"
+    "protein" => "{number_or_dash(listing.protein)}"
     "weights" => "{listing.weights}"
     else => <button
       type="button"

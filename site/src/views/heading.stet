@@ -4,7 +4,7 @@ import locale
 import widgets/toasts
 import ../rules/sheet { Sheet }
 import ../state/book
-import ./entry { Entry }
+import ./field { Field }
 
 pub view Heading(sheet: Sheet) {
   fn start_next_morning() {
@@ -16,14 +16,14 @@ pub view Heading(sheet: Sheet) {
   }
 
   <div class="heading">
-    <Entry
+    <Field
       class="title"
       aria-label="Title"
       maxlength="60"
       value={sheet.title}
       on.change={if not value.is_blank() { book.change(it => it.title = value.trim()) }}
     />
-    <Entry
+    <Field
       type="date"
       class="handwritten"
       aria-label="Date"

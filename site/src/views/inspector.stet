@@ -6,9 +6,9 @@ import ../rules/process { Process }
 import ../rules/rate
 import ../state/book
 import ../state/pencil
-import ./entry { Entry }
+import ./field { Field }
 import ./milk_fields { MilkFields }
-import ./number_field { NumberField }
+import ./number_field { CaptionedField }
 import ./past_dialog { PastDialog }
 import ./rate_fields { CurdlingFields, SkimmingFields }
 import ./split_fields { SplitFields }
@@ -30,7 +30,7 @@ pub view Inspector(make: Make, id: Id) {
       </button>
     </h2>
     <p class="hint">{station.kind().purpose}</p>
-    <Entry
+    <Field
       class="name"
       aria-label="Name"
       maxlength="40"
@@ -79,7 +79,7 @@ view Settings(make: Make, id: Id, process: Process) {
       <CurdlingFields kind={:vat} rates={rates} on.set={set(:vat(value, target))}/>
     }
     :kettle(rates) => <CurdlingFields kind={:kettle} rates={rates} on.set={set(:kettle(value))}/>
-    :cave(drying) => <NumberField
+    :cave(drying) => <CaptionedField
       caption={terms.rate(:cave)}
       wanted={:percent}
       value={drying}

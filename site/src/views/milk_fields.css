@@ -1,4 +1,4 @@
-.figures { display: grid; grid-template-columns: 1.4fr 1fr 1fr; gap: 8px }
+.supply { display: grid; grid-template-columns: 1.4fr 1fr 1fr; gap: 8px }
 
 .seasons {
   display: flex;

@@ -3,7 +3,7 @@ import ../rules/links { Id }
 import ../rules/process { Supply }
 import ../rules/stream { Content }
 import ../state/book
-import ./number_field { NumberField }
+import ./number_field { CaptionedField }
 
 // Typical milk from a grazing herd of cows.
 table Season | label: Str | fat: Content | protein: Content {
@@ -16,22 +16,22 @@ table Season | label: Str | fat: Content | protein: Content {
 pub view MilkFields(id: Id, name: Str, supply: Supply) {
   fn set(changed: Supply) { book.adjust(id, :tank(changed)) }
 
-  <div class="figures">
-    <NumberField
+  <div class="supply">
+    <CaptionedField
       caption="Weight"
       label="Weight of {name}"
       wanted={:kilograms}
       value={supply.weight}
       on.change={set(Supply { ..supply, weight: value })}
     />
-    <NumberField
+    <CaptionedField
       caption="Fat"
       label="Fat in {name}"
       wanted={:content}
       value={supply.fat}
       on.change={set(Supply { ..supply, fat: value })}
     />
-    <NumberField
+    <CaptionedField
       caption="Protein"
       label="Protein in {name}"
       wanted={:content}

@@ -1,6 +1,6 @@
 // The field for a number, and what it says when it refuses one.
 import browser
-import ./entry { Entry }
+import ./field { Field }
 
 // There's a row for each type of number that the rules ask for.
 pub table Wanted | unit: Str | range: Str {
@@ -13,16 +13,16 @@ pub table Wanted | unit: Str | range: Str {
 }
 
 // The type of its `value` decides what's accepted, and `wanted` has the words for that.
-pub view NumberEntry(wanted: Wanted, ...Entry) {
-  <Entry inputmode="decimal" on.mount={explain_refusals(element, wanted)} .../>
+pub view NumberField(wanted: Wanted, ...Field) {
+  <Field inputmode="decimal" on.mount={explain_refusals(element, wanted)} .../>
 }
 
 // The same with a caption and a unit. `label` is for one whose caption doesn't tell it from others.
-pub view NumberField(caption: Str, wanted: Wanted, label: Str? = none, ...NumberEntry) {
+pub view CaptionedField(caption: Str, wanted: Wanted, label: Str? = none, ...NumberField) {
   <label>
     <span>{caption}</span>
     <span class="input">
-      <NumberEntry wanted={wanted} aria-label={label else caption} .../>
+      <NumberField wanted={wanted} aria-label={label else caption} .../>
       <span class="unit">{wanted.unit}</span>
     </span>
   </label>

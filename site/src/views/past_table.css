@@ -8,7 +8,7 @@
   vertical-align: 1px;
 }
 
-/* On a phone the words wrap and the figures close up, so that a whole row is in view. */
+/* On a phone the words wrap and the numbers close up, so that a whole row is in view. */
 @media (width <= 48rem) {
   .past-makes { margin-inline: 0; padding-inline: 0 }
   .past-makes :global(table) { width: 100%; min-width: 0; table-layout: auto }

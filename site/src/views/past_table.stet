@@ -6,7 +6,7 @@ import extra/data_table { Query, column }
 import ../rules/history { Row }
 import ../rules/past
 import ../rules/units { Hundredths }
-import ./words { figure, figure_or_dash }
+import ./words { number, number_or_dash }
 
 pub data PastRow {
   id: Text,
@@ -60,9 +60,9 @@ view Cell(row: PastRow, field: Str, on.open) {
     "day" => <button type="button" class="link" aria-label="Open {day}" on.click={on.open()}>
       {day}
     </button>
-    "reached" => "{figure(row.reached)}"
-    "weighed" => <b class="handwritten">{figure(row.weighed)}</b>
-    "per_hundred" => "{figure_or_dash(row.per_hundred)}"
+    "reached" => "{number(row.reached)}"
+    "weighed" => <b class="handwritten">{number(row.weighed)}</b>
+    "per_hundred" => "{number_or_dash(row.per_hundred)}"
     else => if row.own_rate is some(own_rate) {
       if row.is_marked { <span class="marked" role="img" aria-label="Marked"></span> }
       "{own_rate}%"

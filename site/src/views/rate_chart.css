@@ -1,4 +1,4 @@
-/* The scale's figures hang in the left padding. */
+/* The scale's numbers hang in the left padding. */
 .chart { display: grid; gap: 6px; margin: 0; padding: 8px 8px 0 42px }
 svg { width: 100%; height: 96px; overflow: visible }
 text { fill: var(--faint-ink); font-size: 12px }

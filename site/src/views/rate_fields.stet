@@ -1,24 +1,24 @@
 // The recovery rates and other settings of each kind of box.
 import ../rules/kinds { Kind }
 import ../rules/process { Curdling, Skimming }
-import ./number_field { NumberField }
+import ./number_field { CaptionedField }
 import ./terms
 
 pub view SkimmingFields(kind: Kind, rates: Skimming, on.set: Skimming) {
   <div class="rates">
-    <NumberField
+    <CaptionedField
       caption={terms.rate(kind)}
       wanted={:richness}
       value={rates.richness}
       on.change={on.set(Skimming { ..rates, richness: value })}
     />
-    <NumberField
+    <CaptionedField
       caption="Fat recovered"
       wanted={:percent}
       value={rates.fat_recovery}
       on.change={on.set(Skimming { ..rates, fat_recovery: value })}
     />
-    <NumberField
+    <CaptionedField
       caption={kind.loss_name else "Loss"}
       wanted={:percent}
       value={rates.loss}
@@ -29,25 +29,25 @@ pub view SkimmingFields(kind: Kind, rates: Skimming, on.set: Skimming) {
 
 pub view CurdlingFields(kind: Kind, rates: Curdling, on.set: Curdling) {
   <div class="rates">
-    <NumberField
+    <CaptionedField
       caption="Fat recovered"
       wanted={:percent}
       value={rates.fat_recovery}
       on.change={on.set(Curdling { ..rates, fat_recovery: value })}
     />
-    <NumberField
+    <CaptionedField
       caption="Protein recovered"
       wanted={:percent}
       value={rates.protein_recovery}
       on.change={on.set(Curdling { ..rates, protein_recovery: value })}
     />
-    <NumberField
+    <CaptionedField
       caption={terms.rate(kind)}
       wanted={:moisture}
       value={rates.moisture}
       on.change={on.set(Curdling { ..rates, moisture: value })}
     />
-    <NumberField
+    <CaptionedField
       caption={kind.loss_name else "Loss"}
       wanted={:percent}
       value={rates.loss}

@@ -6,7 +6,7 @@ import ../rules/units { max_kilograms }
 import ../state/book
 import ./advice
 import ./answer { Answer }
-import ./number_field { NumberField }
+import ./number_field { CaptionedField }
 
 pub view SplitFields(make: Make, id: Id, draw: Draw) {
   fn set(changed: Draw) { book.adjust(id, :split(changed)) }
@@ -29,13 +29,13 @@ pub view SplitFields(make: Make, id: Id, draw: Draw) {
   </div>
   match draw {
     :for_target => <p class="hint">{explanation(make, id)}</p>
-    :share(percent) => <NumberField
+    :share(percent) => <CaptionedField
       caption="Share to draw off"
       wanted={:percent}
       value={percent}
       on.change={set(:share(value))}
     />
-    :weight(weight) => <NumberField
+    :weight(weight) => <CaptionedField
       caption="Weight to draw off"
       wanted={:kilograms}
       value={weight}
@@ -44,9 +44,9 @@ pub view SplitFields(make: Make, id: Id, draw: Draw) {
   }
   if not make.plan.splits_for(id).is_empty() {
     <Answer make={make} box={id}/>
-  } else if advice.shortfall(make, id) is some(shortfall) {
+  } else if advice.what_is_short(make, id) is some(short_of) {
     <p class="hint" role="status">
-      <strong class="short">"{shortfall}."</strong>" All that arrives is drawn off."
+      <strong class="short">"{short_of}."</strong>" All that arrives is drawn off."
     </p>
   }
 }

@@ -12,7 +12,7 @@ import ./words
 
 pub view StationBox(make: Make, id: Id, station: Station) {
   step = make.plan.flow.step(id) else return
-  shortfall = advice.shortfall(make, id)
+  short_of = advice.what_is_short(make, id)
 
   <Handle
     held={:box(id)}
@@ -20,7 +20,7 @@ pub view StationBox(make: Make, id: Id, station: Station) {
     class="box kind-{station.kind().name}"
     class.aimed-at={dragging.box_under_line == id}
     class.looped={pencil.refused_loop.has(id)}
-    class.lacking={shortfall is not none}
+    class.lacking={short_of is not none}
     style.height="{layout.box_height}px"
     aria-pressed={pencil.selected == id}
     on.keydown={pencil.nudge(id, event)}
@@ -29,7 +29,7 @@ pub view StationBox(make: Make, id: Id, station: Station) {
     <Picture kind={station.kind()} substance={make.substance_in(id)}/>
     <span class="about">
       <strong>{station.name}</strong>
-      <span class="summary">{shortfall else summary(make, id, station)}</span>
+      <span class="summary">{short_of else summary(make, id, station)}</span>
     </span>
     if station.process.has_outlet(:second) and station.kind().loss_name is some(cause) {
       <span class="lost">
@@ -47,9 +47,9 @@ fn summary(make: Make, id: Id, station: Station) -> Text {
       none => "Half each way, until a target needs it"
     }
     :split(:share(percent)) => "Draws off {percent}%"
-    :split(:weight(weight)) => "Draws off {words.figure(weight)} kg"
+    :split(:weight(weight)) => "Draws off {words.number(weight)} kg"
     :vat(_, _) =>
-      "{words.kg(input.weight())} at {words.figure_or_dash(input.fat_to_protein())} fat : protein"
+      "{words.kg(input.weight())} at {words.number_or_dash(input.fat_to_protein())} fat : protein"
     :separator(_) | :kettle(_) | :churn(_) => "{words.kg(input.weight())} in"
     :cave(_) => "Drying {words.kg(make.plan.flow.step(id)?.outcome.lost.weight() else 0)}"
     :tank(_) | :product | :loss => words.kg(input.weight())

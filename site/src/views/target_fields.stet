@@ -5,7 +5,7 @@ import ../rules/process { Curdling }
 import ../rules/units { Hundredths, Ratio }
 import ../state/book
 import ./answer { Answer }
-import ./number_field { NumberEntry, Wanted }
+import ./number_field { NumberField, Wanted }
 
 pub view TargetFields(make: Make, id: Id, rates: Curdling, target: Ratio?) {
   // A new target starts at what the vat already gets, so that ticking the box upsets nothing.
@@ -43,7 +43,7 @@ pub view TargetFields(make: Make, id: Id, rates: Curdling, target: Ratio?) {
       on.input={slide_to(value)}
       on.change={book.end_gesture()}
     />
-    <NumberEntry
+    <NumberField
       wanted={:ratio}
       class="ratio"
       aria-label="Target for {name}"

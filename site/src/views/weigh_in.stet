@@ -5,48 +5,50 @@ import extra/data_table { column }
 import widgets/toasts
 import ../rules/flow { Line }
 import ../rules/make { Make }
-import ../rules/review { Verdict }
 import ../rules/units { Hundredths }
 import ../state/book
-import ./words { figure, signed }
+import ./words { number, signed }
 
-pub data Weighing {
+// A blank that isn't empty. A figure isn't judged, so it has no `inherited` or `slip`.
+pub data WrittenRow {
   id: Text,
   line: Text,
   planned: Hundredths,
-  weighed: Hundredths,
+  written: Hundredths,
+  is_figure: Bool,
   inherited: Hundredths?,
   slip: Hundredths?,
-  verdict: Verdict?,
+  has_slipped: Bool,
 }
 
-pub Weighing is fields.Fields
+pub WrittenRow is fields.Fields
 
-fn Weighing.of(make: Make, line: Line) -> Weighing? {
-  weighed = try make.sheet.written(line.outlet)
+fn WrittenRow.of(make: Make, line: Line) -> WrittenRow? {
+  written = try make.sheet.written(line.outlet)
   reading = make.review.reading(line.outlet)
-  Weighing {
+  WrittenRow {
     id: "{line.outlet.station}-{line.outlet.side.name}",
     line: make.line_name(line.outlet),
     planned: units.kilograms(line.stream.weight()),
-    weighed,
+    written,
+    is_figure: make.sheet.filled.has(line.outlet),
     inherited: reading?.inherited(),
     slip: reading?.slip(),
-    verdict: reading?.verdict(),
+    has_slipped: reading?.verdict() is some(:under),
   }
 }
 
 const columns = [
   column("line", "Line", cell_class: "wrap"),
   column("planned", "Predicted kg"),
-  column("weighed", "Actual kg"),
+  column("written", "Actual kg"),
   column("inherited", "From upstream"),
   column("slip", "Arose here"),
 ]
 
 pub view WeighIn(make: Make) {
-  live weighings = make.plan.flow.lines.filter_map(line => Weighing.of(make, line))
-  live table = data_table.table(@weighings, weighing => weighing.id, columns, is_paged: false)
+  live rows = make.plan.flow.lines.filter_map(line => WrittenRow.of(make, line))
+  live table = data_table.table(@rows, row => row.id, columns, is_paged: false)
 
   <section class="record weigh-in">
     <h2 id="weigh-in" tabindex="-1">"Where the yield slipped"</h2>
@@ -55,7 +57,7 @@ pub view WeighIn(make: Make) {
         "Fill in the rest"
       </button>
     </div>
-    if @weighings.is_empty() {
+    if @rows.is_empty() {
       <p class="hint">
         "Nothing has been weighed yet. Each blank that you fill in is listed here."
       </p>
@@ -69,12 +71,12 @@ pub view WeighIn(make: Make) {
       </p>
       <data_table.Table table={@table} label="Measured weights" cell={Cell}/>
     }
-    for id, missing in make.review.unaccounted {
+    for id, amount in make.review.unaccounted {
       <p class="hint short unaccounted">
-        if missing > 0 {
-          "Unaccounted loss at {make.name(id)}: {figure(missing)} kg."
+        if amount > 0 {
+          "Unaccounted loss at {make.name(id)}: {number(amount)} kg."
         } else {
-          "Unaccounted gain at {make.name(id)}: {figure(-missing)} kg. Check the scale, or the "
+          "Unaccounted gain at {make.name(id)}: {number(-amount)} kg. Check the scale, or the "
           "box’s settings."
         }
       </p>
@@ -88,16 +90,14 @@ fn fill_rest() {
   Window.focus("weigh-in")
 }
 
-view Cell(weighing: Weighing, field: Text) {
+view Cell(row: WrittenRow, field: Text) {
   match field {
-    "line" => "{weighing.line}"
-    "planned" => "{figure(weighing.planned)}"
-    "weighed" => <b class="handwritten" class.penciled={weighing.verdict is none}>
-      {figure(weighing.weighed)}
-    </b>
-    "inherited" => "{weighing.inherited.map(signed) else "–"}"
-    else => if weighing.slip is some(slip) {
-      <b class.short={weighing.verdict is some(:under)}>{signed(slip)}</b>
+    "line" => "{row.line}"
+    "planned" => "{number(row.planned)}"
+    "written" => <b class="handwritten" class.penciled={row.is_figure}>{number(row.written)}</b>
+    "inherited" => "{row.inherited.map(signed) else "–"}"
+    else => if row.slip is some(slip) {
+      <b class.short={row.has_slipped}>{signed(slip)}</b>
     } else {
       <span class="hint">"filled in"</span>
     }
