@@ -1,5 +1,6 @@
 // Small sheets with round numbers, which the tests can check by hand.
 import time
+import ./flow { Flow }
 import ./kinds { Kind }
 import ./links { Id, Outlet }
 import ./make { Make }
@@ -8,7 +9,7 @@ import ./process { Curdling, Process, Skimming, Supply }
 import ./recipes { Recipe }
 import ./search
 import ./sheet { Sheet, Spot, Station }
-import ./units { Kilograms, Ratio }
+import ./units { Hundredths, Kilograms, Ratio }
 
 pub fn empty_sheet() -> Sheet { Sheet("Test", time.date(Moment.epoch())) }
 
@@ -17,6 +18,16 @@ pub fn make_of(sheet: Sheet) -> Make { Make.of(sheet, search.propose(sheet)) }
 
 pub fn first(station: Id) -> Outlet { Outlet { station, side: :first } }
 pub fn second(station: Id) -> Outlet { Outlet { station, side: :second } }
+
+// The weight on a line, as it's shown.
+pub fn weight_of(followed: Flow, outlet: Outlet) -> Hundredths {
+  units.kilograms(followed.stream_from(outlet).weight())
+}
+
+// In the order that they were drawn.
+pub fn vats_of(sheet: Sheet) -> List<Id> {
+  sheet.stations.keys().filter(id => sheet.stations[id].kind() == :vat)
+}
 
 // Adds a box that these outlets pour into.
 pub fn put(edit sheet: Sheet, process: Process, from: [Outlet] = []) -> ignorable Id {

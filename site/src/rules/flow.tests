@@ -1,8 +1,5 @@
-import ./fixtures { churn, first, put, second, separator, skimming_sheet, split, tank_of, vat }
-import ./units
-
-fn weight_of(flow: Flow, outlet: Outlet) -> units.Hundredths {
-  units.kilograms(flow.stream_from(outlet).weight())
+import ./fixtures {
+  churn, first, put, second, separator, skimming_sheet, split, tank_of, vat, weight_of,
 }
 
 test "the milk is followed through cream to butter, and through the vat to curd" {

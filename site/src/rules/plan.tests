@@ -1,29 +1,24 @@
 import ./fixtures {
-  churn, empty_sheet, first, perfect_separator, plan_of, put, second, separator, skimming_sheet,
-  split, tank, tank_of, vat, vat_for,
+  churn, empty_sheet, first, plan_of, put, separator, skimming_sheet, split, tank, tank_of, vat,
+  vat_for, vats_in_a_row, vats_of, weight_of,
 }
-import ./links { Outlet }
 import ./process { Supply }
 import ./recipes { Recipe }
-
-fn weight_of(plan: Plan, outlet: Outlet) -> units.Hundredths {
-  units.kilograms(plan.flow.stream_from(outlet).weight())
-}
 
 test "a target says how much to skim, and how much butter that leaves" {
   // Skimming a share x leaves 40 − 40x kg of fat and 30 − 1.875x of protein. Those are equal when x
   // is 10 / 38.125.
   plan = plan_of(skimming_sheet(1))
-  expect weight_of(plan, first(split)) == 262.30
-  expect weight_of(plan, first(separator)) == 26.23
-  expect weight_of(plan, first(churn)) == 13.11
+  expect weight_of(plan.flow, first(split)) == 262.30
+  expect weight_of(plan.flow, first(separator)) == 26.23
+  expect weight_of(plan.flow, first(churn)) == 13.11
   expect plan.splits_for(vat) == [split] and plan.served_by(split) == vat
 }
 
 test "a target that's richer than the milk skims nothing, and says how much fat is short" {
   sheet = skimming_sheet(1.5)
   plan = plan_of(sheet)
-  expect weight_of(plan, first(split)) == 0
+  expect weight_of(plan.flow, first(split)) == 0
   expect plan.shortage(sheet, vat) == Shortage.fat(5_000_000)
 }
 
@@ -39,7 +34,7 @@ test "a split that only tops up the vat isn't shut to reach a target" {
   put(edit sheet, :split(:for_target), from: [first(tank)])
   only_vat = put(edit sheet, vat_for(1), from: [first(split)])
   plan = plan_of(sheet)
-  expect plan.duties.is_empty() and weight_of(plan, first(split)) == 500
+  expect plan.duties.is_empty() and weight_of(plan.flow, first(split)) == 500
   expect plan.shortage(sheet, only_vat) == Shortage.protein(5_000_000)
 }
 
@@ -52,17 +47,10 @@ test "a split that asks for too much says by how much" {
 }
 
 test "two vats that share both their cream and their skim milk each reach their target" {
-  targets: List<(units.Ratio, units.Ratio)> = [(1, 2), (2, 1), (1.25, 1.4), (0.3, 4)]
-  (left_target, right_target) = targets[each(0..4)]
-  var sheet = empty_sheet()
-  put(edit sheet, tank_of(1000))
-  skimmer = put(edit sheet, perfect_separator, from: [first(tank)])
-  cream = put(edit sheet, :split(:for_target), from: [first(skimmer)])
-  skim = put(edit sheet, :split(:for_target), from: [second(skimmer)])
-  left = put(edit sheet, vat_for(left_target), from: [first(cream), first(skim)])
-  right = put(edit sheet, vat_for(right_target), from: [second(cream), second(skim)])
+  rows: List<List<units.Ratio>> = [[1, 2], [2, 1], [1.25, 1.4], [0.3, 4]]
+  sheet = vats_in_a_row(rows[each(0..4)])
   plan = plan_of(sheet)
-  expect plan.shortage(sheet, left) is none and plan.shortage(sheet, right) is none
+  expect vats_of(sheet).map(id => plan.shortage(sheet, id)) == [none, none]
 }
 
 test "skimming reaches any target that's leaner than the milk" (

@@ -3,12 +3,13 @@
 // for a vat to lose out to a later one, which is tried on sheets that are drawn at random.
 import ./fixtures {
   empty_sheet, first, perfect_separator, put, second, separator, skimming_sheet, split, tank,
-  tank_of, vat, vat_for, vats_in_a_row,
+  tank_of, vat, vat_for, vats_in_a_row, vats_of,
 }
 import ./kinds { Kind }
 import ./links { Outlet }
 import ./process { Process, Supply }
 import ./search { propose }
+import ./searching { any_of, end_in_vats, first_serving, miss, tells_of_each_move }
 import ./target { Shortage }
 import ./units { Hundredths }
 
@@ -49,23 +50,11 @@ test "a second vat is enriched with the first one's cream, as far as that goes" 
   }
 }
 
-// The milk that each vat but the last gets while the later ones have no targets, with no regard to
-// the fixed weights.
-fn first_servings(take sheet: Sheet) -> List<Stream> {
-  var servings = List<Stream>()
-  while goals(sheet) is [.., goal, later] {
-    sheet.adjust(later.vat, vat_for(none))
-    servings.insert(0, milk_for(sheet, for_targets(sheet).openings, goal))
-  }
-
-  servings
-}
-
 // In a row, every vat but the last can be served. So can that one, if what's left once the others
 // have their halves, and it has its 100 g, is between the leanest target and the richest.
 fn expect_row_served(targets: [Ratio]) {
   sheet = vats_in_a_row(targets)
-  servings = first_servings(sheet)
+  servings = vats_of(sheet)[..targets.size - 1].map(id => first_serving(sheet, id))
 
   // Any blend of this cream and skim milk has 31 parts of serum to one of protein.
   least = Stream { fat: targets[servings.size].units, protein: 100, serum: 3100 }.resized(100_000)
@@ -277,7 +266,7 @@ fn drawn_box(edit chance: random.Rng) -> Process {
 
 // Two tanks feed from two to six vats, through separators and splits of every sort that are linked
 // at random. The vats have no targets yet.
-fn drawn_sheet(edit chance: random.Rng) -> Sheet {
+fn branching_sheet(edit chance: random.Rng) -> Sheet {
   var sheet = empty_sheet()
   var loose: List<Outlet> = [
     first(put(edit sheet, tank_of(1000))),
@@ -285,15 +274,11 @@ fn drawn_sheet(edit chance: random.Rng) -> Sheet {
   ]
   vat_count = 2 + chance.below(5)
   for _ in 0..vat_count - 1 + chance.below(5) {
-    id = put(edit sheet, drawn_box(edit chance), from: [loose.remove(chance.below(loose.size))])
+    id = put(edit sheet, drawn_box(edit chance), from: [any_of(edit loose, edit chance)])
     loose.extend([first(id), second(id)])
   }
 
-  vats = List.filled_by(vat_count, _ => put(edit sheet, vat_for(none)))
-  for outlet in loose {
-    expect sheet.link(outlet, vats.get(chance.below(vat_count + 1)) else continue) is none
-  }
-
+  end_in_vats(edit sheet, loose, vat_count, edit chance)
   sheet
 }
 
@@ -304,18 +289,6 @@ fn drawn_target(edit chance: random.Rng) -> Ratio {
     1 => 50
     else => Hundredths.units(50 + chance.below(200))
   }
-}
-
-fn vats_of(sheet: Sheet) -> List<Id> {
-  sheet.stations.keys().filter(id => sheet.stations[id].kind() == :vat)
-}
-
-// How far a vat is from its target, in fat as a share of fat and protein together. One that's shown
-// as 0.00 kg is as far off as can be, whatever the ratio of its few drops.
-fn miss(milk: Stream, goal: Goal) -> F64 {
-  if milk.weight() < 5000 or milk.fat + milk.protein == 0 { return 1.0 }
-  if milk.fat_to_protein() == goal.target { return 0.0 }
-  (F64(milk.fat) / F64(milk.fat + milk.protein) - F64(goal.target) / F64(goal.target + 1)).abs()
 }
 
 // The same sheet with a hundred times the milk, where rounding counts for a hundredth as much.
@@ -347,23 +320,20 @@ const unnoticed_miss = 0.00002
 // Gives the vats of a drawn sheet their targets one at a time, and looks back at the earlier ones.
 fn expect_vats_served_in_order(seed: u32) {
   var chance = random.new(seed)
-  var sheet = drawn_sheet(edit chance), served = List<(Goal, Stream)>()
+  var sheet = branching_sheet(edit chance), served = List<(Goal, Stream)>()
   untouched = flow.follow(sheet, Map())
   for id in vats_of(sheet) {
     latest = Goal { vat: id, target: drawn_target(edit chance) }
     sheet.adjust(id, vat_for(latest.target))
     proposal = propose(sheet)
-    (openings, duties) = (proposal.openings, proposal.duties)
-    followed = flow.follow(sheet, openings)
-
-    // She's told of every split that has been moved, once.
-    expect openings.all((moved, _) => duties.count(duty => duty.split == moved) == 1)
-    served.push((latest, milk_for(sheet, for_targets(sheet).openings, latest)))
+    followed = flow.follow(sheet, proposal.openings)
+    expect tells_of_each_move(proposal)
+    served.push((latest, first_serving(sheet, id)))
     for (goal, before) in served {
       now = followed.input_of(goal.vat)
-      expect miss(now, goal) <= miss(before, goal) + unnoticed_miss
+      expect miss(now, goal.target) <= miss(before, goal.target) + unnoticed_miss
       expect 2 * now.weight() >= before.weight()
-      expect not is_met_by_rounding(sheet, openings, goal)
+      expect not is_met_by_rounding(sheet, proposal.openings, goal)
       least = min(100_000, untouched.input_of(goal.vat).weight() / 10)
       if before.weight() >= least { expect now.weight() >= least }
     }
@@ -392,7 +362,7 @@ fn through_splits(edit sheet: Sheet, from: Outlet, edit chance: random.Rng) -> O
 
 // The vat's whole milk, cream and skim milk each come through splits. Those are set at random, and
 // the ratio that it then gets becomes its target.
-fn sheet_within_reach(seed: u32) -> Sheet? {
+fn target_within_reach(seed: u32) -> Sheet? {
   var chance = random.new(seed), sheet = skimming_sheet(none)
   for line in [second(split), first(separator), second(separator)] {
     end = through_splits(edit sheet, line, edit chance)
@@ -412,7 +382,7 @@ test "a target that some setting meets isn't called short" {
   set_time_limit(120s)
   var missed = List<Int>()
   for seed in 0..3000 {
-    sheet = sheet_within_reach(u32(seed)) else continue
+    sheet = target_within_reach(u32(seed)) else continue
     if shortages(sheet) != [none] { missed.push(seed) }
   }
 
@@ -423,7 +393,7 @@ test "a target that some setting meets isn't called short" {
 // targets. There's none if that setting doesn't leave the first vat its half.
 fn pair_within_reach(seed: u32) -> Sheet? {
   var chance = random.new(seed)
-  var sheet = drawn_sheet(edit chance), openings = Openings()
+  var sheet = branching_sheet(edit chance), openings = Openings()
   for id in sheet.links.order { openings[id] = fully_open / 100 * (5 + chance.below(91)) }
   followed = flow.follow(sheet, openings)
   [earlier, later, ..] =
@@ -432,7 +402,10 @@ fn pair_within_reach(seed: u32) -> Sheet? {
     sheet.adjust(id, vat_for(try Ratio.of(try followed.input_of(id).fat_to_protein())))
   }
 
-  if 2 * followed.input_of(earlier).weight() < first_servings(sheet)[0].weight() { return none }
+  if 2 * followed.input_of(earlier).weight() < first_serving(sheet, earlier).weight() {
+    return none
+  }
+
   sheet
 }
 

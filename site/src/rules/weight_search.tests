@@ -1,22 +1,21 @@
 // One harm here is to be told that a weight is short when it isn't, and the other is for a vat to
 // lose out to one. Both are tried on sheets that are drawn at random.
 import random
-import ./fixtures { batch_sheet, empty_sheet, first, put, second, tank_of, vat_for }
+import ./fixtures {
+  batch_sheet, empty_sheet, first, put, second, tank_of, vat_for, vats_of, weight_of,
+}
 import ./kinds { Kind }
 import ./least_squares
 import ./links { Outlet }
 import ./process { Process, Side, Supply }
 import ./search
+import ./searching { any_of, end_in_vats, first_serving, milk_in, miss, tells_of_each_move }
 import ./target_search
 import ./units { Hundredths, Kilograms, Ratio }
 
-fn any_of(edit loose: List<Outlet>, edit chance: random.Rng) -> Outlet {
-  loose.remove(chance.below(loose.size))
-}
-
 // Milk goes through separators and splits, which are linked at random and may take two lines, to
 // one, two or three vats. The fixed weights are still 0, and the vats have no targets.
-fn drawn_sheet(edit chance: random.Rng) -> Sheet {
+fn merging_sheet(edit chance: random.Rng) -> Sheet {
   var sheet = empty_sheet()
   var loose: List<Outlet> = [first(put(edit sheet, tank_of(1000)))]
   if chance.below(2) == 0 {
@@ -40,16 +39,8 @@ fn drawn_sheet(edit chance: random.Rng) -> Sheet {
     loose.extend([first(id), second(id)])
   }
 
-  vats = List.filled_by(1 + chance.below(3), _ => put(edit sheet, vat_for(none)))
-  for outlet in loose {
-    expect sheet.link(outlet, vats.get(chance.below(vats.size + 1)) else continue) is none
-  }
-
+  end_in_vats(edit sheet, loose, 1 + chance.below(3), edit chance)
   sheet
-}
-
-fn milk_in(sheet: Sheet, openings: Openings, id: Id) -> Stream {
-  flow.follow(sheet, openings).input_of(id)
 }
 
 fn fixed_splits(sheet: Sheet) -> List<Id> {
@@ -63,21 +54,12 @@ fn short_splits(sheet: Sheet, openings: Openings) -> List<Id> {
   })
 }
 
-fn vats_of(sheet: Sheet) -> List<Id> {
-  sheet.stations.keys().filter(id => sheet.stations[id].kind() == :vat)
+fn vats_with_targets(sheet: Sheet) -> List<Id> {
+  vats_of(sheet).filter(id => sheet.stations[id].process.target() is not none)
 }
 
-// The weight that each vat with a target gets while the later ones have none, with no regard to the
-// fixed weights.
-fn first_servings(take sheet: Sheet) -> Map<Id, Int> {
-  var servings = Map<Id, Int>()
-  for vat in reverse vats_of(sheet) {
-    if sheet.stations[vat].process.target() is none { continue }
-    servings[vat] = milk_in(sheet, target_search.for_targets(sheet).openings, vat).weight()
-    sheet.adjust(vat, vat_for(none))
-  }
-
-  servings
+fn has_half(sheet: Sheet, openings: Openings, vat: Id) -> Bool {
+  2 * milk_in(sheet, openings, vat).weight() >= first_serving(sheet, vat).weight()
 }
 
 fn ratio_of(milk: Stream) -> F64 { F64(max(milk.fat, 1)) / F64(max(milk.protein, 1)) }
@@ -115,7 +97,7 @@ fn drawn_setting(sheet: Sheet, edit chance: random.Rng) -> Openings {
 // The splits are set at random. Each fixed weight then asks for nine tenths of what reaches it, and
 // the ratios that the vats get become their targets.
 fn sheet_around_a_setting(edit chance: random.Rng) -> (Sheet, Openings) {
-  var sheet = drawn_sheet(edit chance)
+  var sheet = merging_sheet(edit chance)
   setting = drawn_setting(sheet, edit chance)
   for id in fixed_splits(sheet) {
     weight = units.kilograms(milk_in(sheet, setting, id).weight() * 9 / 10)
@@ -133,36 +115,28 @@ fn sheet_around_a_setting(edit chance: random.Rng) -> (Sheet, Openings) {
 
 // A sheet on which the targets alone leave a weight short, though a setting is known that meets
 // them all, and leaves each vat its ratio and its half.
-fn sheet_within_reach(seed: Int) -> Sheet? {
+fn weight_within_reach(seed: Int) -> Sheet? {
   var chance = random.new(u32(seed))
   (sheet, setting) = sheet_around_a_setting(edit chance)
   alone = target_search.for_targets(sheet).openings
   if short_splits(sheet, alone).is_empty() { return none }
-  servings = first_servings(sheet)
-  known = try tuned(sheet, setting, servings.keys(), alone)
-  if servings.any((vat, weight) => 2 * milk_in(sheet, known, vat).weight() < weight) { return none }
+  vats = vats_with_targets(sheet)
+  known = try tuned(sheet, setting, vats, alone)
+  if not vats.all(vat => has_half(sheet, known, vat)) { return none }
   if short_splits(sheet, known).is_empty() { sheet } else { none }
 }
 
-// The seeds are fixed, since the search misses a few (README.md).
+// The seeds are fixed, since the search misses about 1 in 180 (README.md).
 test "a weight that some setting meets isn't called short" {
   set_time_limit(120s)
   var tried = 0, missed = List<Int>()
   for seed in 0..2000 {
-    sheet = sheet_within_reach(seed) else continue
+    sheet = weight_within_reach(seed) else continue
     tried += 1
     if not short_splits(sheet, search.propose(sheet).openings).is_empty() { missed.push(seed) }
   }
 
   expect tried > 150 and missed == []
-}
-
-// How far a vat is from its target, in fat as a share of fat and protein together. One that's shown
-// as 0.00 kg is as far off as can be.
-fn miss(milk: Stream, wanted: Ratio) -> F64 {
-  if milk.weight() < 5000 or milk.fat + milk.protein == 0 { return 1.0 }
-  if milk.fat_to_protein() == wanted { return 0.0 }
-  (F64(milk.fat) / F64(milk.fat + milk.protein) - F64(wanted) / F64(wanted + 1)).abs()
 }
 
 // Some of its weights and targets are then put out of reach.
@@ -182,12 +156,12 @@ fn expect_targets_first(edit chance: random.Rng) {
 
   (alone, proposal) = (target_search.for_targets(sheet).openings, search.propose(sheet))
   if short_splits(sheet, alone).is_empty() { expect proposal.openings == alone }
-  for vat, serving in first_servings(sheet) {
+  for vat in vats_with_targets(sheet) {
     wanted = sheet.stations[vat].process.target() else panic("it was served for a target")
     (before, now) = (milk_in(sheet, alone, vat), milk_in(sheet, proposal.openings, vat))
     expect miss(now, wanted) <= miss(before, wanted) + 0.00001
     expect miss(before, wanted) > 0.0 or miss(now, wanted) == 0.0
-    expect 2 * now.weight() >= serving
+    expect has_half(sheet, proposal.openings, vat)
   }
 
   // The weight that was drawn first loses nothing to the others.
@@ -197,8 +171,7 @@ fn expect_targets_first(edit chance: random.Rng) {
     expect drawn[1] > drawn[0] - 10_000
   }
 
-  // She's told of every split that has been moved, once.
-  expect proposal.openings.all((moved, _) => proposal.duties.count(it => it.split == moved) == 1)
+  expect tells_of_each_move(proposal)
 }
 
 test "a weight never leaves a vat under half of its milk, or further from its target" (seed: u32) {
@@ -249,6 +222,6 @@ test "of two weights that share a split, the one that was drawn first is served 
     })
 
     followed = flow.follow(sheet, search.propose(sheet).openings)
-    expect splits.map(id => units.kilograms(followed.stream_from(first(id)).weight())) == drawn
+    expect splits.map(id => weight_of(followed, first(id))) == drawn
   }
 }
