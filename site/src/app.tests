@@ -1,6 +1,6 @@
 // The numbers in the page tests were worked out apart from this program, in floating point.
 import test_tabs { css, open_tab }
-import ./reading { tag }
+import ./helpers { open_recipe, tag }
 
 with test_tabs
 
@@ -43,9 +43,7 @@ test "the balance lists every product and named loss, and its totals agree" {
 }
 
 test "the grana's two milkings make cheese, and butter from two creams" {
-  tab = open_tab("/")
-  tab.click("New sheet")
-  tab.click("Grana and whey butter")
+  tab = open_recipe("Grana and whey butter")
   expect tab.texts(css(".answer")) == ["Skim 322.53 kg of the 520.00 kg of milk."]
   expect tab.texts(css(".kind-vat .summary")) == ["1,048.44 kg at 0.80 fat : protein"]
   expect tab.texts(css(".kind-product"))

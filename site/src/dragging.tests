@@ -1,5 +1,5 @@
 import test_tabs { BrowserTab, css, open_tab, role }
-import ./reading { tag, total_in }
+import ./helpers { tag, total_in }
 
 with test_tabs
 

@@ -1,5 +1,5 @@
 import test_tabs { css, open_tab, role }
-import ./reading { box, enter, tag }
+import ./helpers { box, butter, cheese, enter, tag }
 import ./state/commands
 
 with test_tabs
@@ -16,12 +16,12 @@ test "a new box is picked, in view and clear of the others" {
 
 test "removing the churn leaves its cream standing, and Undo brings back its weight" {
   tab = open_tab("/")
-  enter(tab, "Actual kg of Butter from Churn", "6.10")
+  enter(tab, butter, "6.10")
   tab.click(box("Churn"))
   tab.click("Remove this box")
   expect tab.texts(css(".yield")).has("Cream from Separator 13.45 kg 21%")
   tab.click("Undo")
-  expect tab.value("Actual kg of Butter from Churn") == "6.10"
+  expect tab.value(butter) == "6.10"
   expect tag(tab, "Butter from Churn").starts_with("6.43 kg")
   tab.click("Redo")
   expect tab.count(box("Churn")) == 0
@@ -51,14 +51,14 @@ test "Undo can't erase a weight that was written in another tab" {
   office = open_tab("/")
   office.click("Winter")
   expect office.is_enabled("Undo")
-  enter(open_tab("/"), "Actual kg of Butter from Churn", "6.10")
+  enter(open_tab("/"), butter, "6.10")
   expect office.is_disabled("Undo")
 }
 
 test "rubbing out a digit in a blank or the date doesn't remove the picked box" {
   tab = open_tab("/")
   tab.click(box("Cave"))
-  for field in ["Actual kg of Cheese from Cave", "Date"] { tab.press_in(field, "backspace") }
+  for field in [cheese, "Date"] { tab.press_in(field, "backspace") }
   expect tab.count(css(".kind-cave")) == 1
 }
 

@@ -1,13 +1,9 @@
 import test_tabs { BrowserTab, css, open_tab }
-import ./reading { enter, tag }
+import ./helpers {
+  cheese, curd, enter, fill, left, milk, open_recipe, restore, save_backup, tag, whey,
+}
 
 with test_tabs
-
-const button = "Fill in the rest"
-const milk = "Actual kg of Milk from Morning milk"
-const left = "Actual kg of Milk left from Milk to skim"
-const curd = "Actual kg of Curd from Tomme vat"
-const whey = "Actual kg of Whey from Tomme vat"
 
 const lines: List<Text> = [
   "Milk from Morning milk",
@@ -37,7 +33,7 @@ fn blanks(tab: BrowserTab) -> Text {
 fn filled_after(blank: Str, weight: Str) -> BrowserTab {
   tab = open_tab("/")
   enter(tab, blank, weight)
-  tab.click(button)
+  tab.click(fill)
   tab
 }
 
@@ -45,9 +41,9 @@ test "an empty sheet gets twelve figures, and no prediction changes" {
   set_time_limit(120s)
   tab = open_tab("/")
   predictions = tab.texts(css(".predicted, .makeup, .accounts td"))
-  tab.click(button)
+  tab.click(fill)
   expect tab.is_visible("Filled 12 blanks.") and blanks(tab) == as_predicted
-  expect tab.count(css(".short, .unaccounted")) == 0 and tab.is_disabled(button)
+  expect tab.count(css(".short, .unaccounted")) == 0 and tab.is_disabled(fill)
   expect tab.texts(css(".answer")) == ["Skim 130.31 kg of the 600.00 kg of milk."]
   expect tab.texts(css(".predicted, .makeup, .accounts td")) == predictions
 }
@@ -61,7 +57,7 @@ test "light curd is still the slip, and one Undo takes back the other eleven" {
   ]
 
   if each(false, true) { tab.click("Undo") } else { tab.press("ctrl+z") }
-  expect blanks(tab) == "- - - - - - - 64.10 - - - -" and tab.is_enabled(button)
+  expect blanks(tab) == "- - - - - - - 64.10 - - - -" and tab.is_enabled(fill)
   tab.click("Redo")
   expect blanks(tab) == with_light_curd
 }
@@ -84,7 +80,7 @@ test "light whey leaves the curd as it should be, and heavy curd leaves no whey"
   expect blanks(tab) == "{above_the_vat} 66.44 500 61.12 16.33 473.67"
   tab.click("Next morning")
   enter(tab, curd, "645")
-  tab.click(button)
+  tab.click(fill)
   expect blanks(tab) == "{above_the_vat} 645 0.00 593.40 0.00 0.00"
 }
 
@@ -101,11 +97,11 @@ test "light spent whey leaves the ricotta as it should be, and is the kettle's s
 test "the figures stay put, and one that's cleared is filled again" {
   set_time_limit(120s)
   tab = open_tab("/")
-  tab.click(button)
+  tab.click(fill)
   enter(tab, curd, "64.10")
   expect blanks(tab) == "{above_the_vat} 64.10 516.92 61.13 16.89 489.69"
   enter(tab, whey, "")
-  tab.click(button)
+  tab.click(fill)
   refilled = "{above_the_vat} 64.10 519.26 61.13 16.89 489.69"
   expect tab.is_visible("Filled 1 blank.") and blanks(tab) == refilled
   enter(tab, "Weight of Morning milk", "650")
@@ -119,14 +115,10 @@ test "the figures are saved and backed up, and the next morning has none" {
   tab = filled_after(curd, "64.10")
   tab.reload()
   expect blanks(tab) == with_light_curd
-  tab.click("Make book")
-  tab.click("Save a backup")
+  backup = save_backup(tab)
 
   phone = open_tab("/", browser: "phone")
-  phone.click("Make book")
-  phone.add_file("book.json", "application/json", tab.downloads()[0].body)
-  phone.type(css("input[type=file]"), "book.json")
-  phone.click("Close")
+  restore(phone, backup)
   expect blanks(phone) == with_light_curd and phone.count(css(".mark")) == 1
   phone.click("Next morning")
   expect blanks(phone) == "- - - - - - - - - - - -"
@@ -137,11 +129,11 @@ test "only the open sheet is filled, and a weight from another tab is kept" {
   office = open_tab("/")
   office.click("Next morning")
   dairy = open_tab("/")
-  office.focus(button)
+  office.focus(fill)
   enter(dairy, curd, "64.10")
   office.press("enter")
   expect blanks(office) == with_light_curd and blanks(dairy) == with_light_curd
-  expect dairy.is_disabled(button)
+  expect dairy.is_disabled(fill)
   office.click("Make book")
   office.click("Open Tomme, butter and ricotta, Mar 1, 2027")
   expect blanks(office) == "- - - - - - - - - - - -"
@@ -150,7 +142,7 @@ test "only the open sheet is filled, and a weight from another tab is kept" {
 test "an entry counts without Enter, even one that empties the only blank to fill" {
   tab = open_tab("/")
   tab.type(curd, "64.10")
-  tab.click(button)
+  tab.click(fill)
   expect blanks(tab) == with_light_curd
   tab.type(whey, "")
   tab.point_at(css(".weigh-in .row"), 20.0, 10.0)  // The button is still disabled.
@@ -160,22 +152,20 @@ test "an entry counts without Enter, even one that empties the only blank to fil
 }
 
 test "a blank sheet has nothing to fill" {
-  tab = open_tab("/")
-  tab.click("New sheet")
-  tab.click("Blank sheet")
-  expect tab.is_disabled(button)
+  tab = open_recipe("Blank sheet")
+  expect tab.is_disabled(fill)
 }
 
 test "on a phone the button is in view, and the printed sheet has the figures without it" {
   tab = open_tab("/")
   tab.resize(390, 800)
-  area = tab.bounding_box(button)
+  area = tab.bounding_box(fill)
   expect 0.0 <= area.x and area.x + area.width <= 390.0
-  tab.click(button)
+  tab.click(fill)
   expect tab.is_visible("Filled 12 blanks.") and not tab.overflows_horizontally(css("html"))
   tab.set_printing(true)
   expect lines.all(line => tab.is_visible("Actual kg of {line}")) and blanks(tab) == as_predicted
-  expect not tab.is_visible(button) and not tab.is_visible("Filled 12 blanks.")
+  expect not tab.is_visible(fill) and not tab.is_visible("Filled 12 blanks.")
 }
 
 fn listed(tab: BrowserTab) -> List<Text> { tab.texts(css(".weigh-in tbody tr:has(b)")) }
@@ -186,14 +176,14 @@ test "a figure is penciled in and listed, but only a weight is judged" {
   expect listed(tab).size == 12 and tab.count(css(".weigh-in .penciled")) == 11
   expect listed(tab).has("Curd from Tomme vat 66.44 64.10 0.00 −2.34")
   expect listed(tab).has("Cheese from Cave 61.13 58.97 – filled in")
-  enter(tab, "Actual kg of Cheese from Cave", "59")
+  enter(tab, cheese, "59")
   expect tab.count(css(".blank.penciled")) == 10
   expect listed(tab).has("Cheese from Cave 61.13 59.00 −2.16 +0.03")
 }
 
 test "figures that are out of date are never blamed, and don't move the blame" {
   tab = open_tab("/")
-  tab.click(button)
+  tab.click(fill)
   enter(tab, "Weight of Morning milk", "650")
   expect tab.count(css(".mark, .short")) == 0
   enter(tab, curd, "70")
@@ -207,11 +197,11 @@ test "Past makes learns from her weights alone" {
   for weight in ["64.60", "63.60", "64.10"] {
     // Once the milk is put right, the figures above the vat are out of date.
     enter(tab, "Weight of Morning milk", "500")
-    tab.click(button)
+    tab.click(fill)
     enter(tab, "Weight of Morning milk", "600")
     enter(tab, curd, weight)
     tab.click("Next morning")
-    tab.click(button)
+    tab.click(fill)
     tab.click("Next morning")
   }
 
@@ -228,7 +218,7 @@ test "Past makes learns from her weights alone" {
 
 test "a weight that's typed over a figure counts, even if it's the same number" {
   tab = open_tab("/")
-  tab.click(button)
+  tab.click(fill)
   tab.reload()  // This moves the test to Chromium, which has no change event for the same text.
   enter(tab, milk, "600")
   enter(tab, curd, "66.44")
@@ -242,7 +232,7 @@ test "a weight that's typed over a figure counts, even if it's the same number" 
 
 test "a figure stays a figure if she passes through it, or slips with the pen" {
   tab = open_tab("/")
-  tab.click(button)
+  tab.click(fill)
   tab.reload()
   tab.press_in(milk, "enter")
   tab.press_in(curd, "end")

@@ -1,18 +1,10 @@
 // A split that draws off a weight, on the page.
-import json
 import test_tabs { BrowserTab, css, open_tab }
-import ./reading { enter, tag }
+import ./helpers { curd, drawn_off, enter, fill, open_sheet, split_line, tag }
 import ./rules/fixtures { batch_sheet, empty_sheet, first, put, second, tank, tank_of }
-import ./rules/sheet { Sheet }
 import ./rules/units { Hundredths }
 
 with test_tabs
-
-fn open_sheet(sheet: Sheet) -> BrowserTab {
-  tab = open_tab("/")
-  tab.store_file("sheets/drawn", json.encode(sheet).bytes)
-  tab
-}
 
 fn predicted(tab: BrowserTab, line: Str) -> Hundredths {
   Hundredths.read(tag(tab, line).cut(' ').0) else panic("the tag has no weight")
@@ -47,11 +39,7 @@ test "a batch of 300 moves nothing" {
 // Splits each of these lines of the tomme, and has the last split draw off a weight.
 fn tomme_selling(lines: [Str], weight: Str) -> BrowserTab {
   tab = open_tab("/")
-  for line in lines {
-    tab.click("Send {line} from Separator")
-    tab.click("Split this line")
-  }
-
+  for line in lines { split_line(tab, "{line} from Separator") }
   tab.click("Draw off a weight")
   enter(tab, "Weight to draw off", weight)
   tab.click("Done")
@@ -69,12 +57,11 @@ test "more is skimmed for 30 kg of cream, and the vat keeps its target" {
 
 test "the figures and the past makes go by the splits that were set for a weight" {
   set_time_limit(120s)
-  curd = "Actual kg of Curd from Tomme vat"
   tab = tomme_selling(["Skim milk", "Cream"], "30")
   expect tab.texts(css(".answer strong"))[0] == "Skim 290.65 kg of the 600.00 kg of milk."
   expect vat(tab) == "386.15 kg at 1.00 fat : protein"
-  tab.click("Fill in the rest")
-  expect tab.value("Actual kg of Milk drawn off from Milk to skim") == "290.65"
+  tab.click(fill)
+  expect tab.value(drawn_off) == "290.65"
   expect tab.value("Actual kg of Cream drawn off from Split 2") == "30.00"
   expect tab.value("Actual kg of Cream left from Split 2") == "0.00" and tab.value(curd) == "43.76"
   enter(tab, curd, "42")

@@ -1,15 +1,13 @@
 // Working this sheet backward takes seconds, so a test runs out of time if that's done at each key.
-import json
 import test_tabs { BrowserTab, css, open_tab }
-import ./reading { enter }
+import ./helpers { enter, fill, open_sheet, store }
 import ./rules/fixtures { first, vats_in_a_row }
 
 with test_tabs
 
 // The last of its five vats is short.
 fn open_large_sheet() -> BrowserTab {
-  tab = open_tab("/")
-  tab.store_file("sheets/large", json.encode(vats_in_a_row([1.5, 1.5, 1.5, 1.5, 1.5])).bytes)
+  tab = open_sheet(vats_in_a_row([1.5, 1.5, 1.5, 1.5, 1.5]))
   expect tab.count(css(".kind-vat")) == 5 and tab.count(css(".lacking")) == 1
   tab
 }
@@ -43,7 +41,7 @@ test "past makes with the same milk and settings are worked backward just once" 
   tab = open_tab("/")
   for number in 1..=31 {
     sheet.day = fixtures.day(number)
-    tab.store_file("sheets/{number}", json.encode(sheet).bytes)
+    store(tab, "{number}", sheet)
   }
 
   tab.click("Past makes")
@@ -54,7 +52,7 @@ test "filling in a large sheet doesn't work it backward again" {
   set_time_limit(90s)
   tab = open_large_sheet()
   for _ in 0..8 {
-    tab.click("Fill in the rest")
+    tab.click(fill)
     expect tab.count(css(".blank.penciled")) == 29
     tab.click("Undo")
   }

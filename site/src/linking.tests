@@ -1,5 +1,7 @@
 import test_tabs { css, open_tab, wait }
-import ./reading { enter, pour, pour_into_new, tag, total_in }
+import ./helpers {
+  brie_and_wheel, cream, enter, open_recipe, pour, pour_into_new, split_line, tag, total_in,
+}
 
 with test_tabs
 
@@ -16,18 +18,17 @@ test "a loop is refused by name, and the diagram is left intact" {
 
 test "cream that's poured into the vat leaves the churn empty" {
   tab = open_tab("/")
-  enter(tab, "Actual kg of Cream from Separator", "12.00")
+  enter(tab, cream, "12.00")
   pour(tab, "Cream from Separator", into: "Tomme vat")
   expect tab.has_text(css(".toast"), "Cream now goes to Tomme vat instead of Churn.")
   expect tag(tab, "Butter from Churn") == "0.00 kg, Nothing flows here"
   expect tab.texts(css(".answer strong"))[0].ends_with("kg of protein.")
-  expect tab.value("Actual kg of Cream from Separator") == "12.00"
+  expect tab.value(cream) == "12.00"
 }
 
 test "a split shares the cream between the churn and a new product" {
   tab = open_tab("/")
-  tab.click("Send Cream from Separator")
-  tab.click("Split this line")
+  split_line(tab, "Cream from Separator")
   tab.click("Draw off a weight")
   enter(tab, "Weight to draw off", "3.45")
   pour_into_new(tab, "Cream drawn off from Split", "Product")
@@ -76,9 +77,7 @@ test "the amount to skim is right when it's the split's other line that's skimme
 }
 
 test "a vat that gets what's left at a split is told how much that is" {
-  tab = open_tab("/")
-  tab.click("New sheet")
-  tab.click("Brie and a lean wheel")
+  tab = open_recipe(brie_and_wheel)
   pour(tab, "Cream drawn off from Cream to pour back", into: "Table cream")
   pour(tab, "Cream left from Cream to pour back", into: "Brie vat")
   expect tab.texts(css(".answer"))[1]

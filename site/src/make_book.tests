@@ -1,9 +1,9 @@
 import test_tabs { BrowserTab, css, open_blank_tab, open_tab, wait }
-import ./reading { enter, pour, pour_into_new, tag }
+import ./helpers {
+  add_backup, butter, curd, enter, open_recipe, pour, pour_into_new, save_backup, split_line, tag,
+}
 
 with test_tabs
-
-const butter = "Actual kg of Butter from Churn"
 
 fn listed(tab: BrowserTab) -> List<Text> { tab.texts(css("dialog tbody tr:has(button)")) }
 
@@ -40,19 +40,8 @@ test "a sheet that's left open overnight says that it isn't today's" {
   expect not tab.is_visible(css(".earlier")) and tab.value("Date") == "2027-03-02"
 }
 
-test "the brie recipe says how much to skim, and how much cream to pour back" {
-  // The brie's 250 kg needs 1.8 × 8.375 − 10.5 more fat, and cream nets 0.4 − 1.8 × 0.02098.
-  tab = open_tab("/")
-  tab.click("New sheet")
-  tab.click("Brie and a lean wheel")
-  expect tab.texts(css(".answer"))
-    == ["Skim 195.68 kg of the 650.00 kg of milk.", "Draw off 12.63 kg of the 20.20 kg of cream."]
-}
-
 test "a make is drawn from a blank sheet, and worked backward" {
-  tab = open_tab("/")
-  tab.click("New sheet")
-  tab.click("Blank sheet")
+  tab = open_recipe("Blank sheet")
   expect tab.is_visible(css(".invitation"))
   tab.click("Add Tank")
   enter(tab, "Weight of Tank", "600")
@@ -62,17 +51,14 @@ test "a make is drawn from a blank sheet, and worked backward" {
   tab.click("Fix the fat to protein in Vat")
   expect tab.texts(css(".answer")) == ["The milk is right as it is."]
   enter(tab, "Target for Vat", "1")
-  tab.click("Send Milk from Tank")
-  tab.click("Split this line")
+  split_line(tab, "Milk from Tank")
   pour_into_new(tab, "Milk drawn off from Split", "Separator")
   pour(tab, "Skim milk from Separator", into: "Vat")
   expect tag(tab, "Milk drawn off from Split").starts_with("130.31 kg")
 }
 
 test "deleting a sheet asks first" {
-  tab = open_tab("/")
-  tab.click("New sheet")
-  tab.click("Kitchen feta")
+  tab = open_recipe("Kitchen feta")
   tab.click("Make book")
   tab.click("Delete Kitchen feta, Mar 1, 2027")
   tab.click("Cancel")
@@ -85,7 +71,6 @@ test "deleting a sheet asks first" {
 }
 
 test "a saved sheet that can't be read is counted, and the other keeps its weight" {
-  curd = "Actual kg of Curd from Tomme vat"
   tab = open_tab("/")
   enter(tab, curd, "64.10")
   tab.store_file("sheets/spoiled", "not a sheet".bytes)
@@ -97,24 +82,16 @@ test "a saved sheet that can't be read is counted, and the other keeps its weigh
   expect tab.value(curd) == "64.10"
 }
 
-fn restore(tab: BrowserTab, name: Str, contents: [u8]) -> List<Text> {
-  tab.add_file(name, "application/json", contents)
-  tab.type(css("input[type=file]"), name)
-  tab.texts(css(".report"))
-}
-
 test "a backup carries the weights to another browser, once" {
   tab = open_tab("/")
   enter(tab, butter, "6.10")
-  tab.click("Make book")
-  tab.click("Save a backup")
-  backup = tab.downloads()[0].body
+  backup = save_backup(tab)
 
   phone = open_tab("/", browser: "phone")
   phone.click("Make book")
-  expect restore(phone, "cut.json", backup[..200])[0].ends_with("Nothing was added.")
-  expect restore(phone, "book.json", backup) == ["Added 1 sheet that the book didn’t have."]
-  expect restore(phone, "again.json", backup) == ["Added 0 sheets that the book didn’t have."]
+  expect add_backup(phone, "cut.json", backup[..200])[0].ends_with("Nothing was added.")
+  expect add_backup(phone, "book.json", backup) == ["Added 1 sheet that the book didn’t have."]
+  expect add_backup(phone, "again.json", backup) == ["Added 0 sheets that the book didn’t have."]
   phone.click("Close")
   expect phone.value(butter) == "6.10"
 }
@@ -122,12 +99,11 @@ test "a backup carries the weights to another browser, once" {
 test "an older backup doesn't replace a newer weight" {
   tab = open_tab("/")
   enter(tab, butter, "6.10")
-  tab.click("Make book")
-  tab.click("Save a backup")
+  backup = save_backup(tab)
   tab.click("Close")
   enter(tab, butter, "6.20")
   tab.click("Make book")
-  _ = restore(tab, "book.json", tab.downloads()[0].body)
+  _ = add_backup(tab, "book.json", backup)
   expect listed(tab).size == 2
   tab.click("Close")
   expect tab.value(butter) == "6.20"

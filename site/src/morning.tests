@@ -1,5 +1,5 @@
 import test_tabs { BrowserTab, css, open_tab }
-import ./reading { box, enter, pour, tag }
+import ./helpers { box, brie_and_wheel, enter, open_recipe, pour, split_line, tag }
 import ./rules/units { Hundredths }
 
 with test_tabs
@@ -39,9 +39,7 @@ test "a target that's out of reach says what's short, on the vat too" {
 }
 
 test "a small shortage is given in grams, and no cream is suggested for a target as rich as it" {
-  tab = open_tab("/")
-  tab.click("New sheet")
-  tab.click("Kitchen feta")
+  tab = open_recipe("Kitchen feta")
   tab.click("Fix the fat to protein in Stock pot")
   enter(tab, "Target for Stock pot", "1.40")
   expect tab.texts(css(".missed strong")) == ["Short of 65 g of fat."]
@@ -78,32 +76,21 @@ test "splitting both the cream and the skim milk doesn't put a target out of rea
   // With all the milk skimmed, the vat could have any ratio from 0.02 to 19.07.
   tab = open_tab("/")
   pour(tab, "Cream from Separator", into: "Tomme vat")
-  for line in ["Cream", "Skim milk"] {
-    tab.click("Send {line} from Separator")
-    tab.click("Split this line")
-  }
-
+  for line in ["Cream", "Skim milk"] { split_line(tab, "{line} from Separator") }
   tab.click("Done")
   enter(tab, "Target for Tomme vat", "0.5")
   expect tab.texts(css(".kind-vat .summary"))[0].ends_with("at 0.50 fat : protein")
   expect tab.texts(css(".answer strong"))[0].starts_with("Skim ")
 }
 
-// Its Wheel vat was drawn before its Brie vat.
-fn open_brie_and_wheel() -> BrowserTab {
-  tab = open_tab("/")
-  tab.click("New sheet")
-  tab.click("Brie and a lean wheel")
-  tab
-}
-
 test "the cream from the wheel's milk goes into the brie" {
-  expect open_brie_and_wheel().texts(css(".answer"))
+  // The brie's 250 kg needs 1.8 × 8.375 − 10.5 more fat, and cream nets 0.4 − 1.8 × 0.02098.
+  expect open_recipe(brie_and_wheel).texts(css(".answer"))
     == ["Skim 195.68 kg of the 650.00 kg of milk.", "Draw off 12.63 kg of the 20.20 kg of cream."]
 }
 
 test "the brie's target leaves the wheel at least half of its milk" {
-  tab = open_brie_and_wheel()
+  tab = open_recipe(brie_and_wheel)
   tab.click(box("Milk for brie"))
   tab.click("Work it out for a vat’s target")
   tab.click("Done")
@@ -120,7 +107,7 @@ test "the brie's target leaves the wheel at least half of its milk" {
 
 test "a first vat that's short of fat isn't skimmed for the second" {
   // The wheel lacks 1.2 × 20.8 − 24.05 kg of fat, and the brie 1.8 × 8 − 9.25.
-  tab = open_brie_and_wheel()
+  tab = open_recipe(brie_and_wheel)
   tab.click("Spring")
   enter(tab, "Target for Wheel vat", "1.20")
   expect tag(tab, "Milk drawn off from Milk to skim").starts_with("0.00 kg")
@@ -133,7 +120,7 @@ test "a first vat that's short of fat isn't skimmed for the second" {
 }
 
 test "a first vat that's short of protein is skimmed outright, and the second is still served" {
-  tab = open_brie_and_wheel()
+  tab = open_recipe(brie_and_wheel)
   enter(tab, "Target for Wheel vat", "0.01")
   expect tag(tab, "Milk drawn off from Milk to skim").starts_with("650.00 kg")
   expect tab.texts(css(".kind-vat .summary"))
@@ -143,7 +130,7 @@ test "a first vat that's short of protein is skimmed outright, and the second is
 
 test "a vat that's short of fat still says how much cream to pour in" {
   // 8.799 kg of protein needs 21.997 of fat, and has 18.58. Cream nets 0.40 − 2.5 × 0.02.
-  tab = open_brie_and_wheel()
+  tab = open_recipe(brie_and_wheel)
   enter(tab, "Target for Brie vat", "2.50")
   expect tab.texts(css(".answer:not(.missed)")) == ["Skim 195.68 kg of the 650.00 kg of milk."]
   expect tab.texts(css(".missed > *")) == [
@@ -154,7 +141,7 @@ test "a vat that's short of fat still says how much cream to pour in" {
 }
 
 test "a vat that's short of protein still says how much to skim" {
-  tab = open_brie_and_wheel()
+  tab = open_recipe(brie_and_wheel)
   enter(tab, "Target for Wheel vat", "0.01")
   expect tab.texts(css(".missed strong"))
     == ["Short of 20.54 kg of protein.", "Skim 650.00 kg of the 650.00 kg of milk."]
@@ -163,7 +150,7 @@ test "a vat that's short of protein still says how much to skim" {
 
 test "whatever the targets, the morning gives the weight at each split that's worked out" {
   set_time_limit(120s)
-  tab = open_brie_and_wheel()
+  tab = open_recipe(brie_and_wheel)
   targets = ["0.01", "0.90", "1.80", "50"]
   for wheel in targets {
     enter(tab, "Target for Wheel vat", wheel)
@@ -179,7 +166,7 @@ test "whatever the targets, the morning gives the weight at each split that's wo
 }
 
 test "a vat whose free splits get nothing is told so, and not to leave one free" {
-  tab = open_brie_and_wheel()
+  tab = open_recipe(brie_and_wheel)
   enter(tab, "Weight of Morning milk", "200")
   expect tab.texts(css(".missed"))[1]
     == "Short of 3.66 kg of fat. The vat gets 1.25, not 1.80. "
@@ -188,9 +175,7 @@ test "a vat whose free splits get nothing is told so, and not to leave one free"
 }
 
 test "a vat with no free split is told to leave one" {
-  tab = open_tab("/")
-  tab.click("New sheet")
-  tab.click("Kitchen feta")
+  tab = open_recipe("Kitchen feta")
   tab.click("Fix the fat to protein in Stock pot")
   enter(tab, "Target for Stock pot", "1.50")
   expect tab.texts(css(".missed p"))[0].ends_with(

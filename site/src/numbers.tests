@@ -1,12 +1,11 @@
 import test_tabs { BrowserTab, css, open_blank_tab, open_tab, role }
-import ./reading { box, enter, tag }
+import ./helpers { box, butter, enter, labels_of, tag }
 import ./rules/units { Hundredths }
 
 with test_tabs
 
 test "a refused weight is told what the blank takes, and the old weight is kept" {
   set_time_limit(120s)
-  butter = "Actual kg of Butter from Churn"
   tab = open_tab("/")
   enter(tab, butter, "6.10")
   tab.type(butter, each("6.125", "-1"))
@@ -35,21 +34,16 @@ test "a number may be written as it is in the reader's language" {
   expect tag(tab, "Milk from Morning milk").starts_with("1,200.50 kg")
 }
 
-// The label of each field for a number that's in this part of the page.
-fn number_fields(tab: BrowserTab, part: Str) -> List<Text> {
-  labels: List<Text> = tab.screen().split('<').list()[1..].map(field => "{field.cut(':').0}")
-  labels.filter(label => tab.count(css("{part} [inputmode][aria-label='{label}']")) == 1)
-}
-
 fn refusal(tab: BrowserTab, field: Str, text: Str) -> Text? {
   enter(tab, field, text)
   if tab.count(css("[aria-label='{field}']:invalid")) == 0 { return none }
   tab.texts(role(:alert)).join(" ")
 }
 
-// Each field's refusal has to give the very range that it keeps to. Returns how many there are.
+// Each number field in this part of the page has to give, in its refusal, the very range that it
+// keeps to. Returns how many there are.
 fn try_fields(tab: BrowserTab, part: Str) -> Int {
-  fields = number_fields(tab, part)
+  fields = labels_of(tab, "{part} [inputmode]")
   for field in fields {
     sentence = refusal(tab, field, "1.234") else "It was accepted."
     expect sentence.starts_with("{field}: ") and sentence.contains("two decimals at most")

@@ -1,10 +1,9 @@
 // Past makes, as the book changes under it.
 import json
 import test_tabs { BrowserTab, css, open_tab }
-import ./reading { enter, tag }
+import ./helpers { enter, restore, save_backup, store, tag }
 import ./rules/fixtures { tomme_on }
 import ./rules/process { Supply }
-import ./rules/sheet { Sheet }
 import ./rules/units { Hundredths }
 
 with test_tabs
@@ -12,17 +11,6 @@ with test_tabs
 const vat = "Tomme vat"
 
 fn weights(tab: BrowserTab) -> List<Text> { tab.texts(css(".past-makes .handwritten")) }
-
-fn store(tab: BrowserTab, key: Str, sheet: Sheet) {
-  tab.store_file("sheets/{key}", json.encode(sheet).bytes)
-}
-
-fn restore(tab: BrowserTab, backup: [u8]) {
-  tab.click("Make book")
-  tab.add_file("book.json", "application/json", backup)
-  tab.type(css("input[type=file]"), "book.json")
-  tab.click("Close")
-}
 
 test "sheets of one day keep the order that they were started in, through a backup too" {
   tab = open_tab("/")
@@ -35,11 +23,10 @@ test "sheets of one day keep the order that they were started in, through a back
   tab.click("Past makes")
   expect weights(tab) == newest_first
   tab.click("Close")
-  tab.click("Make book")
-  tab.click("Save a backup")
+  backup = save_backup(tab)
 
   phone = open_tab("/", browser: "phone")
-  restore(phone, tab.downloads()[0].body)
+  restore(phone, backup)
   phone.click("Past makes")
   expect weights(phone) == newest_first
 }

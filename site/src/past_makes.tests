@@ -1,10 +1,10 @@
 import test_tabs { BrowserTab, css, open_blank_tab, open_tab, role }
-import ./reading { box, enter, tag }
+import ./helpers {
+  box, brie_and_wheel, butter, cheese, cream, curd, enter, milk, open_recipe, start_recipe, tag,
+  whey,
+}
 
 with test_tabs
-
-const curd = "Actual kg of Curd from Tomme vat"
-const cream = "Actual kg of Cream from Separator"
 
 fn next_morning(tab: BrowserTab) { tab.click("Next morning") }
 
@@ -71,8 +71,8 @@ test "three days of ricotta open at the kettle, and its offer predicts the middl
 test "light whey doesn't teach the cave that it dries more" {
   tab = open_tab("/")
   for _ in 0..3 {
-    enter(tab, "Actual kg of Whey from Tomme vat", "500")
-    weigh_daily(tab, "Actual kg of Cheese from Cave", ["61.13"])
+    enter(tab, whey, "500")
+    weigh_daily(tab, cheese, ["61.13"])
   }
 
   tab.click("Past makes")
@@ -108,10 +108,10 @@ test "a box's card opens its own makes, which go by its other rates as they are 
 
 test "each box is judged by what really reached it that day" {
   tab = open_tab("/")
-  enter(tab, "Actual kg of Milk from Morning milk", "560")
+  enter(tab, milk, "560")
   enter(tab, curd, "60.00")
-  weigh_daily(tab, "Actual kg of Cheese from Cave", ["54.00"])
-  weigh_daily(tab, "Actual kg of Whey from Tomme vat", ["510"])
+  weigh_daily(tab, cheese, ["54.00"])
+  weigh_daily(tab, whey, ["510"])
   tab.click("Past makes")
   expect counts(tab) == ["Separator 0", "Tomme vat 1", "Cave 1", "Churn 0", "Whey kettle 0"]
   expect rows(tab) == ["Mar 1, 2027 547.20 60.00 10.96 44.19%"]
@@ -124,7 +124,7 @@ test "each box is judged by what really reached it that day" {
 test "the churn doesn't learn the separator's difference again" {
   tab = open_tab("/")
   enter(tab, cream, "12.00")
-  weigh_daily(tab, "Actual kg of Butter from Churn", ["6.45"])
+  weigh_daily(tab, butter, ["6.45"])
   tab.click("Past makes")
   expect rows(tab) == ["Mar 1, 2027 130.31 12.00 9.21 44.83%"]
   choose(tab, "Churn")
@@ -135,9 +135,7 @@ test "the churn doesn't learn the separator's difference again" {
 }
 
 test "a sheet with no such box says so" {
-  tab = open_tab("/")
-  tab.click("New sheet")
-  tab.click("Blank sheet")
+  tab = open_recipe("Blank sheet")
   tab.click("Past makes")
   expect tab.is_visible("This sheet has no separator, vat, kettle, churn or cave.")
 }
@@ -211,9 +209,7 @@ test "a weight that doesn't fit is left out of the offer, until it's corrected" 
 }
 
 test "a separator's new rate has the targets worked out again, and leaves today's weight" {
-  tab = open_tab("/")
-  tab.click("New sheet")
-  tab.click("Brie and a lean wheel")
+  tab = open_recipe(brie_and_wheel)
   weigh_daily(tab, cream, ["17.95", "17.50", "18.40"])
   enter(tab, cream, "19.00")
   tab.click("Past makes")
@@ -224,8 +220,7 @@ test "a separator's new rate has the targets worked out again, and leaves today'
     == ["Skim 193.90 kg of the 650.00 kg of milk.", "Draw off 11.01 kg of the 17.79 kg of cream."]
   expect tab.count(css(".lacking")) == 0 and tab.value(cream) == "19.00"
 
-  tab.click("New sheet")
-  tab.click("Tomme, butter and ricotta")
+  start_recipe(tab, "Tomme, butter and ricotta")
   enter(tab, "Date", "2027-03-09")
   tab.click("Past makes")
   expect counts(tab)[0] == "Separator 0"

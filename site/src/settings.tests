@@ -1,5 +1,5 @@
 import test_tabs { css, open_tab }
-import ./reading { box, enter, tag }
+import ./helpers { box, enter, tag }
 
 with test_tabs
 

@@ -2,13 +2,10 @@
 // real ones, and would reach it.
 import random
 import test_tabs { BrowserTab, css, open_tab, role }
-import ./reading { box, enter }
+import ./helpers { box, brie_and_wheel, curd, enter, fill, labels_of, open_recipe, whey }
 
 with test_tabs
 
-const fill = "Fill in the rest"
-const curd = "Actual kg of Curd from Tomme vat"
-const whey = "Actual kg of Whey from Tomme vat"
 const fat = "Fat in Morning milk"
 
 fn press_all(tab: BrowserTab, keys: [Str]) {
@@ -61,8 +58,8 @@ test "taking back what's still being typed over a figure leaves all the figures"
   expect figures(tab) == 12 and tab.value(curd) == "66.44" and tab.count(css(".mark")) == 0
 }
 
-const milk = "Weight of Morning milk"
-const drawn_fields: List<Text> = [curd, curd, whey, milk, "Title"]
+const milk_weight = "Weight of Morning milk"
+const drawn_fields: List<Text> = [curd, curd, whey, milk_weight, "Title"]
 
 // One is the curd's own figure, one empties a field, and one is refused by all but the title.
 const drawn_texts: List<Text> = ["64.10", "500.00", "66.44", "", "6o"]
@@ -121,7 +118,7 @@ fn Pair.redo(edit self) {
 }
 
 fn Pair.expect_alike(self) {
-  for field in [curd, whey, milk, fat, "Title"] {
+  for field in [curd, whey, milk_weight, fat, "Title"] {
     typed: Text? = if field == @field { @typed } else { none }
     expect @keys.value(field) == (typed else @buttons.value(field))
   }
@@ -156,14 +153,11 @@ test "the keys take back what's being typed, and otherwise do just what the butt
 test "in any field, the keys take back and bring back her typing, and nothing else" {
   set_time_limit(180s)
   (name, count) = each(("Milk for brie", 2), ("Morning milk", 4), ("Brie vat", 6), ("Separator", 4))
-  tab = open_tab("/")
-  tab.click("New sheet")
-  tab.click("Brie and a lean wheel")
+  tab = open_recipe(brie_and_wheel)
   enter(tab, "Actual kg of Curd from Brie vat", "40.00")
   tab.click(box(name))
-  labels: List<Text> = tab.screen().split('<').list()[1..].map(field => "{field.cut(':').0}")
-  settings = Set.of(labels).map(label => css(".inspector input:not([type])[aria-label='{label}']"))
-  fields = settings.filter(field => tab.count(field) == 1)
+  settings = ".inspector input:not([type])"
+  fields = labels_of(tab, settings).map(label => css("{settings}[aria-label='{label}']"))
   expect fields.size == count
   for field in fields + ["Title", "Notes"] {
     before = tab.value(field)

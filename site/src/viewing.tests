@@ -1,6 +1,5 @@
-import json
 import test_tabs { BrowserTab, css, open_blank_tab, open_tab, wait }
-import ./reading { box, enter }
+import ./helpers { box, butter, curd, enter, store }
 import ./rules/fixtures
 import ./rules/sheet { Spot, Station }
 
@@ -38,7 +37,7 @@ test "on a phone, only the diagram scrolls sideways" {
   tab.reload()
   wait(100ms)
   expect 90.0 < tab.bounding_box(css(".kind-tank")).x < 110.0
-  enter(tab, "Actual kg of Curd from Tomme vat", "64")
+  enter(tab, curd, "64")
   expect not tab.overflows_horizontally(css("html"))
   tab.click("See it all")
   expect not tab.overflows_horizontally(css("#frame"))
@@ -68,7 +67,7 @@ test "the diagram opens at its first tank, even if other boxes were drawn before
 
   tab = open_tab("/")
   tab.resize(390, 800)
-  tab.store_file("sheets/drawn", json.encode(sheet).bytes)
+  store(tab, "drawn", sheet)
   wait(100ms)
   expect is_across_phone(tab, "Early")
 }
@@ -80,7 +79,7 @@ test "once she has moved about the diagram, a change of screen leaves it where i
   if each(false, true) {
     tab.scroll_by(box("Morning milk"), -400.0, 0.0)
   } else {
-    tab.focus("Actual kg of Butter from Churn")
+    tab.focus(butter)
   }
 
   wait(1s)

@@ -1,15 +1,9 @@
 import test_tabs { css, open_tab, role, wait }
-import ./reading { enter, tag }
+import ./helpers {
+  butter, cheese, cream, curd, drawn_off, enter, fill, left, milk, open_recipe, skim, tag, whey,
+}
 
 with test_tabs
-
-const cream = "Actual kg of Cream from Separator"
-const butter = "Actual kg of Butter from Churn"
-const curd = "Actual kg of Curd from Tomme vat"
-const whey = "Actual kg of Whey from Tomme vat"
-const drawn_off = "Actual kg of Milk drawn off from Milk to skim"
-const left = "Actual kg of Milk left from Milk to skim"
-const cheese = "Actual kg of Cheese from Cave"
 
 test "the yields list each product with its share of the 25.2 kg of fat" {
   expect open_tab("/").texts(css(".yield")) == [
@@ -79,7 +73,7 @@ test "two tabs keep each other's weights" {
 test "the table parts each difference into what came from upstream and what arose here" {
   tab = open_tab("/")
   enter(tab, cream, "12")
-  enter(tab, "Actual kg of Skim milk from Separator", "116")
+  enter(tab, skim, "116")
   enter(tab, butter, "5.5")
   expect tab.texts(css(".weigh-in tbody tr:has(b)")) == [
     "Cream from Separator 13.45 12.00 0.00 −1.45",
@@ -97,9 +91,7 @@ test "the table parts each difference into what came from upstream and what aros
 }
 
 test "butter from two creams is put down to the light one, and in part to the churn" {
-  tab = open_tab("/")
-  tab.click("New sheet")
-  tab.click("Grana and whey butter")
+  tab = open_recipe("Grana and whey butter")
   enter(tab, "Actual kg of Cream from Whey separator", "10")
   enter(tab, butter, "17")
   expect tab.texts(css(".slip")) == [
@@ -163,16 +155,16 @@ test "cream and butter that weigh just what was predicted haven't slipped" {
 test "weights that are just as predicted leave nothing unaccounted for" {
   tab = open_tab("/")
   enter(tab, cream, "13.45")
-  enter(tab, "Actual kg of Skim milk from Separator", "116.60")
+  enter(tab, skim, "116.60")
   enter(tab, curd, "66.44")
-  enter(tab, "Actual kg of Cheese from Cave", "61.13")
+  enter(tab, cheese, "61.13")
   expect tab.texts(css(".mark, .unaccounted")) == ["✓", "✓", "✓", "✓"]
 }
 
 test "thin cream isn't blamed on the churn" {
   // Only 5.47 kg of fat went into the separator, so 16 kg of cream can't have 6.40.
   tab = open_tab("/")
-  enter(tab, "Actual kg of Milk drawn off from Milk to skim", "130.31")
+  enter(tab, drawn_off, "130.31")
   enter(tab, cream, "16")
   enter(tab, butter, "6.43")
   expect tab.texts(css(".slip")) == ["Nothing that you’ve weighed has slipped."]
@@ -184,7 +176,7 @@ test "light whey is put down to the vat, and not to the cave" {
   enter(tab, whey, "500")
   enter(tab, cheese, "61.13")
   for is_filled in [false, true] {
-    if is_filled { tab.click("Fill in the rest") }
+    if is_filled { tab.click(fill) }
     expect tab.texts(css(".slip")) == [
       "The yield slipped most at Tomme vat. Whey is 16.92 kg (3.27%) under the 516.92 kg predicted.",
     ]
@@ -207,7 +199,7 @@ test "heavy whey doesn't hide a slip at the cave" {
 
 test "heavy skim milk doesn't hide a slip at the churn" {
   tab = open_tab("/")
-  enter(tab, "Actual kg of Skim milk from Separator", "117.50")
+  enter(tab, skim, "117.50")
   enter(tab, butter, "6.00")
   expect tab.texts(css(".slip"))
     == ["The yield slipped most at Churn. Butter is 0.43 kg (6.69%) under the 6.43 kg predicted."]
@@ -269,7 +261,7 @@ test "every tip on the page is also on something that takes the focus" {
     enter(tab, blank, weight)
   }
 
-  enter(tab, "Actual kg of Milk from Morning milk", "600")
+  enter(tab, milk, "600")
   for_the_mouse = "[data-tip]:not(button, input)"
   expect tab.count(css(".mark")) == 5
   for text in tab.texts(css(for_the_mouse)) {
