@@ -189,6 +189,15 @@ test "entering a weight a second time doesn't make the figure under it a weight"
   expect figures(tab) == 12 and tab.value(curd) == "66.44"
 }
 
+test "typing a figure's number over a weight doesn't make that figure a weight once it's back" {
+  tab = open_tab("/")
+  tab.click(fill)
+  enter(tab, curd, "64.10")
+  tab.type(curd, "66.44")
+  press_all(tab, ["shift+enter", "ctrl+z", "ctrl+z", "tab"])
+  expect figures(tab) == 12 and tab.value(curd) == "66.44"
+}
+
 test "with a dialog open, the key leaves the sheet alone" {
   tab = open_tab("/")
   enter(tab, curd, "70.00")

@@ -11,15 +11,17 @@ pub var fresh_starts = 0
 // The typing that Undo's key has just taken back.
 var taken_back: Text? = none
 
-// The field's text after her last key, unless that key rubbed something out.
-var last_typed: Text? = none
+// Whether her last key spelled out the very figure that the field has as its `data-figure`.
+var has_retyped = false
 
 pub fn listen() {
-  document.on_focusin(_ => @last_typed = none)
+  document.on_focusin(_ => @has_retyped = false)
   document.on_input(event => {
+    field = focused_field()
     is_deletion = event.as<InputEvent>() is some(input) and input.data is none
-    @last_typed = if is_deletion { none } else { focused_field()?.value }
-    (@is_unsaved, @taken_back) = (focused_field() is not none, none)
+    shows_figure = field is some(input) and input.get_attribute("data-figure") == input.value
+    @has_retyped = shows_figure and not is_deletion
+    (@is_unsaved, @taken_back) = (field is not none, none)
   })
 
   document.on_change(_ => @is_unsaved = false)
@@ -41,8 +43,8 @@ pub fn listen() {
 
 fn end() { (@is_unsaved, @taken_back) = (false, none) }
 
-// Gives what she has just typed in the field, once.
-pub fn take_last_typed() -> Text? { @last_typed.take() }
+// A figure that's typed out again is no change to the browser, so its blank has to ask about that.
+pub fn finish_retyping() -> Bool { replace(edit @has_retyped, false) }
 
 pub fn finish() {
   field = focused_field() else return

@@ -6,10 +6,9 @@ import ../state/typing
 import ./number_field { NumberField }
 
 pub view Blank(make: Make, outlet: Outlet, ...NumberField) {
-  // A weight that's typed over the very same figure is no change to the browser.
+  // What she types is a weight, even if it's the very number that was there.
   fn keep_retyped() {
-    typed = typing.take_last_typed()
-    if book.sheet.filled.get(outlet) is some(figure) and typed == "{figure}" {
+    if typing.finish_retyping() and book.sheet.filled.get(outlet) is some(figure) {
       book.change(it => it.weigh(outlet, figure))
     }
   }
@@ -18,6 +17,7 @@ pub view Blank(make: Make, outlet: Outlet, ...NumberField) {
     wanted={:kilograms}
     class="handwritten"
     class.penciled={make.sheet.filled.has(outlet)}
+    data-figure={make.sheet.filled.get(outlet).map(figure => "{figure}")}
     placeholder="actual"
     autocomplete="off"
     aria-label="Actual kg of {make.line_name(outlet)}"
