@@ -1,6 +1,6 @@
 // The numbers in the page tests were worked out apart from this program, in floating point.
 import test_tabs { css, open_tab }
-import ./helpers { open_recipe, tag }
+import ./helpers { cheese, curd, enter, open_recipe, tag }
 
 with test_tabs
 
@@ -50,4 +50,22 @@ test "the grana's two milkings make cheese, and butter from two creams" {
     == ["Grana 81.52 kg", "Butter 18.96 kg", "Buttermilk 23.19 kg"]
   expect tab.texts(css(".accounts tr:has(.total)"))
     == ["Total in 1,080.00 41.00 36.44", "Total out 1,080.00 41.00 36.44"]
+}
+
+test "the morning's make in README.md runs as it's shown" {
+  tab = open_tab("/")
+  enter(tab, "Weight of Morning milk", "500")
+  enter(tab, "Fat in Morning milk", "4.50")
+  enter(tab, "Protein in Morning milk", "3.40")
+  enter(tab, "Target for Tomme vat", "1.10")
+  expect tab.texts(css(".answer")) == ["Skim 91.23 kg of the 500.00 kg of milk."]
+  expect tag(tab, "Curd from Tomme vat").starts_with("59.34 kg")
+  expect tab.texts(css(".kind-product"))[..2] == ["Tomme 54.59 kg", "Butter 4.82 kg"]
+  slip: List<Text> = [
+    "The yield slipped most at Tomme vat. Curd is 2.34 kg (3.94%) under the 59.34 kg predicted.",
+  ]
+  enter(tab, curd, "57")
+  expect tab.texts(css(".slip")) == slip
+  enter(tab, cheese, "52.44")
+  expect tab.texts(css(".mark")) == ["−2.34", "−2.15 upstream"] and tab.texts(css(".slip")) == slip
 }
