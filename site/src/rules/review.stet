@@ -290,9 +290,9 @@ fn readings_at(sheet: Sheet, plan: Plan, step: Step, unaccounted: Hundredths) ->
 // butter, or either line of a split.
 fn excusing_gain(sheet: Sheet, step: Step, side: Side, unaccounted: Hundredths) -> Hundredths {
   kind = sheet.stations[step.id].kind()
-  can_be_excused = kind == :split or (kind.has_yield() and side == :second)
+  if not (kind == :split or (kind.has_yield() and side == :second)) { return 0 }
   gain = weighed_over(sheet, step, side.other())
-  if not can_be_excused or gain < 0 { return 0 }
+  if gain < 0 { return 0 }
 
   // If the box lost nothing, the other line has all that this one lacks. The scale may not show
   // that, since a split's other line needn't be weighed, and each line is rounded apart.
